@@ -1,0 +1,39 @@
+// A whole chart, from the brim up. Its body is the band of rounds that repeats to give a larger hat
+// its height. The brim below that and the crown above it are worked once.
+import ./round { Round }
+import ./stitch { Stitch }
+
+pub table Section | label: Str {
+  brim            | "Brim"
+  body            | "Body"
+  crown           | "Crown"
+}
+
+pub data Chart { rounds: List<Round>, body_start: Size, body_end: Size }
+  where rounds.size >= 1 and body_start <= body_end <= rounds.size
+
+// How many times one size works the repeat around the hat, and the body up it.
+pub data Repeats { around: Times, up: Times }
+pub type Times = Size where it >= 1
+
+// Every round that's knitted for a size, in order, with all of its stitches.
+pub spec fn Chart.worked(self, repeats: Repeats) -> [[Stitch]] {
+  rounds = @rounds.map(round => round.worked(repeats.around))
+  rounds[..@body_start] + rounds[@body_start..@body_end].repeat(repeats.up) + rounds[@body_end..]
+}
+
+pub fn Chart.has_body(self) -> Bool { @body_start < @body_end }
+
+pub fn Chart.section_of(self, round: Int) -> Section {
+  if round < @body_start { :brim } else if round < @body_end { :body } else { :crown }
+}
+
+// Builds a chart that's written in the source, with spaces between its rounds.
+pub fn Chart.of(brim: Str = "", body: Str = "", crown: Str = "") -> Chart {
+  (low, middle, high) = (read_rounds(brim), read_rounds(body), read_rounds(crown))
+  Chart { rounds: low + middle + high, body_start: low.size, body_end: low.size + middle.size }
+}
+
+fn read_rounds(text: Str) -> List<Round> {
+  text.words().list().map(symbols => Round.from_symbols(symbols) else panic("not a round"))
+}
