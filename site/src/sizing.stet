@@ -1,0 +1,106 @@
+// Picks how many times to work the repeat and the body, so that one chart fits each head.
+import ./chart { Chart, Repeats, Times }
+import ./count { Count }
+import ./round { counts_are_exact, loops_used }
+
+pub type Inches = Decimal(2)
+pub type Length = Inches where 1 <= it <= 30, "Use a length from 1 to 30 inches."
+pub type PerInch = Inches where 2 <= it <= 20, "Use a number from 2 to 20."
+
+// How much smaller than the head a hat should be, in percent, so that it stays on.
+pub type Ease = Int where 0 <= it <= 15, "Use a whole number from 0 to 15."
+
+pub data Gauge { stitches: PerInch, rounds: PerInch }
+
+// `head` is measured around, and `height` is the wanted length from the brim's edge to the top.
+pub data HeadSize { name: Text, head: Length, height: Length }
+
+// The hat that a size gets. Its circumference is that of the cast-on edge, which holds it on.
+pub data Fit { repeats: Repeats, stitches: Int, rounds: Int, circumference: Inches, height: Inches }
+
+// Aims are counted in millionths of a stitch or round, so that nothing is rounded before choosing.
+const million = 1_000_000
+
+// Returns none if the first round has nothing in its repeat to cast on.
+pub fn fit(chart: Chart, gauge: Gauge, ease: Ease, size: HeadSize) -> Fit? {
+  spec first = chart.rounds[0]
+  spec stitches_wanted = size.head.units * (100 - ease) * gauge.stitches.units
+  spec rounds_wanted = size.height.units * 100 * gauge.rounds.units
+  claim (result is none) == (loops_used(first.repeat) == 0)
+  claim if result is some(hat) {
+    hat.stitches == loops_used(first.worked(hat.repeats.around))
+      and hat.rounds == chart.worked(hat.repeats).size
+      and measures(hat.circumference, hat.stitches, gauge.stitches)
+      and measures(hat.height, hat.rounds, gauge.rounds)
+  }
+
+  // No other number of whole repeats comes closer, around or up.
+  claim if result is some(hat) {
+    every other: Times {
+      miss(hat.stitches, stitches_wanted) <= miss(first.uses().at(other), stitches_wanted)
+        and miss(hat.rounds, rounds_wanted) <= miss(round_count(chart).at(other), rounds_wanted)
+    }
+  }
+
+  // A hat is never more than half a repeat tighter than was asked for.
+  claim if result is some(hat) {
+    2 * (stitches_wanted - hat.stitches * million) <= loops_used(first.repeat) * million
+  }
+
+  (cast_on, length) = (chart.rounds[0].uses(), round_count(chart))
+  if cast_on.per_repeat == 0 { return none }
+
+  around = nearest(cast_on, size.head.units * (100 - ease) * gauge.stitches.units)
+  up = nearest(length, size.height.units * 100 * gauge.rounds.units)
+  (stitches, rounds) = (cast_on.at(around), length.at(up))
+  proof counts_are_exact(first, around)
+  Fit {
+    repeats: Repeats { around, up },
+    stitches,
+    rounds,
+    circumference: measure(stitches, gauge.stitches),
+    height: measure(rounds, gauge.rounds),
+  }
+}
+
+fn round_count(chart: Chart) -> Count {
+  body = chart.body_end - chart.body_start
+  Count { per_repeat: body, extra: chart.rounds.size - body }
+}
+
+spec fn miss(count: Int, aim: Int) -> Int { (count * million - aim).abs() }
+
+// The number of repeats that comes closest to the aim. A tie goes to the larger hat.
+fn nearest(count: Count, aim: Int) -> Times {
+  require count.per_repeat >= 0
+  claim every other: Times { miss(count.at(result), aim) <= miss(count.at(other), aim) }
+  claim count.per_repeat == 0 or 2 * (aim - count.at(result) * million) < count.per_repeat * million
+
+  if count.per_repeat == 0 { return 1 }
+  step = count.per_repeat * million
+  max(1, (aim - count.extra * million + step / 2).floor_div(step))
+}
+
+// Whether `length` is the count divided by the gauge, to the nearest hundredth of an inch.
+spec fn measures(length: Inches, count: Int, per_inch: PerInch) -> Bool {
+  2 * (length.units * per_inch.units - count * 10_000).abs() <= per_inch.units
+}
+
+fn measure(count: Int, per_inch: PerInch) -> Inches {
+  claim measures(result, count, per_inch)
+
+  Inches.units((count * 20_000 + per_inch.units).floor_div(2 * per_inch.units))
+}
+
+// A wide repeat leaves few circumferences to choose from, so even the nearest may be a poor fit.
+pub type Snugness = tight | good | loose
+
+pub fn snugness(circumference: Inches, head: Length) -> Snugness {
+  if circumference.units * 100 < head.units * 80 {
+    :tight
+  } else if circumference.units * 100 > head.units * 105 {
+    :loose
+  } else {
+    :good
+  }
+}
