@@ -48,4 +48,59 @@ fn follow_counted(clause: Str) -> List<Stitch> {
   List.filled(number(count), stitch)
 }
 
-fn number(text: Str) -> Int { text.to_int() else panic("{text} isn't a number") }
+fn number(text: Str) -> Int {
+  text.replace(",", "").to_int() else panic("{text} isn't a number")
+}
+
+// Every round of the hat that some instructions describe. She keeps count as she goes, and stops
+// the test if a number is wrong or a round doesn't use up what's on her needles.
+pub fn follow_pattern(text: Str) -> List<List<Stitch>> {
+  var hat = List<List<Stitch>>(), numbered = List<List<Stitch>>(), on_needles = 0
+  for line in text.lines() {
+    words = line.words().list()
+    if line.starts_with("Cast on ") {
+      on_needles = number(words[2])
+    } else if line.starts_with("Round") {
+      (first, last) = read_range(words[1].replace(":", ""))
+      expect first == numbered.size + 1
+      (written, new_count) = (line.cut_text(": ").1 else "").cut('.')
+      for _ in first..=last {
+        numbered.push(follow_round(written))
+        knit(edit hat, edit on_needles, follow_round(written))
+      }
+
+      if new_count?.strip_prefix(" (") is some(count) {
+        expect number(count.cut(' ').0) == on_needles
+      }
+    } else if line.starts_with("Work ") {
+      (first, last) = read_range(words[2])
+      for round in numbered[first - 1..last].repeat(number(words[6]) - 1) {
+        knit(edit hat, edit on_needles, round)
+      }
+    } else if line.starts_with("Cut the yarn") {
+      expect number(words[8]) == on_needles
+    }
+  }
+
+  hat
+}
+
+fn knit(edit hat: List<List<Stitch>>, edit on_needles: Int, round: [Stitch]) {
+  expect round.sum(stitch => loops(stitch).0) == on_needles
+  on_needles = round.sum(stitch => loops(stitch).1)
+  hat.push(round)
+}
+
+// How many loops a stitch takes off one needle, and how many it puts on the other.
+table loops(stitch: Stitch) -> (Int, Int) {
+  :over or :make_one => (0, 1)
+  :kfb               => (1, 2)
+  :k2tog or :ssk     => (2, 1)
+  :cdd               => (3, 1)
+  else               => (1, 1)
+}
+
+fn read_range(text: Str) -> (Int, Int) {
+  (first, last) = text.cut_text("–")
+  (number(first), number(last else first))
+}

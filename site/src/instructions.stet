@@ -1,0 +1,64 @@
+// Puts a pattern into sentences. Its rounds have the numbers that they have in the chart.
+import ./chart { Section }
+import ./pattern { Pattern, Step }
+import ./wording { Style }
+
+// `rounds` is a label such as "Rounds 1–6", and is empty for a sentence that stands alone.
+pub data Line { rounds: Text = "", words: Text }
+pub data Passage { title: Text, lines: List<Line> }
+
+pub fn passages(pattern: Pattern, style: Style) -> List<Passage> {
+  body_start = 1 + round_count(pattern.brim)
+  crown_start = body_start + round_count(pattern.body)
+  var body = lines(pattern.body, body_start, style)
+  if pattern.body_times > 1 and not body.is_empty() {
+    rounds = numbered(body_start, crown_start - body_start).lower_ascii()
+    body.push(Line { words: "Work {rounds} a total of {pattern.body_times} times." })
+  }
+
+  sections: List<Passage> = [
+    Passage { title: "Cast on", lines: [Line { words: casting_on(pattern.cast_on) }] },
+    Passage { title: Section.brim.label, lines: lines(pattern.brim, 1, style) },
+    Passage { title: Section.body.label, lines: body },
+    Passage { title: Section.crown.label, lines: lines(pattern.crown, crown_start, style) },
+    Passage { title: "Finish", lines: [Line { words: finishing(pattern.left_at_top) }] },
+  ]
+
+  sections.filter(passage => not passage.lines.is_empty())
+}
+
+pub fn casting_on(count: Int) -> Text {
+  "Cast on {stitches(count)} loosely. Join in the round without twisting, and place a marker."
+}
+
+pub fn finishing(count: Int) -> Text {
+  "Cut the yarn, draw it through the remaining {stitches(count)}, and pull tight. Weave in the ends."
+}
+
+pub fn stitches(count: Int) -> Text { count.with_noun("stitch", "stitches") }
+
+pub fn plain_text(passages: [Passage]) -> Text {
+  passages.map(passage => "{passage.title}\n{passage.lines.map(line_text).join("\n")}").join("\n\n")
+}
+
+fn line_text(line: Line) -> Text {
+  if line.rounds.is_empty() { line.words } else { "{line.rounds}: {line.words}" }
+}
+
+fn lines(steps: [Step], first_round: Int, style: Style) -> List<Line> {
+  var found = List<Line>(), round = first_round
+  for step in steps {
+    new_count = if step.makes == step.uses { "" } else { " ({stitches(step.makes)})" }
+    words = "{step.wording.text(style)}.{new_count}"
+    found.push(Line { rounds: numbered(round, step.rounds), words })
+    round += step.rounds
+  }
+
+  found
+}
+
+fn round_count(steps: [Step]) -> Int { steps.sum(step => Int(step.rounds)) }
+
+fn numbered(first: Int, count: Int) -> Text {
+  if count == 1 { "Round {first}" } else { "Rounds {first}–{first + count - 1}" }
+}
