@@ -28,6 +28,15 @@ pub fn Chart.section_of(self, round: Int) -> Section {
   if round < @body_start { :brim } else if round < @body_end { :body } else { :crown }
 }
 
+// Where a section starts and ends among the rounds.
+pub fn Chart.span_of(self, section: Section) -> (Size, Size) {
+  match section {
+    :brim => (0, @body_start)
+    :body => (@body_start, @body_end)
+    :crown => (@body_end, @rounds.size)
+  }
+}
+
 // Builds a chart that's written in the source, with spaces between its rounds.
 pub fn Chart.of(brim: Str = "", body: Str = "", crown: Str = "") -> Chart {
   (low, middle, high) = (read_rounds(brim), read_rounds(body), read_rounds(crown))

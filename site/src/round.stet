@@ -11,6 +11,65 @@ pub spec fn Round.worked(self, repeats: Size) -> [Stitch] {
   @before + @repeat.repeat(repeats) + @after
 }
 
+// The round's cells in the chart, where the repeat is drawn once.
+pub fn Round.cells(self) -> List<Stitch> { @before + @repeat + @after }
+
+pub fn Round.size(self) -> Size { @before.size + @repeat.size + @after.size }
+
+pub fn Round.repeat_end(self) -> Size { @before.size + @repeat.size }
+
+// The same cells, with those from `start` up to `end` as the repeat.
+pub fn Round.marked(self, start: Size, end: Size) -> Round {
+  require start <= end <= @size()
+  claim result.cells() == @cells() and result.repeat == @cells()[start..end]
+
+  cells = @cells()
+  Round { before: cells[..start], repeat: cells[start..end], after: cells[end..] }
+}
+
+// Leaves the round as it is if the edges would take all of it.
+pub fn Round.with_edges(self, before: Size, after: Size) -> Round {
+  if before + after < @size() { @marked(before, @size() - after) } else { self }
+}
+
+pub fn Round.set(edit self, cell: Size, stitch: Stitch) {
+  require cell < @size()
+
+  if cell < @before.size {
+    @before[cell] = stitch
+  } else if cell < @repeat_end() {
+    @repeat[cell - @before.size] = stitch
+  } else {
+    @after[cell - @repeat_end()] = stitch
+  }
+}
+
+// The new stitch joins the part of the one that it pushes along. At the end of a round that ends
+// with its repeat, it joins that unless it `is_past_repeat`.
+pub fn Round.insert(edit self, cell: Size, stitch: Stitch, is_past_repeat: Bool) {
+  require cell <= @size()
+
+  if cell < @before.size {
+    @before.insert(cell, stitch)
+  } else if cell < @repeat_end() or (@after.is_empty() and not is_past_repeat) {
+    @repeat.insert(cell - @before.size, stitch)
+  } else {
+    @after.insert(cell - @repeat_end(), stitch)
+  }
+}
+
+pub fn Round.remove(edit self, cell: Size) {
+  require cell < @size()
+
+  _ = if cell < @before.size {
+    @before.remove(cell)
+  } else if cell < @repeat_end() {
+    @repeat.remove(cell - @before.size)
+  } else {
+    @after.remove(cell - @repeat_end())
+  }
+}
+
 pub fn Round.uses(self) -> Count {
   Count { per_repeat: used_by(@repeat), extra: used_by(@before) + used_by(@after) }
 }

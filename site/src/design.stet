@@ -1,0 +1,46 @@
+// Everything that a designer decides about one hat.
+import ./chart { Chart }
+import ./sizing { Ease, Fit, Gauge, HeadSize }
+
+pub table Yarn | label: Str | color: Literal {
+  cream        | "Cream"    | "#f6ecd9"
+  butter       | "Butter"   | "#f3d37a"
+  pumpkin      | "Pumpkin"  | "#ec9349"
+  blush        | "Blush"    | "#f2b5b9"
+  berry        | "Berry"    | "#cf4a62"
+  lilac        | "Lilac"    | "#bba6dc"
+  sky          | "Sky"      | "#9cc6e6"
+  navy         | "Navy"     | "#476694"
+  mint         | "Mint"     | "#a9d9c0"
+  leaf         | "Leaf"     | "#6c9c5b"
+}
+
+pub data Design {
+  name: Text,
+  chart: Chart,
+  gauge: Gauge = Gauge { stitches: 8, rounds: 11 },
+  ease: Ease = 10,
+  sizes: List<HeadSize> = usual_sizes,
+  main: Yarn = :cream,
+  contrast: Yarn = :berry,
+} where is_within_limits(chart) and 1 <= sizes.size <= max_sizes
+
+// These are far more than a hat needs. They keep the page quick, whatever a link holds.
+pub const max_stitches = 100
+pub const max_rounds = 150
+pub const max_sizes = 12
+
+pub fn is_within_limits(chart: Chart) -> Bool {
+  chart.rounds.size <= max_rounds and chart.rounds.all(round => round.size() <= max_stitches)
+}
+
+// Roughly the middle head for a baby who's born at each age.
+const usual_sizes: List<HeadSize> = [
+  HeadSize { name: "24 weeks", head: 8.5, height: 3.5 },
+  HeadSize { name: "28 weeks", head: 10, height: 4 },
+  HeadSize { name: "32 weeks", head: 11.5, height: 4.5 },
+  HeadSize { name: "36 weeks", head: 12.75, height: 5 },
+  HeadSize { name: "Full term", head: 14, height: 5.5 },
+]
+
+pub fn Design.fit(self, size: HeadSize) -> Fit? { sizing.fit(@chart, @gauge, @ease, size) }

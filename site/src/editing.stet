@@ -1,0 +1,144 @@
+// What each key and button does to the chart.
+import ./chart { Chart, Section }
+import ./round { Round }
+import ./stitch { Stitch }
+
+// The cursor is on a cell, or on the empty place after a round's last one. A stitch that's typed
+// there joins the repeat, unless that has been closed.
+pub data Cursor { round: Size = 0, cell: Size = 0, is_past_repeat: Bool = false }
+
+// Returns the nearest place that the chart has.
+pub fn place_in(chart: Chart, round: Int, cell: Int) -> Cursor {
+  at = round.clamp(0, chart.rounds.size - 1)
+  Cursor { round: at, cell: cell.clamp(0, chart.rounds[at].size()) }
+}
+
+pub data Draft { chart: Chart, cursor: Cursor }
+  where cursor.round < chart.rounds.size and cursor.cell <= chart.rounds[cursor.round].size()
+
+// The chart may have changed under the cursor, as when another tab edits it.
+pub fn Draft.new(chart: Chart, cursor: Cursor) -> Draft {
+  place = place_in(chart, cursor.round, cursor.cell)
+  Draft { chart, cursor: Cursor { ..place, is_past_repeat: cursor.is_past_repeat } }
+}
+
+pub fn Draft.round(self) -> read Round { @chart.rounds[@cursor.round] }
+
+pub fn Draft.move_to(edit self, round: Int, cell: Int) { @cursor = place_in(@chart, round, cell) }
+
+fn Draft.set_round(edit self, round: Round, cell: Size, is_past_repeat: Bool = false) {
+  require cell <= round.size()
+
+  var chart = @chart
+  chart.rounds[@cursor.round] = round
+  self = Draft { chart, cursor: Cursor { round: @cursor.round, cell, is_past_repeat } }
+}
+
+// Types over the cursor's cell, or adds one at the end of the round.
+pub fn Draft.type_in(edit self, stitch: Stitch) {
+  spec cells = (old self).round().cells()
+  spec at = old @cursor.cell
+  claim @round().cells() == cells[..at] + [stitch] + cells[min(at + 1, cells.size)..]
+  claim @chart.rounds.without(@cursor.round) == (old @chart.rounds).without(old @cursor.round)
+
+  var round = copy @round()
+  if @cursor.cell < round.size() {
+    round.set(@cursor.cell, stitch)
+  } else {
+    round.insert(@cursor.cell, stitch, @cursor.is_past_repeat)
+  }
+
+  @set_round(round, @cursor.cell + 1)
+}
+
+// Makes room at the cursor with a knit stitch.
+pub fn Draft.insert_cell(edit self) {
+  var round = copy @round()
+  round.insert(@cursor.cell, :knit, @cursor.is_past_repeat)
+  @set_round(round, @cursor.cell)
+}
+
+pub fn Draft.delete_cell(edit self) {
+  var round = copy @round()
+  if @cursor.cell == round.size() { return }
+  is_past_repeat = @cursor.cell >= round.repeat_end()
+  round.remove(@cursor.cell)
+  @set_round(round, @cursor.cell, is_past_repeat: is_past_repeat)
+}
+
+pub fn Draft.backspace(edit self) {
+  if @cursor.cell > 0 {
+    @move_to(@cursor.round, @cursor.cell - 1)
+    @delete_cell()
+  } else if @round().size() == 0 {
+    @remove_round()
+  }
+}
+
+pub fn Draft.start_repeat(edit self) {
+  (round, start) = (@round(), @cursor.cell)
+
+  // A repeat that would be left with nothing runs on to the end of the round.
+  end = if start < round.repeat_end() { round.repeat_end() } else { round.size() }
+  @set_round(round.marked(start, end), start)
+}
+
+// Ends the repeat just before the cursor, as a typed bracket does.
+pub fn Draft.close_repeat(edit self) {
+  (round, end) = (@round(), @cursor.cell)
+  start = if round.before.size < end { round.before.size } else { 0 }
+  @set_round(round.marked(start, end), end, is_past_repeat: true)
+}
+
+// Ends the repeat with the cursor's own cell.
+pub fn Draft.end_repeat(edit self) {
+  @move_to(@cursor.round, @cursor.cell + 1)
+  @close_repeat()
+}
+
+// Gives every round as many edge stitches as this one has, if it's long enough to keep a repeat.
+pub fn Draft.mark_every_round(edit self) {
+  (before, after) = (@round().before.size, @round().after.size)
+  rounds = @chart.rounds.map(round => round.with_edges(before, after))
+  self = Draft(Chart { ..@chart, rounds }, @cursor)
+}
+
+// Puts a round above the cursor's, in the same section.
+pub fn Draft.add_round(edit self, round: Round) {
+  claim @round() == round and @chart.rounds.without(@cursor.round) == old @chart.rounds
+  claim @chart.section_of(@cursor.round) == (old @chart).section_of(old @cursor.round)
+
+  (at, chart) = (@cursor.round, @chart)
+  var rounds = chart.rounds
+  rounds.insert(at + 1, round)
+  body_start = if at < chart.body_start { chart.body_start + 1 } else { chart.body_start }
+  body_end = if at < chart.body_end { chart.body_end + 1 } else { chart.body_end }
+  self = Draft { chart: Chart { rounds, body_start, body_end }, cursor: Cursor { round: at + 1 } }
+}
+
+// A chart's only round is emptied instead.
+pub fn Draft.remove_round(edit self) {
+  (at, chart) = (@cursor.round, @chart)
+  if chart.rounds.size == 1 { return @set_round(Round {}, 0) }
+
+  var rounds = chart.rounds
+  _ = rounds.remove(at)
+  body_start = if at < chart.body_start { chart.body_start - 1 } else { chart.body_start }
+  body_end = if at < chart.body_end { chart.body_end - 1 } else { chart.body_end }
+  shorter = Chart { rounds, body_start, body_end }
+  self = Draft { chart: shorter, cursor: place_in(shorter, at - 1, Int.max_value()) }
+}
+
+// Moves the cursor's round to a section, along with any rounds that lie in between.
+pub fn Draft.set_section(edit self, section: Section) {
+  claim @chart.section_of(@cursor.round) == section and @chart.rounds == old @chart.rounds
+
+  (at, start, end) = (@cursor.round, @chart.body_start, @chart.body_end)
+  (body_start, body_end) = match section {
+    :brim => (max(start, at + 1), max(end, at + 1))
+    :body => if start == end { (at, at + 1) } else { (min(start, at), max(end, at + 1)) }
+    :crown => (min(start, at), min(end, at))
+  }
+
+  @chart = Chart { rounds: @chart.rounds, body_start, body_end }
+}

@@ -1,0 +1,53 @@
+.chart { overflow-x: auto; padding: 4px; border-radius: var(--radius) }
+
+.band { display: flex }
+
+.band-name {
+  display: grid;
+  flex: none;
+  place-items: center;
+  width: 1.4rem;
+  margin-block: 1px;
+  overflow: hidden;
+  border-radius: 6px;
+  background: var(--muted);
+  color: var(--muted-foreground);
+  font-size: 0.68rem;
+  font-weight: 600;
+  letter-spacing: 0.06em;
+  text-transform: uppercase;
+  contain: size;
+}
+
+.band-name span { position: absolute; rotate: -90deg }
+.band-name { position: relative }
+.band-body .band-name { background: var(--repeat-wash); color: var(--primary-text) }
+
+.rounds { flex: 1; min-width: 0 }
+.round { display: flex; align-items: center; height: var(--cell) }
+
+/* An em is one cell here. The cell of padding is where the next stitch is typed. */
+.cells { display: flex; flex: none; flex-direction: row-reverse; padding-left: 1.2em; font-size: var(--cell) }
+.part { display: flex; flex: none; flex-direction: row-reverse; height: 1em }
+
+.cell { position: relative; flex: none; width: 1em; height: 1em }
+.cell::after { content: ""; position: absolute; inset: -0.5px; border: 1px solid var(--rule) }
+.edge .cell { --paper: #ece5dc }
+
+/* The repeat is outlined in red, in steps where it widens or narrows. */
+.repeat .cell::before { content: ""; position: absolute; inset: -1px; z-index: 1; border: 0 solid var(--repeat) }
+.repeat .first::before { border-right-width: 2px }
+.repeat .last::before { border-left-width: 2px }
+.repeat .top::before { border-top-width: 2px }
+.repeat .bottom::before { border-bottom-width: 2px }
+
+.round-number {
+  flex: none;
+  width: 2.4rem;
+  padding-left: 0.55rem;
+  font-size: 0.78rem;
+  font-weight: 600;
+  font-variant-numeric: tabular-nums;
+}
+
+.note { flex: 1; min-width: 0; font-size: 0.82rem }
