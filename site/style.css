@@ -12,6 +12,7 @@
   --ink: #33282a;
   --rule: #cfc4ba;
   --repeat: #d23c50;
+  --cursor: light-dark(#1f6fc4, #4a9df5);
   --repeat-wash: light-dark(#f9e1e2, #47252c);
 }
 

@@ -1,15 +1,65 @@
-import ./examples
-import ./grid { ChartGrid }
+import icons { Icon }
+import widgets/shortcuts { Command }
+import widgets/toasts
+import widgets/tooltips
+import ./editor { Editor }
+import ./studio
 
-var design = examples.hearts()
+type Direction = undo | redo
+
+const history_keys: List<Command<Direction>> = [
+  Command { id: :undo, label: "Undo", keys: "mod+z" },
+  Command { id: :redo, label: "Redo", keys: "mod+shift+z" },
+  Command { id: :redo, label: "Redo", keys: "mod+y" },
+]
 
 view Page() {
+  var listener = shortcuts.Listener()
+
   <div
     class="app"
-    style.--main-yarn={@design.main.color}
-    style.--contrast-yarn={@design.contrast.color}
+    style.--main-yarn={studio.design.main.color}
+    style.--contrast-yarn={studio.design.contrast.color}
+    on.keydown={match @listener.press(event, history_keys) {
+      some(:undo) => studio.undo()
+      some(:redo) => studio.redo()
+      none => {}
+    }}
   >
-    <h1>"Tiny Hat Stitch Chart"</h1>
-    <ChartGrid chart={@design.chart}/>
+    <Header/>
+    <main>
+      <div class="sheet"><Editor/></div>
+    </main>
+    <toasts.ToastList/>
+    <tooltips.Tooltips/>
   </div>
+}
+
+view Header() {
+  <header>
+    <hgroup>
+      <h1>"Tiny Hat Stitch Chart"</h1>
+      <p>"Chart one hat, and knit it for every tiny head."</p>
+    </hgroup>
+    <div class="actions">
+      <button
+        class="ghost icon"
+        aria-label="Undo"
+        data-tip="Undo"
+        disabled={not studio.can_undo}
+        on.click={studio.undo()}
+      >
+        <Icon name={icons.undo_2}/>
+      </button>
+      <button
+        class="ghost icon"
+        aria-label="Redo"
+        data-tip="Redo"
+        disabled={not studio.can_redo}
+        on.click={studio.redo()}
+      >
+        <Icon name={icons.redo_2}/>
+      </button>
+    </div>
+  </header>
 }

@@ -1,9 +1,77 @@
 import test_tabs { css, open_tab }
+import ./helpers { cell, cursor_place, drawn_round, type_keys }
 
 with test_tabs
 
 test "the chart is drawn with its first round at the bottom" {
   tab = open_tab("/")
   expect tab.texts(css(".band-brim .round-number")) == ["5", "4", "3", "2", "1"]
-  expect tab.attribute(css("[aria-label='Round 1, stitch 2']"), "aria-description") == "purl"
+  expect [drawn_round(tab, 1), drawn_round(tab, 8), drawn_round(tab, 12)]
+    == ["[kpkpkpkp]", "[kkccckkk]", "[kkkkkk/]"]
+}
+
+test "a round is typed a symbol to a cell, with brackets around its repeat" {
+  tab = open_tab("/")
+  tab.click(cell(21, 1))
+  type_keys(tab, " p[kctomv/\\a]pp")
+  expect drawn_round(tab, 22) == "p[kctomv/\\a]pp"
+  expect cursor_place(tab) == "End of round 22"
+}
+
+test "the arrows move as the chart is drawn, and stop at its edges" {
+  tab = open_tab("/")
+  tab.click(cell(1, 1))
+  for key in ["down", "right", "left", "left", "up"] { tab.press(key) }
+  expect cursor_place(tab) == "Round 2, stitch 3"
+  tab.press("end")
+  expect cursor_place(tab) == "End of round 2"
+  for _ in 0..25 { tab.press("up") }
+  tab.press("home")
+  expect cursor_place(tab) == "Round 21, stitch 1"
+}
+
+test "buttons do what keys do, and typing goes on after one" {
+  tab = open_tab("/")
+  tab.click(cell(6, 2))
+  tab.click("Start the repeat at this cell")
+  tab.click("yarn over")
+  type_keys(tab, "/")
+  tab.click("Delete this cell")
+  tab.click("Insert a cell")
+  tab.click(cell(6, 7))
+  tab.click("End the repeat at this cell")
+  expect drawn_round(tab, 6) == "k[o/kkkk]k"
+  tab.click("Mark every round like this one")
+  expect drawn_round(tab, 1) == "k[pkpkpk]p"
+}
+
+test "rounds are copied, removed and moved between sections" {
+  tab = open_tab("/")
+  tab.click(cell(7, 1))
+  tab.click("Copy this round")
+  expect drawn_round(tab, 8) == "[kkkckkkk]" and drawn_round(tab, 9) == "[kkccckkk]"
+  tab.click("Brim")
+  expect tab.texts(css(".band-body .round-number")) == ["12", "11", "10", "9"]
+  tab.click("Remove this round")
+  expect tab.texts(css(".band-body .round-number")) == ["11", "10", "9", "8"]
+}
+
+test "undo takes back one key at a time, and skips moves of the cursor" {
+  tab = open_tab("/")
+  tab.click(cell(6, 1))
+  expect tab.is_disabled("Undo")
+  type_keys(tab, "pt")
+  tab.press("up")
+  tab.press("ctrl+z")
+  expect drawn_round(tab, 6) == "[pkkkkkkk]" and cursor_place(tab) == "Round 6, stitch 2"
+  tab.click("Redo")
+  expect drawn_round(tab, 6) == "[ptkkkkkk]" and tab.is_disabled("Redo")
+}
+
+test "a round can't grow past the limit" {
+  tab = open_tab("/")
+  tab.click(cell(21, 1))
+  type_keys(tab, "k".repeat(101))
+  expect tab.is_visible("A chart can have up to 150 rounds of 100 cells.")
+  expect cursor_place(tab) == "End of round 21" and tab.count(cell(21, 101)) == 0
 }

@@ -51,3 +51,23 @@
 }
 
 .note { flex: 1; min-width: 0; font-size: 0.82rem }
+
+.current { border-radius: 6px; background: color-mix(in srgb, var(--cursor) 11%, transparent) }
+.chart[tabindex] .cells { cursor: cell; user-select: none }
+
+.next {
+  display: grid;
+  flex: none;
+  place-items: center;
+  width: 1em;
+  height: 1em;
+  border: 1px dashed var(--muted-foreground);
+  color: var(--muted-foreground);
+}
+
+.next span { font-size: 0.85rem; line-height: 1 }
+
+/* The cursor stands in for the chart's focus ring, and is dotted while keys would go elsewhere. */
+#cursor { z-index: 2; outline: 2px dotted var(--cursor); scroll-margin: 10rem 2rem 5rem }
+.chart:focus { outline: none }
+.chart:focus #cursor { outline: 3px solid var(--cursor) }

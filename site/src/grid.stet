@@ -1,17 +1,24 @@
 // Draws a chart as knitters read one: from the bottom up, and each round from right to left.
 import ./chart { Chart, Section }
+import ./editing { Cursor }
 import ./glyph { Glyph }
 import ./stitch { Stitch }
 
-// `note` draws what goes beside a round.
-pub view ChartGrid(chart: Chart, note: view(Size)) {
+// `note` draws what goes beside a round. A chart that's only for reading has no cursor.
+pub view ChartGrid(
+  chart: Chart,
+  cursor: Cursor? = none,
+  note: view(Size),
+  on.pick: Cursor,
+  ...div,
+) {
   live widths = Widths {
     before: chart.rounds.map(round => round.before.size).max() else 0,
     repeat: chart.rounds.map(round => round.repeat.size).max() else 0,
     after: chart.rounds.map(round => round.after.size).max() else 0,
   }
 
-  <div class="chart" role="grid" aria-label="Chart">
+  <div class="chart" role="grid" aria-label="Chart" ...>
     for section in Section.all.reversed() {
       (first, end) = chart.span_of(section)
       if first == end { continue }
@@ -19,8 +26,15 @@ pub view ChartGrid(chart: Chart, note: view(Size)) {
         <div class="band-name" aria-hidden="true"><span>{section.label}</span></div>
         <div class="rounds">
           for at in reverse first..end {
-            <div class="round" role="row">
-              <Cells chart={chart} at={at} widths={@widths}/>
+            own_cursor = if cursor?.round == at { cursor } else { none }
+            <div class="round" class.current={own_cursor is not none} role="row">
+              <Cells
+                chart={chart}
+                at={at}
+                widths={@widths}
+                cursor={own_cursor}
+                on.pick={on.pick(Cursor { round: at, cell: value })}
+              />
               <div class="round-number" role="rowheader">"{at + 1}"</div>
               <div class="note" role="gridcell">note(at)</div>
             </div>
@@ -34,47 +48,72 @@ pub view ChartGrid(chart: Chart, note: view(Size)) {
 // Each part of a round gets the room of the widest, so that the repeats line up.
 data Widths { before: Size, repeat: Size, after: Size }
 
-view Cells(chart: Chart, at: Size, widths: Widths) {
+view Cells(chart: Chart, at: Size, widths: Widths, cursor: Cursor?, on.pick: Size) {
   round = chart.rounds.get(at) else return
   (above, below) = (repeat_width(chart, at + 1), repeat_width(chart, at - 1))
+  ends_in_repeat = round.after.is_empty() and cursor?.is_past_repeat != true
 
-  <div class="cells">
+  // A click that misses the cells goes to the end of the round.
+  <div class="cells" on.click={on.pick(round.size())}>
     <div class="part edge" style.width="{widths.before}em">
-      for index, stitch in round.before key index {
-        <Cell round={at} cell={index} stitch={stitch}/>
+      for cell, stitch in round.before key cell {
+        <Cell round={at} cell={cell} stitch={stitch} cursor={cursor} on.pick={on.pick(cell)}/>
       }
     </div>
     <div class="part repeat" style.width="{widths.repeat}em">
       for index, stitch in round.repeat key index {
+        cell = round.before.size + index
         <Cell
           round={at}
-          cell={round.before.size + index}
+          cell={cell}
           stitch={stitch}
+          cursor={cursor}
+          on.pick={on.pick(cell)}
           class.first={index == 0}
           class.last={index == round.repeat.size - 1}
           class.top={index >= above}
           class.bottom={index >= below}
         />
       }
+      if ends_in_repeat and cursor is some(here) { <End cursor={here} cell={round.size()}/> }
     </div>
     <div class="part edge" style.width="{widths.after}em">
       for index, stitch in round.after key index {
-        <Cell round={at} cell={round.size() - round.after.size + index} stitch={stitch}/>
+        cell = round.repeat_end() + index
+        <Cell round={at} cell={cell} stitch={stitch} cursor={cursor} on.pick={on.pick(cell)}/>
       }
+      if not ends_in_repeat and cursor is some(here) { <End cursor={here} cell={round.size()}/> }
     </div>
   </div>
 }
 
 fn repeat_width(chart: Chart, at: Int) -> Size { chart.rounds.get(at)?.repeat.size else 0 }
 
-view Cell(round: Size, cell: Size, stitch: Stitch, ...div) {
+view Cell(round: Size, cell: Size, stitch: Stitch, cursor: Cursor?, on.pick, ...div) {
   <div
     class="cell"
+    id={if cursor?.cell == cell { "cursor" } else { none }}
     role="gridcell"
     aria-label="Round {round + 1}, stitch {cell + 1}"
     aria-description={stitch.words}
+    on.click={
+      event.stop_propagation()
+      on.pick()
+    }
     ...
   >
     <Glyph stitch={stitch}/>
+  </div>
+}
+
+// The empty place where a round's next stitch goes.
+view End(cursor: Cursor, cell: Size) {
+  <div
+    class="next"
+    id={if cursor.cell == cell { "cursor" } else { none }}
+    role="gridcell"
+    aria-label="End of round {cursor.round + 1}"
+  >
+    <span aria-hidden="true">"+"</span>
   </div>
 }

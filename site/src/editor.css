@@ -1,0 +1,25 @@
+.editor { display: grid; grid-template-columns: minmax(0, 1fr); gap: 0.5rem }
+
+.controls {
+  position: sticky;
+  top: 0;
+  z-index: 5;
+  display: grid;
+  gap: 0.6rem;
+  padding-block: 0.6rem;
+  border-bottom: 1px solid var(--border);
+  background: var(--card);
+}
+
+.palette { display: grid; grid-template-columns: repeat(auto-fit, minmax(4.3rem, 1fr)); gap: 0.3rem }
+.stitch { justify-content: start; gap: 0.4rem; height: auto; padding: 0.3rem 0.35rem }
+.sample { border: 1px solid var(--rule) }
+.names { display: grid; justify-items: start; font-size: 0.74rem; line-height: 1.2; white-space: nowrap }
+.names kbd { min-width: 1.1rem; padding: 0; font-size: 0.72rem; line-height: 1.2; text-align: center }
+
+.tools { display: flex; flex-wrap: wrap; justify-content: space-between; gap: 0.4rem 0.9rem }
+.group { display: flex; align-items: center; gap: 0.2rem }
+.title { margin-right: 0.2rem; color: var(--muted-foreground); font-size: 0.76rem; white-space: nowrap }
+.group:first-child .title { min-width: 3.7rem }
+
+.hint { margin: 0; font-size: 0.82rem }

@@ -1,0 +1,52 @@
+// The design that's open. Other files read it, and change it through the functions here.
+import extra/undo
+import widgets/toasts
+import ./commands { Action }
+import ./design { Design, is_within_limits, max_rounds, max_stitches }
+import ./editing { Cursor, Draft }
+import ./examples
+
+// Undo brings the cursor back too, so that typing can go on from there.
+data Snapshot { design: Design, cursor: Cursor }
+
+pub var design = examples.hearts()
+var cursor = Cursor { round: examples.hearts().chart.body_start }
+var history = undo.History<Snapshot>.new(max_steps: 200)
+
+pub live chart = @design.chart
+pub live draft = Draft(@chart, @cursor)
+pub live can_undo = @history.can_undo()
+pub live can_redo = @history.can_redo()
+
+// Makes a change as one step for Undo.
+pub fn change(changed: Design) {
+  if changed == @design { return }
+  @history.record(Snapshot { design: @design, cursor: @cursor })
+  @design = changed
+}
+
+pub fn perform(action: Action) {
+  var edited = copy @draft
+  commands.perform(edit edited, action)
+  if not is_within_limits(edited.chart) {
+    return toasts.show("A chart can have up to {max_rounds} rounds of {max_stitches} cells.")
+  }
+
+  change(Design { ..@design, chart: edited.chart })
+  @cursor = edited.cursor
+}
+
+pub fn undo() {
+  var now = Snapshot { design: @design, cursor: @cursor }
+  if @history.undo(edit now) { restore(now) }
+}
+
+pub fn redo() {
+  var now = Snapshot { design: @design, cursor: @cursor }
+  if @history.redo(edit now) { restore(now) }
+}
+
+fn restore(snapshot: Snapshot) {
+  @design = snapshot.design
+  @cursor = snapshot.cursor
+}
