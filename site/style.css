@@ -13,7 +13,10 @@
   --rule: #cfc4ba;
   --repeat: #d23c50;
   --cursor: light-dark(#1f6fc4, #4a9df5);
+  --good: light-dark(#2c7048, #7fcf9f);
+  --bad: light-dark(#a8430b, #ffae73);
+  --bad-wash: light-dark(#fdeedd, #3a2819);
   --repeat-wash: light-dark(#f9e1e2, #47252c);
 }
 
-body { background: light-dark(#faf4ec, #191514) }
+html, body { background: light-dark(#faf4ec, #191514) }

@@ -3,6 +3,7 @@ import widgets/shortcuts { Command }
 import widgets/toasts
 import widgets/tooltips
 import ./editor { Editor }
+import ./findings { Verdict }
 import ./studio
 
 type Direction = undo | redo
@@ -28,7 +29,7 @@ view Page() {
   >
     <Header/>
     <main>
-      <div class="sheet"><Editor/></div>
+      <div class="sheet"><Verdict/><Editor/></div>
     </main>
     <toasts.ToastList/>
     <tooltips.Tooltips/>

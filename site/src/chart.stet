@@ -24,6 +24,10 @@ pub spec fn Chart.worked(self, repeats: Repeats) -> [[Stitch]] {
 
 pub fn Chart.has_body(self) -> Bool { @body_start < @body_end }
 
+pub fn Chart.has_crown(self) -> Bool { @body_end < @rounds.size }
+
+pub fn Chart.top(self) -> read Round { @rounds[@rounds.size - 1] }
+
 pub fn Chart.section_of(self, round: Int) -> Section {
   if round < @body_start { :brim } else if round < @body_end { :body } else { :crown }
 }

@@ -21,6 +21,8 @@ pub type Action =
   | copy_round
   | remove_round
   | set_section(Section)
+  | fill_round(Int)
+  | add_crown
 
 pub fn perform(edit draft: Draft, action: Action) {
   match action {
@@ -38,6 +40,8 @@ pub fn perform(edit draft: Draft, action: Action) {
     :copy_round => draft.add_round(copy draft.round())
     :remove_round => draft.remove_round()
     :set_section(section) => draft.set_section(section)
+    :fill_round(round) => draft.fill_round(round)
+    :add_crown => draft.add_crown()
   }
 }
 

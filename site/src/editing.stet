@@ -1,6 +1,7 @@
 // What each key and button does to the chart.
 import ./chart { Chart, Section }
 import ./round { Round }
+import ./shaping
 import ./stitch { Stitch }
 
 // The cursor is on a cell, or on the empty place after a round's last one. A stitch that's typed
@@ -141,4 +142,17 @@ pub fn Draft.set_section(edit self, section: Section) {
   }
 
   @chart = Chart { rounds: @chart.rounds, body_start, body_end }
+}
+
+// Fills a round with knit stitches, until it uses what the one below makes.
+pub fn Draft.fill_round(edit self, at: Int) {
+  if not (1 <= at < @chart.rounds.size) { return }
+  round = shaping.filled(@chart.rounds[at], @chart.rounds[at - 1].makes())
+  @move_to(at, 0)
+  @set_round(round, round.size())
+}
+
+pub fn Draft.add_crown(edit self) {
+  crown = shaping.crown(@chart.top().makes())
+  self = Draft(Chart { ..@chart, rounds: @chart.rounds + crown }, @cursor)
 }

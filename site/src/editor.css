@@ -15,11 +15,12 @@
 .stitch { justify-content: start; gap: 0.4rem; height: auto; padding: 0.3rem 0.35rem }
 .sample { border: 1px solid var(--rule) }
 .names { display: grid; justify-items: start; font-size: 0.74rem; line-height: 1.2; white-space: nowrap }
-.names kbd { min-width: 1.1rem; padding: 0; font-size: 0.72rem; line-height: 1.2; text-align: center }
+.names kbd { min-width: 1.1rem; padding: 0; font-size: 0.72rem; line-height: 1.2; text-align: center; background: var(--card) }
 
 .tools { display: flex; flex-wrap: wrap; justify-content: space-between; gap: 0.4rem 0.9rem }
 .group { display: flex; align-items: center; gap: 0.2rem }
 .title { margin-right: 0.2rem; color: var(--muted-foreground); font-size: 0.76rem; white-space: nowrap }
 .group:first-child .title { min-width: 3.7rem }
 
+.offer { display: flex; flex-wrap: wrap; align-items: center; gap: 0.6rem; margin: 0 }
 .hint { margin: 0; font-size: 0.82rem }

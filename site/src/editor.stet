@@ -4,6 +4,7 @@ import widgets/dialog
 import widgets/shortcuts
 import ./chart { Section }
 import ./commands { Action, editing_keys, stitch_keys }
+import ./findings { Findings, RoundNote }
 import ./glyph { Glyph }
 import ./grid { ChartGrid }
 import ./stitch { Stitch }
@@ -33,7 +34,11 @@ pub view Editor() {
       tabindex="0"
       aria-activedescendant="cursor"
       on.keydown={if @listener.press(event, @keys) is some(what) { perform(what) }}
-    />
+    >
+      view note(at) { <RoundNote at={at}/> }
+    </ChartGrid>
+    <Findings on.act={perform(value)}/>
+    <CrownOffer/>
     <Hint/>
   </div>
 }
@@ -100,6 +105,19 @@ view Tool(what: Action, label: Str, children: view()) {
   <button class="small" aria-label={label} data-tip={label} on.click={perform(what)}>
     children()
   </button>
+}
+
+view CrownOffer() {
+  if studio.is_sound
+      and not studio.chart.has_crown()
+      and studio.chart.top().makes().per_repeat > 1 {
+    <p class="offer">
+      "This hat has no crown yet, so its top would be gathered."
+      <button class="small" on.click={perform(:add_crown)}>
+        <Icon name={icons.sparkles}/>"Shape a crown"
+      </button>
+    </p>
+  }
 }
 
 view Hint() {

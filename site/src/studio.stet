@@ -1,6 +1,7 @@
 // The design that's open. Other files read it, and change it through the functions here.
 import extra/undo
 import widgets/toasts
+import ./check
 import ./commands { Action }
 import ./design { Design, is_within_limits, max_rounds, max_stitches }
 import ./editing { Cursor, Draft }
@@ -15,6 +16,10 @@ var history = undo.History<Snapshot>.new(max_steps: 200)
 
 pub live chart = @design.chart
 pub live draft = Draft(@chart, @cursor)
+pub live size = @design.sizes[1]
+pub live fit = @design.fit(@size)
+pub live flags = check.flags(@chart)
+pub live is_sound = @flags.is_empty() and @fit is not none
 pub live can_undo = @history.can_undo()
 pub live can_redo = @history.can_redo()
 

@@ -1,0 +1,77 @@
+import test_tabs { BrowserTab, css, open_tab }
+import ./helpers { cell, cursor_place, drawn_round, type_keys }
+
+with test_tabs
+
+fn note(tab: BrowserTab, round: Int) -> Text { tab.texts(css("[data-round='{round}']")).join("|") }
+
+test "a round that adds up shows its count and its words" {
+  tab = open_tab("/")
+  expect tab.is_visible("Every round adds up") and tab.count(css(".finding")) == 0
+  expect note(tab, 12) == "63 sts [k6, k2tog] 9 times"
+}
+
+test "a decrease without its increase is flagged, with the difference in every size" {
+  tab = open_tab("/")
+  tab.click(cell(3, 1))
+  type_keys(tab, "/")
+  expect note(tab, 3) == "9 too many 1 too many in each repeat"
+  expect tab.is_visible("1 round to mend")
+  expect tab.is_visible("Round 3 uses 9 per repeat, but round 2 makes 8 per repeat.")
+  expect tab.texts(css(".finding li")) == [
+    "24 weeks: 8 too many",
+    "28 weeks: 9 too many",
+    "32 weeks: 10 too many",
+    "36 weeks: 11 too many",
+    "Full term: 13 too many",
+  ]
+
+  type_keys(tab, "o")
+  expect tab.is_visible("Every round adds up")
+}
+
+test "a short round flags the one above it too, and can be filled" {
+  tab = open_tab("/")
+  tab.click(cell(6, 1))
+  for _ in 0..2 { tab.press("delete") }
+  expect note(tab, 6) == "18 too few 2 too few in each repeat"
+  expect note(tab, 7) == "18 too many 2 too many in each repeat"
+  expect tab.is_visible("2 rounds to mend")
+  tab.click("Go to round 7")
+  expect cursor_place(tab) == "Round 7, stitch 1"
+  tab.click("Fill round 6 with knits")
+  expect drawn_round(tab, 6) == "[kkkkkkkk]" and tab.is_visible("Every round adds up")
+}
+
+test "a round that fits the chosen size by luck is still flagged" {
+  tab = open_tab("/")
+  tab.click(cell(21, 1))
+  type_keys(tab, "k]kkkkkkkkk")
+  expect note(tab, 21) == "just fits 1 too few in each repeat and 9 too many outside the repeat"
+  expect tab.texts(css(".finding b"))
+    == ["1 too many", "just fits", "1 too few", "2 too few", "4 too few"]
+}
+
+test "shaping in the body is flagged where the body starts again" {
+  tab = open_tab("/")
+  tab.click(cell(12, 1))
+  tab.click("Body")
+  expect note(tab, 6) == "9 too many after round 12: 1 too many in each repeat"
+}
+
+test "a hat with no crown is offered one" {
+  tab = open_tab("/")
+  tab.click(cell(21, 1))
+  for _ in 0..10 { tab.click("Remove this round") }
+  tab.click("Shape a crown")
+  expect drawn_round(tab, 12) == "[kkkkkk/]" and drawn_round(tab, 21) == "[/]"
+  expect tab.is_visible("Every round adds up") and not tab.is_visible("Shape a crown")
+}
+
+test "an empty chart says what it needs" {
+  tab = open_tab("/")
+  for _ in 0..21 { tab.click("Remove this round") }
+  expect tab.is_visible("Nothing to cast on")
+  type_keys(tab, "k")
+  expect tab.is_visible("Every round adds up")
+}
