@@ -16,6 +16,7 @@
   --good: light-dark(#2c7048, #7fcf9f);
   --bad: light-dark(#a8430b, #ffae73);
   --bad-wash: light-dark(#fdeedd, #3a2819);
+  --backdrop: radial-gradient(circle at 50% 40%, light-dark(#e6f0ea, #34423d), light-dark(#c5dacf, #222c28));
   --repeat-wash: light-dark(#f9e1e2, #47252c);
 }
 

@@ -6,7 +6,7 @@ h1 { margin: 0; font-size: 1.6rem; white-space: nowrap }
 hgroup p { margin: 0; color: var(--muted-foreground) }
 .actions { display: flex; align-items: center; gap: 0.3rem }
 
-main { display: grid; grid-template-columns: minmax(0, 1fr) 22rem; align-items: start; gap: 1.25rem }
+main { display: grid; grid-template-columns: minmax(0, 1fr) 24rem; align-items: start; gap: 1.25rem }
 
 .sheet {
   padding: 0.5rem 1.1rem 1.1rem;

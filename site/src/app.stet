@@ -4,6 +4,8 @@ import widgets/toasts
 import widgets/tooltips
 import ./editor { Editor }
 import ./findings { Verdict }
+import ./hat { Lighting }
+import ./preview { Preview }
 import ./studio
 
 type Direction = undo | redo
@@ -30,7 +32,9 @@ view Page() {
     <Header/>
     <main>
       <div class="sheet"><Verdict/><Editor/></div>
+      <Preview/>
     </main>
+    <Lighting/>
     <toasts.ToastList/>
     <tooltips.Tooltips/>
   </div>

@@ -22,6 +22,11 @@ pub spec fn Chart.worked(self, repeats: Repeats) -> [[Stitch]] {
   rounds[..@body_start] + rounds[@body_start..@body_end].repeat(repeats.up) + rounds[@body_end..]
 }
 
+// The chart's rounds as they're knitted, with the body worked `up` times.
+pub fn Chart.in_order(self, up: Size) -> List<Round> {
+  @rounds[..@body_start] + @rounds[@body_start..@body_end].repeat(up) + @rounds[@body_end..]
+}
+
 pub fn Chart.has_body(self) -> Bool { @body_start < @body_end }
 
 pub fn Chart.has_crown(self) -> Bool { @body_end < @rounds.size }

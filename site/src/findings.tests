@@ -3,16 +3,23 @@ import ./helpers { cell, cursor_place, drawn_round, type_keys }
 
 with test_tabs
 
+// The smaller size has nine repeats.
+fn open_small_size() -> BrowserTab {
+  tab = open_tab("/")
+  tab.click("28 weeks")
+  tab
+}
+
 fn note(tab: BrowserTab, round: Int) -> Text { tab.texts(css("[data-round='{round}']")).join("|") }
 
 test "a round that adds up shows its count and its words" {
-  tab = open_tab("/")
+  tab = open_small_size()
   expect tab.is_visible("Every round adds up") and tab.count(css(".finding")) == 0
   expect note(tab, 12) == "63 sts [k6, k2tog] 9 times"
 }
 
 test "a decrease without its increase is flagged, with the difference in every size" {
-  tab = open_tab("/")
+  tab = open_small_size()
   tab.click(cell(3, 1))
   type_keys(tab, "/")
   expect note(tab, 3) == "9 too many 1 too many in each repeat"
@@ -31,7 +38,7 @@ test "a decrease without its increase is flagged, with the difference in every s
 }
 
 test "a short round flags the one above it too, and can be filled" {
-  tab = open_tab("/")
+  tab = open_small_size()
   tab.click(cell(6, 1))
   for _ in 0..2 { tab.press("delete") }
   expect note(tab, 6) == "18 too few 2 too few in each repeat"
@@ -44,7 +51,7 @@ test "a short round flags the one above it too, and can be filled" {
 }
 
 test "a round that fits the chosen size by luck is still flagged" {
-  tab = open_tab("/")
+  tab = open_small_size()
   tab.click(cell(21, 1))
   type_keys(tab, "k]kkkkkkkkk")
   expect note(tab, 21) == "just fits 1 too few in each repeat and 9 too many outside the repeat"
@@ -53,14 +60,14 @@ test "a round that fits the chosen size by luck is still flagged" {
 }
 
 test "shaping in the body is flagged where the body starts again" {
-  tab = open_tab("/")
+  tab = open_small_size()
   tab.click(cell(12, 1))
   tab.click("Body")
   expect note(tab, 6) == "9 too many after round 12: 1 too many in each repeat"
 }
 
 test "a hat with no crown is offered one" {
-  tab = open_tab("/")
+  tab = open_small_size()
   tab.click(cell(21, 1))
   for _ in 0..10 { tab.click("Remove this round") }
   tab.click("Shape a crown")
@@ -69,7 +76,7 @@ test "a hat with no crown is offered one" {
 }
 
 test "an empty chart says what it needs" {
-  tab = open_tab("/")
+  tab = open_small_size()
   for _ in 0..21 { tab.click("Remove this round") }
   expect tab.is_visible("Nothing to cast on")
   type_keys(tab, "k")

@@ -12,16 +12,20 @@ data Snapshot { design: Design, cursor: Cursor }
 
 pub var design = examples.hearts()
 var cursor = Cursor { round: examples.hearts().chart.body_start }
+var chosen_size: Size = 2
 var history = undo.History<Snapshot>.new(max_steps: 200)
 
 pub live chart = @design.chart
 pub live draft = Draft(@chart, @cursor)
-pub live size = @design.sizes[1]
+pub live size_index = min(@chosen_size, @design.sizes.size - 1)
+pub live size = @design.sizes[@size_index]
 pub live fit = @design.fit(@size)
 pub live flags = check.flags(@chart)
 pub live is_sound = @flags.is_empty() and @fit is not none
 pub live can_undo = @history.can_undo()
 pub live can_redo = @history.can_redo()
+
+pub fn choose_size(index: Size) { @chosen_size = index }
 
 // Makes a change as one step for Undo.
 pub fn change(changed: Design) {

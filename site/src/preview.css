@@ -1,0 +1,39 @@
+aside { position: sticky; top: 1rem; display: grid; gap: 0.8rem }
+
+.stage {
+  display: grid;
+  grid-template: minmax(0, 1fr) / minmax(0, 1fr);
+  place-items: center;
+  height: 25rem;
+  padding: 1.2rem;
+  border-radius: 16px;
+  background: var(--backdrop);
+  text-align: center;
+}
+
+.stage :global(svg) { height: 100%; transition: opacity 0.2s }
+.unsound :global(svg) { opacity: 0.55 }
+
+.sizes { display: grid; grid-template-columns: repeat(auto-fit, minmax(4rem, 1fr)); gap: 0.25rem }
+.sizes button { display: block; overflow: hidden; padding-inline: 0.2rem; font-size: 0.8rem; text-overflow: ellipsis; white-space: nowrap }
+.sizes button[aria-pressed="true"] { background: var(--primary); color: var(--primary-foreground) }
+
+.figures { display: flex; justify-content: space-between; gap: 0.6rem; margin: 0; padding: 0.1rem 0.3rem 0.8rem; border-bottom: 1px solid var(--border) }
+.figures div { display: grid; align-content: start; gap: 0 }
+.figures dt, .figures dd { margin: 0; color: var(--muted-foreground); font-size: 0.78rem }
+.figures dt + dd { color: var(--foreground); font: 600 1.45rem/1.25 var(--font-heading); font-variant-numeric: lining-nums }
+
+.yarns { display: flex; align-items: center; justify-content: space-between; padding-inline: 0.3rem }
+.yarns span { width: 3.4rem; color: var(--muted-foreground); font-size: 0.78rem }
+
+.yarns button {
+  width: 1.5rem;
+  height: 1.5rem;
+  min-height: 0;
+  padding: 0;
+  border: 1px solid #0003;
+  border-radius: 50%;
+  background: repeating-linear-gradient(125deg, #0000 0 3px, #00000017 3px 4px), var(--yarn);
+}
+
+.yarns button[aria-pressed="true"] { box-shadow: 0 0 0 2px var(--background), 0 0 0 3.5px var(--foreground) }

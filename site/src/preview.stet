@@ -1,0 +1,67 @@
+// The panel beside the work: the hat in the chosen size, its measurements and its yarns.
+import ./design { Design, Yarn }
+import ./hat { Hat }
+import ./sizing { Fit }
+import ./studio
+
+pub view Preview() {
+  <aside aria-label="Your hat">
+    <div class="stage" class.unsound={not studio.is_sound}>
+      if studio.fit is some(fit) {
+        <Hat design={studio.design} fit={fit} aria-label="The hat in size {studio.size.name}"/>
+      } else {
+        <p class="muted">"Type a few stitches, and your hat will appear here."</p>
+      }
+    </div>
+    <div class="sizes" role="group" aria-label="Size">
+      for index, size in studio.design.sizes key index {
+        <button aria-pressed={index == studio.size_index} on.click={studio.choose_size(index)}>
+          {size.name}
+        </button>
+      }
+    </div>
+    if studio.fit is some(fit) { <Figures fit={fit}/> }
+    <Yarns
+      title="Main"
+      chosen={studio.design.main}
+      on.choose={studio.change(Design { ..studio.design, main: value })}
+    />
+    <Yarns
+      title="Contrast"
+      chosen={studio.design.contrast}
+      on.choose={studio.change(Design { ..studio.design, contrast: value })}
+    />
+  </aside>
+}
+
+view Figures(fit: Fit) {
+  <dl class="figures">
+    <div>
+      <dt>"Around"</dt>
+      <dd>"{fit.circumference} in"</dd>
+      <dd>{fit.repeats.around.with_noun("repeat", "repeats")}</dd>
+    </div>
+    <div>
+      <dt>"Height"</dt><dd>"{fit.height} in"</dd><dd>{fit.rounds.with_noun("round", "rounds")}</dd>
+    </div>
+    <div>
+      <dt>"Cast on"</dt><dd>"{fit.stitches}"</dd><dd>"for a head of {studio.size.head} in"</dd>
+    </div>
+  </dl>
+}
+
+view Yarns(title: Str, chosen: Yarn, on.choose: Yarn) {
+  <div class="yarns" role="group" aria-label="{title} color">
+    <span>{title}</span>
+    for yarn in Yarn.all {
+      <button
+        class="plain"
+        style.--yarn={yarn.color}
+        aria-label="{title} color: {yarn.label}"
+        aria-pressed={yarn == chosen}
+        data-tip={yarn.label}
+        on.click={on.choose(yarn)}
+      ></button>
+    }
+  </div>
+}
