@@ -9,8 +9,13 @@ hgroup p { margin: 0; color: var(--muted-foreground) }
 main { display: grid; grid-template-columns: minmax(0, 1fr) 24rem; align-items: start; gap: 1.25rem }
 
 .sheet {
+  --background: var(--card);
   padding: 0.5rem 1.1rem 1.1rem;
   border: 1px solid var(--border);
   border-radius: 16px;
   background: var(--card);
 }
+
+.steps { display: flex; flex-wrap: wrap; align-items: center; justify-content: space-between; gap: 0.3rem 1rem; border-bottom: 1px solid var(--border) }
+.steps :global([role="tablist"]) { border: 0; box-shadow: none }
+.sheet :global([role="tabpanel"]) { margin: 0; padding: 0 }

@@ -1,11 +1,13 @@
 import icons { Icon }
 import widgets/shortcuts { Command }
+import widgets/tabs
 import widgets/toasts
 import widgets/tooltips
 import ./editor { Editor }
 import ./findings { Verdict }
 import ./hat { Lighting }
 import ./preview { Preview }
+import ./sizes { Sizes }
 import ./studio
 
 type Direction = undo | redo
@@ -31,12 +33,42 @@ view Page() {
   >
     <Header/>
     <main>
-      <div class="sheet"><Verdict/><Editor/></div>
+      <Work/>
       <Preview/>
     </main>
     <Lighting/>
     <toasts.ToastList/>
     <tooltips.Tooltips/>
+  </div>
+}
+
+table Step | label: Str {
+  chart    | "Chart"
+  sizes    | "Sizes"
+}
+
+view Work() {
+  var step = Step.chart
+
+  <div class="sheet">
+    <div class="steps">
+      <tabs.Tabs
+        id="steps"
+        aria-label="Steps"
+        items={Step.all}
+        selected={@step}
+        on.select={@step = value}
+      >
+        view label(item) { {item.label} }
+      </tabs.Tabs>
+      <Verdict/>
+    </div>
+    <tabs.Panel id="steps">
+      match @step {
+        :chart => <Editor/>
+        :sizes => <Sizes/>
+      }
+    </tabs.Panel>
   </div>
 }
 

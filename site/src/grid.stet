@@ -54,7 +54,7 @@ view Cells(chart: Chart, at: Size, widths: Widths, cursor: Cursor?, on.pick: Siz
   ends_in_repeat = round.after.is_empty() and cursor?.is_past_repeat != true
 
   // A click that misses the cells goes to the end of the round.
-  <div class="cells" on.click={on.pick(round.size())}>
+  <div class="cells" role="presentation" on.click={on.pick(round.size())}>
     <div class="part edge" style.width="{widths.before}em">
       for cell, stitch in round.before key cell {
         <Cell round={at} cell={cell} stitch={stitch} cursor={cursor} on.pick={on.pick(cell)}/>

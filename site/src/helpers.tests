@@ -29,3 +29,8 @@ pub fn drawn_round(tab: BrowserTab, round: Int) -> Text {
 }
 
 pub fn cursor_place(tab: BrowserTab) -> Text { tab.attribute(css("#cursor"), "aria-label") else "" }
+
+pub fn enter(tab: BrowserTab, field: Str, text: Str) {
+  tab.type(field, text)
+  tab.press("enter")
+}

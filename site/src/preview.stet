@@ -48,6 +48,14 @@ view Figures(fit: Fit) {
       <dt>"Cast on"</dt><dd>"{fit.stitches}"</dd><dd>"for a head of {studio.size.head} in"</dd>
     </div>
   </dl>
+
+  snugness = sizing.snugness(fit.circumference, studio.size.head)
+
+  if snugness != :good {
+    <p class="alert warning">
+      "The nearest whole repeat is too {snugness.name} for this head. A narrower repeat would fit better."
+    </p>
+  }
 }
 
 view Yarns(title: Str, chosen: Yarn, on.choose: Yarn) {

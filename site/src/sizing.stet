@@ -4,8 +4,8 @@ import ./count { Count }
 import ./round { counts_are_exact, loops_used }
 
 pub type Inches = Decimal(2)
-pub type Length = Inches where 1 <= it <= 30, "Use a length from 1 to 30 inches."
-pub type PerInch = Inches where 2 <= it <= 20, "Use a number from 2 to 20."
+pub type Length = Inches where 1 <= it <= 30
+pub type PerInch = Inches where 2 <= it <= 20
 
 // How much smaller than the head a hat should be, in percent, so that it stays on.
 pub type Ease = Int where 0 <= it <= 15, "Use a whole number from 0 to 15."

@@ -34,6 +34,15 @@ pub fn change(changed: Design) {
   @design = changed
 }
 
+// The chosen size stays chosen, unless it's the one that goes.
+pub fn remove_size(index: Size) {
+  if @design.sizes.size == 1 { return }
+  var sizes = @design.sizes
+  _ = sizes.remove(index)
+  if index < @size_index { @chosen_size = @size_index - 1 }
+  change(Design { ..@design, sizes })
+}
+
 pub fn perform(action: Action) {
   var edited = copy @draft
   commands.perform(edit edited, action)

@@ -1,0 +1,16 @@
+.sizing { display: grid; grid-template-columns: minmax(0, 1fr); gap: 1.1rem; padding-top: 1rem }
+
+.lineup { display: flex; justify-content: center; gap: 0.3rem; padding: 1rem 1rem 0.6rem; border-radius: 12px; background: var(--backdrop) }
+figure { flex: 1; min-width: 0; max-width: 11rem; margin: 0 }
+figure :global(svg) { max-height: 13rem }
+figcaption { overflow: hidden; color: var(--foreground); font-size: 0.8rem; text-align: center; text-overflow: ellipsis }
+
+.gauge { display: grid; grid-template-columns: repeat(auto-fit, minmax(12rem, 1fr)); align-items: start; gap: 0.8rem 1rem }
+
+.sizing :global(td) input { width: 4.3rem; min-width: 0 }
+.sizing :global(td) input.name { width: 6.4rem }
+.sizing :global(:is(td, th)) { padding-inline: 0.45rem }
+.outcome { font-variant-numeric: tabular-nums; line-height: 1.3 }
+.outcome small { display: block; color: var(--muted-foreground) }
+
+.foot { display: flex; flex-wrap: wrap; align-items: center; gap: 0.5rem 1rem }

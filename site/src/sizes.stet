@@ -1,0 +1,213 @@
+// The gauge and the head sizes, with the hat that each one gets.
+import fields
+import icons { Icon }
+import extra/data_table { column }
+import widgets/toasts
+import ./design { Design, max_sizes }
+import ./hat { Hat }
+import ./sizing { Fit, Gauge, HeadSize, Inches, Length, PerInch, Snugness }
+import ./studio
+
+pub view Sizes() {
+  <div class="sizing">
+    <Lineup/>
+    <GaugeFields/>
+    <SizeTable/>
+    <div class="foot">
+      <button
+        class="small"
+        disabled={studio.design.sizes.size >= max_sizes}
+        on.click={change_sizes(sizes => sizes.push(HeadSize { ..studio.size, name: "New size" }))}
+      >
+        <Icon name={icons.plus}/>
+        "Add a size"
+      </button>
+      <small class="muted">
+        "These heads are only typical, so ask your hospital which sizes it needs."
+      </small>
+    </div>
+  </div>
+}
+
+view Lineup() {
+  if studio.fit is none {
+    <p class="alert warning">
+      "Round 1 of the chart has nothing to cast on, so there are no hats to measure."
+    </p>
+    return
+  }
+
+  <div class="lineup">
+    for index, size in studio.design.sizes key index {
+      fit = studio.design.fit(size) else continue
+      <figure>
+        <Hat design={studio.design} fit={fit} aria-label="The hat in size {size.name}"/>
+        <figcaption>{size.name}</figcaption>
+      </figure>
+    }
+  </div>
+}
+
+view GaugeFields() {
+  live gauge = studio.design.gauge
+
+  fn set_gauge(stitches: Inches, rounds: Inches) {
+    if PerInch.of(stitches) is some(across) and PerInch.of(rounds) is some(up) {
+      studio.change(Design { ..studio.design, gauge: Gauge { stitches: across, rounds: up } })
+    } else {
+      toasts.show("A gauge is from 2 to 20 per inch. If you counted over 4 inches, divide by 4.")
+    }
+  }
+
+  <div class="gauge">
+    <label>
+      "Stitches per inch"
+      <Number
+        label="Stitches per inch"
+        number={@gauge.stitches}
+        on.enter={set_gauge(value, @gauge.rounds)}
+      />
+      <small>"Across a swatch knitted in the round"</small>
+    </label>
+    <label>
+      "Rounds per inch"
+      <Number
+        label="Rounds per inch"
+        number={@gauge.rounds}
+        on.enter={set_gauge(@gauge.stitches, value)}
+      />
+      <small>"Up the same swatch"</small>
+    </label>
+    <label>
+      "Stretch to fit, in percent"
+      <input
+        aria-label="Stretch to fit, in percent"
+        inputmode="numeric"
+        value={studio.design.ease}
+        on.change={studio.change(Design { ..studio.design, ease: value })}
+      />
+      <small>"How much smaller than the head to aim"</small>
+    </label>
+  </div>
+}
+
+view Number(label: Str, number: Inches, on.enter: Inches) {
+  <input aria-label={label} inputmode="decimal" value={number} on.change={on.enter(value)}/>
+}
+
+data SizeRow { index: Size }
+SizeRow is fields.Fields
+
+const columns: List<data_table.Column> = [
+  column("name", "Size", has_data: false),
+  column("head", "Head (in)", has_data: false),
+  column("wanted", "Height (in)", has_data: false),
+  column("repeats", "Repeats", has_data: false),
+  column("circumference", "Hat around", has_data: false),
+  column("body", "Body worked", has_data: false),
+  column("height", "Hat height", has_data: false),
+  column("fit", "Fit", has_data: false),
+  data_table.actions_column("Remove", width: 48),
+]
+
+view SizeTable() {
+  live rows = List.filled_by(studio.design.sizes.size, index => SizeRow { index })
+  live table = data_table.table(@rows, row => "{row.index}", columns)
+
+  <data_table.Table table={@table} label="Sizes" class="in-pane">
+    view cell(row, field) { <SizeCell index={row.index} field={field}/> }
+  </data_table.Table>
+}
+
+fn change_sizes(make_change: fn(edit List<HeadSize>)) {
+  var sizes = studio.design.sizes
+  make_change(edit sizes)
+  studio.change(Design { ..studio.design, sizes })
+}
+
+view SizeCell(index: Size, field: Str) {
+  fn rename(name: Str) {
+    if not name.is_blank() { change_sizes(sizes => sizes[index].name = name.trim()) }
+  }
+
+  fn measure(head: Inches, height: Inches) {
+    if Length.of(head) is some(around) and Length.of(height) is some(up) {
+      change_sizes(sizes => sizes[index] = HeadSize { ..sizes[index], head: around, height: up })
+    } else {
+      toasts.show("A head or a height is from 1 to 30 inches.")
+    }
+  }
+
+  size = studio.design.sizes.get(index) else return
+
+  match field {
+    "name" => <input
+      class="name"
+      aria-label="Name of size {index + 1}"
+      maxlength="30"
+      value={size.name}
+      on.change={rename(value)}
+    />
+    "head" => <Number
+      label="Head for {size.name}"
+      number={size.head}
+      on.enter={measure(value, size.height)}
+    />
+    "wanted" => <Number
+      label="Height for {size.name}"
+      number={size.height}
+      on.enter={measure(size.head, value)}
+    />
+    "actions" => {
+      <button
+        class="ghost icon small"
+        aria-label="Remove {size.name}"
+        disabled={studio.design.sizes.size == 1}
+        on.click={studio.remove_size(index)}
+      >
+        <Icon name={icons.x}/>
+      </button>
+    }
+    else => if studio.design.fit(size) is some(fit) {
+      <Outcome fit={fit} size={size} field={field}/>
+    }
+  }
+}
+
+view Outcome(fit: Fit, size: HeadSize, field: Str) {
+  <div class="outcome" data-field={field}>
+    match field {
+      "repeats" => { "{fit.repeats.around} " <small>"{fit.stitches} sts"</small> }
+      "circumference" => <Measurement inches={fit.circumference}/>
+      "body" => {
+        if studio.chart.has_body() { "{fit.repeats.up}× " } else { "No body " }
+        <small>"{fit.rounds} rounds in all"</small>
+      }
+      "height" => <Measurement inches={fit.height}/>
+      else => <SnugnessBadge snugness={sizing.snugness(fit.circumference, size.head)}/>
+    }
+  </div>
+}
+
+view Measurement(inches: Inches) {
+  <b>"{inches} in "</b>
+  <small>"{(F64(inches) * 2.54).to_fixed(1)} cm"</small>
+}
+
+view SnugnessBadge(snugness: Snugness) {
+  match snugness {
+    :good => <span class="badge success">"Good"</span>
+    :tight => <span
+      class="badge danger"
+      data-tip="Over 20% smaller than the head. Try a narrower repeat, or less stretch."
+    >
+      "Too tight"
+    </span>
+    :loose => <span
+      class="badge warning"
+      data-tip="Over 5% larger than the head. Try a narrower repeat, or more stretch."
+    >
+      "Too loose"
+    </span>
+  }
+}

@@ -1,0 +1,79 @@
+import test_tabs { BrowserTab, css, open_tab }
+import ./helpers { cell, enter, type_keys }
+
+with test_tabs
+
+fn open_sizes() -> BrowserTab {
+  tab = open_tab("/")
+  tab.click("Sizes")
+  tab
+}
+
+fn outcomes(tab: BrowserTab, field: Str) -> List<Text> { tab.texts(css("[data-field='{field}']")) }
+
+test "every size shows its whole repeats and what they measure" {
+  tab = open_sizes()
+  expect outcomes(tab, "repeats")
+    == ["8 64 sts", "9 72 sts", "10 80 sts", "11 88 sts", "13 104 sts"]
+  expect outcomes(tab, "circumference") == [
+    "8.00 in 20.3 cm", "9.00 in 22.9 cm", "10.00 in 25.4 cm", "11.00 in 27.9 cm",
+    "13.00 in 33.0 cm",
+  ]
+  expect outcomes(tab, "body")[..2] == ["4× 39 rounds in all", "5× 45 rounds in all"]
+  expect outcomes(tab, "height")[..2] == ["3.55 in 9.0 cm", "4.09 in 10.4 cm"]
+  expect outcomes(tab, "fit") == List<Text>.filled(5, "Good")
+    and tab.count(css(".lineup .hat")) == 5
+}
+
+test "the gauge and the stretch resize every hat" {
+  tab = open_sizes()
+  enter(tab, "Stitches per inch", "5.5")
+  enter(tab, "Rounds per inch", "7")
+  expect outcomes(tab, "repeats")[0] == "5 40 sts"
+  expect outcomes(tab, "circumference")[0] == "7.27 in 18.5 cm"
+  expect outcomes(tab, "body")[0] == "2× 27 rounds in all"
+  enter(tab, "Stretch to fit, in percent", "0")
+  expect outcomes(tab, "repeats")[0] == "6 48 sts"
+}
+
+test "a gauge that makes no sense is turned down" {
+  tab = open_sizes()
+  for text in ["0", "-8", "80", "eight", ""] {
+    enter(tab, "Stitches per inch", text)
+    expect outcomes(tab, "repeats")[0] == "8 64 sts" and tab.is_disabled("Undo")
+  }
+
+  expect tab.has_text(css(".toasts"), "If you counted over 4 inches, divide by 4.")
+  enter(tab, "Head for 24 weeks", "31")
+  expect tab.has_text(css(".toasts"), "from 1 to 30 inches")
+    and tab.value("Head for 24 weeks") == "8.50"
+}
+
+test "a size is added, named, measured and chosen" {
+  tab = open_sizes()
+  tab.click("Add a size")
+  enter(tab, "Name of size 6", "Doll")
+  enter(tab, "Head for Doll", "6.5")
+  enter(tab, "Height for Doll", "2")
+  enter(tab, "Name of size 6", " ")
+  tab.click("Doll")
+  expect tab.texts(css(".figures dd"))[..4] == ["6.00 in", "6 repeats", "1.91 in", "21 rounds"]
+}
+
+test "removing sizes keeps the chosen one, and always leaves one" {
+  tab = open_sizes()
+  tab.click("Remove 24 weeks")
+  expect tab.attribute("32 weeks", "aria-pressed") == "true"
+  expect tab.value("Name of size 1") == "28 weeks"
+  for name in ["32 weeks", "Full term", "36 weeks"] { tab.click("Remove {name}") }
+  expect tab.is_disabled("Remove 28 weeks") and outcomes(tab, "repeats") == ["9 72 sts"]
+}
+
+test "a repeat that's too wide for a head is pointed out" {
+  tab = open_tab("/")
+  tab.click(cell(1, 1))
+  type_keys(tab, "k".repeat(36))
+  tab.click("Sizes")
+  expect outcomes(tab, "fit") == ["Too loose", "Good", "Too tight", "Too loose", "Good"]
+  expect tab.has_text(css("aside"), "too tight for this head")
+}
