@@ -21,3 +21,9 @@
 }
 
 html, body { background: light-dark(#faf4ec, #191514) }
+
+h1, h2, h3 { font-family: var(--font-heading); font-variant-numeric: lining-nums }
+
+@media print {
+  html, body { background: none }
+}

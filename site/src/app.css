@@ -19,3 +19,12 @@ main { display: grid; grid-template-columns: minmax(0, 1fr) 24rem; align-items: 
 .steps { display: flex; flex-wrap: wrap; align-items: center; justify-content: space-between; gap: 0.3rem 1rem; border-bottom: 1px solid var(--border) }
 .steps :global([role="tablist"]) { border: 0; box-shadow: none }
 .sheet :global([role="tabpanel"]) { margin: 0; padding: 0 }
+
+.empty { margin-top: 1rem }
+
+/* A printout is just the open step, which is usually the pattern. */
+@media print {
+  header, .steps, main > :global(aside) { display: none }
+  .app, .sheet { padding: 0; border: 0 }
+  main { display: block }
+}

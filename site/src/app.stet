@@ -6,6 +6,9 @@ import widgets/tooltips
 import ./editor { Editor }
 import ./findings { Verdict }
 import ./hat { Lighting }
+import ./instructions
+import ./leaflet { Leaflet }
+import ./pattern
 import ./preview { Preview }
 import ./sizes { Sizes }
 import ./studio
@@ -45,6 +48,7 @@ view Page() {
 table Step | label: Str {
   chart    | "Chart"
   sizes    | "Sizes"
+  pattern  | "Pattern"
 }
 
 view Work() {
@@ -67,8 +71,24 @@ view Work() {
       match @step {
         :chart => <Editor/>
         :sizes => <Sizes/>
+        :pattern => {
+          if studio.fit is some(fit) and pattern.write(studio.chart, fit.repeats) is some(written) {
+            <Leaflet fit={fit} passages={instructions.passages(written, studio.style)}/>
+          } else {
+            <NotYet on.back={@step = :chart}/>
+          }
+        }
       }
     </tabs.Panel>
+  </div>
+}
+
+view NotYet(on.back) {
+  <div class="empty">
+    <Icon name={icons.triangle_alert}/>
+    <h2>"This hat can't be knitted yet"</h2>
+    <p>"Its instructions will appear as soon as every round adds up."</p>
+    <button on.click={on.back()}>"Back to the chart"</button>
   </div>
 }
 

@@ -18,7 +18,13 @@ pub view ChartGrid(
     after: chart.rounds.map(round => round.after.size).max() else 0,
   }
 
-  <div class="chart" role="grid" aria-label="Chart" ...>
+  <div
+    class="chart"
+    role="grid"
+    aria-label="Chart"
+    style.--columns={@widths.before + @widths.repeat + @widths.after}
+    ...
+  >
     for section in Section.all.reversed() {
       (first, end) = chart.span_of(section)
       if first == end { continue }

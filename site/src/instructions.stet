@@ -1,11 +1,36 @@
 // Puts a pattern into sentences. Its rounds have the numbers that they have in the chart.
 import ./chart { Section }
+import ./design { Design }
 import ./pattern { Pattern, Step }
+import ./sizing { Fit, HeadSize, Inches }
 import ./wording { Style }
 
 // `rounds` is a label such as "Rounds 1–6", and is empty for a sentence that stands alone.
 pub data Line { rounds: Text = "", words: Text }
 pub data Passage { title: Text, lines: List<Line> }
+
+// What a knitter needs to know before she starts.
+pub fn summary(design: Design, size: HeadSize, fit: Fit) -> List<Text> {
+  (stitches_per_inch, rounds_per_inch) = (short(design.gauge.stitches), short(design.gauge.rounds))
+  var facts: List<Text> = [
+    "Size: {size.name}, for a head of {short(size.head)} in.",
+    "Finished hat: {short(fit.circumference)} in around, and {short(fit.height)} in high.",
+    "Gauge: {stitches_per_inch} stitches and {rounds_per_inch} rounds per inch.",
+  ]
+
+  snugness = sizing.snugness(fit.circumference, size.head)
+  if snugness != :good {
+    facts.push("Take care: this hat comes out too {snugness.name} for that head.")
+  }
+
+  facts
+}
+
+// Writes 8.50 as 8.5, and 10.00 as 10.
+fn short(number: Inches) -> Text {
+  text = "{number}"
+  text.strip_suffix(".00") else text.strip_suffix("0") else text
+}
 
 pub fn passages(pattern: Pattern, style: Style) -> List<Passage> {
   body_start = 1 + round_count(pattern.brim)

@@ -15,6 +15,17 @@ pub table Stitch | symbol: Str | uses: Size | makes: Size | abbreviation: Str | 
   cdd            | "a"         | 3          | 1           | "cdd"             | "center double decrease"
 }
 
+// How to work the stitch, for the chart's key.
+pub fn Stitch.method(self) -> Str {
+  match self {
+    :make_one => "make one: lift the bar between two stitches, and knit into its back"
+    :kfb => "knit into the front and the back of one stitch"
+    :ssk => "slip two knitwise, one at a time, and knit them together through the back"
+    :cdd => "center double decrease: slip two together knitwise, knit one, pass both over"
+    else => @words
+  }
+}
+
 pub fn Stitch.from_symbol(symbol: Str) -> Stitch? {
   Stitch.all.first_where(stitch => stitch.symbol == symbol)
 }

@@ -6,6 +6,7 @@ import ./commands { Action }
 import ./design { Design, is_within_limits, max_rounds, max_stitches }
 import ./editing { Cursor, Draft }
 import ./examples
+import ./wording { Style }
 
 // Undo brings the cursor back too, so that typing can go on from there.
 data Snapshot { design: Design, cursor: Cursor }
@@ -13,6 +14,7 @@ data Snapshot { design: Design, cursor: Cursor }
 pub var design = examples.hearts()
 var cursor = Cursor { round: examples.hearts().chart.body_start }
 var chosen_size: Size = 2
+pub var style = Style.abbreviated
 var history = undo.History<Snapshot>.new(max_steps: 200)
 
 pub live chart = @design.chart
@@ -26,6 +28,8 @@ pub live can_undo = @history.can_undo()
 pub live can_redo = @history.can_redo()
 
 pub fn choose_size(index: Size) { @chosen_size = index }
+
+pub fn choose_style(chosen: Style) { @style = chosen }
 
 // Makes a change as one step for Undo.
 pub fn change(changed: Design) {

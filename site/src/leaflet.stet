@@ -1,0 +1,82 @@
+// The written pattern for the chosen size, to read, copy or print.
+import icons { Icon }
+import widgets/toasts
+import ./glyph { Glyph }
+import ./grid { ChartGrid }
+import ./instructions { Passage }
+import ./sizing { Fit }
+import ./stitch { Stitch }
+import ./studio
+import ./wording { Style }
+
+pub view Leaflet(fit: Fit, passages: List<Passage>) {
+  live summary = instructions.summary(studio.design, studio.size, fit)
+
+  fn copy_text() {
+    text = "{studio.design.name}\n{@summary.join("\n")}\n\n{instructions.plain_text(passages)}\n"
+    is_copied = await Clipboard.write(text)
+    toasts.show(if is_copied { "Copied the pattern." } else { "This browser wouldn't copy it." })
+  }
+
+  <div class="bar">
+    <StyleSwitch/>
+    <button class="small" on.click={await copy_text()}>
+      <Icon name={icons.clipboard}/>"Copy text"
+    </button>
+    <button class="small primary" on.click={Window.print()}>
+      <Icon name={icons.printer}/>"Print"
+    </button>
+  </div>
+  <article class="leaflet">
+    <div class="written">
+      <h2>{studio.design.name}</h2>
+      <ul class="summary">
+        for at, line in @summary key at { <li>{line}</li> }
+      </ul>
+      for passage in passages key passage.title { <Paragraphs passage={passage}/> }
+    </div>
+    <div class="charted">
+      <ChartGrid chart={studio.chart} class="printed"/>
+      <Key/>
+    </div>
+  </article>
+}
+
+pub view StyleSwitch() {
+  <div class="segmented" role="group" aria-label="Wording">
+    for style in Style.all {
+      <button
+        class="small"
+        aria-pressed={style == studio.style}
+        on.click={studio.choose_style(style)}
+      >
+        {style.label}
+      </button>
+    }
+  </div>
+}
+
+view Paragraphs(passage: Passage) {
+  <h3>{passage.title}</h3>
+  for at, line in passage.lines key at {
+    <p class="line">
+      if not line.rounds.is_empty() { <b>"{line.rounds}: "</b> }
+      {line.words}
+    </p>
+  }
+}
+
+view Key() {
+  live used =
+    Stitch.all.filter(stitch => studio.chart.rounds.any(round => round.cells().has(stitch)))
+
+  <ul class="key" aria-label="Key">
+    for stitch in @used {
+      <li>
+        <span class="sample"><Glyph stitch={stitch}/></span>
+        <span><b>"{stitch.abbreviation} "</b>{stitch.method()}</span>
+      </li>
+    }
+    <li><span class="sample repeat"></span>"Repeats around the hat"</li>
+  </ul>
+}

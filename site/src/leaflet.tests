@@ -1,0 +1,63 @@
+import test_tabs { css, open_tab }
+import ./helpers { cell, drawn_round, type_keys }
+import ./knitter
+import ./round { Round }
+
+with test_tabs
+
+test "the pattern is written for the chosen size" {
+  tab = open_tab("/")
+  tab.click("Pattern")
+  tab.click("28 weeks")
+  expect tab.texts(css(".summary li")) == [
+    "Size: 28 weeks, for a head of 10 in.",
+    "Finished hat: 9 in around, and 4.09 in high.",
+    "Gauge: 8 stitches and 11 rounds per inch.",
+  ]
+
+  lines = tab.texts(css(".line"))
+  expect lines[0].starts_with("Cast on 72 stitches")
+  expect lines[1..4]
+    == ["Rounds 1–5: [k1, p1] 36 times.", "Round 6: k72.", "Round 7: [k3, k1 CC, k4] 9 times."]
+  expect lines[8..10]
+    == ["Work rounds 6–11 a total of 5 times.", "Round 12: [k6, k2tog] 9 times. (63 stitches)"]
+  expect tab.texts(css(".key b")) == ["k", "p", "k CC", "k2tog"]
+}
+
+test "the words on the page expand to the chart on the page" (style: Style) {
+  tab = open_tab("/")
+  tab.click(cell(6, 1))
+  type_keys(tab, "o/o\\tttp")
+  tab.click("Pattern")
+  tab.click(style.label)
+  charted = List.filled_by(21, at => {
+    round = Round.from_symbols(drawn_round(tab, at + 1)) else panic("unreadable")
+    round.repeat.repeat(10)
+  })
+
+  expect knitter.follow_pattern(tab.texts(css(".line")).join("\n"))
+    == charted[..5] + charted[5..11].repeat(6) + charted[11..]
+}
+
+test "the pattern is copied as it's worded" {
+  tab = open_tab("/")
+  tab.click("Pattern")
+  tab.click("Spelled out")
+  tab.click("Copy text")
+  expect tab.is_visible("Copied the pattern.")
+  copied = tab.copied() else ""
+  expect copied.starts_with("Little Hearts\nSize: 32 weeks, for a head of 11.5 in.\n")
+  expect copied.contains("\nRound 12: [knit 6, knit two together] 10 times. (70 stitches)\n")
+}
+
+test "a flagged chart gets no instructions until it's mended" {
+  tab = open_tab("/")
+  tab.click(cell(3, 1))
+  type_keys(tab, "/")
+  tab.click("Pattern")
+  expect tab.is_visible("This hat can't be knitted yet") and tab.count(css(".line")) == 0
+  tab.click("Back to the chart")
+  tab.click("Undo")
+  tab.click("Pattern")
+  expect tab.count(css(".line")) == 20
+}
