@@ -1,10 +1,12 @@
 import icons { Icon }
+import widgets/dialog
 import widgets/shortcuts { Command }
 import widgets/tabs
 import widgets/toasts
 import widgets/tooltips
 import ./editor { Editor }
 import ./findings { Verdict }
+import ./gallery { Gallery }
 import ./hat { Lighting }
 import ./instructions
 import ./leaflet { Leaflet }
@@ -26,7 +28,6 @@ view Page() {
 
   <div
     class="app"
-    style.--main-yarn={studio.design.main.color}
     style.--contrast-yarn={studio.design.contrast.color}
     on.keydown={match @listener.press(event, history_keys) {
       some(:undo) => studio.undo()
@@ -40,6 +41,7 @@ view Page() {
       <Preview/>
     </main>
     <Lighting/>
+    <dialog.ConfirmDialog/>
     <toasts.ToastList/>
     <tooltips.Tooltips/>
   </div>
@@ -51,9 +53,9 @@ table Step | label: Str {
   pattern  | "Pattern"
 }
 
-view Work() {
-  var step = Step.chart
+var step = Step.chart
 
+view Work() {
   <div class="sheet">
     <div class="steps">
       <tabs.Tabs
@@ -75,7 +77,7 @@ view Work() {
           if studio.fit is some(fit) and pattern.write(studio.chart, fit.repeats) is some(written) {
             <Leaflet fit={fit} passages={instructions.passages(written, studio.style)}/>
           } else {
-            <NotYet on.back={@step = :chart}/>
+            <NotYet/>
           }
         }
       }
@@ -83,16 +85,18 @@ view Work() {
   </div>
 }
 
-view NotYet(on.back) {
+view NotYet() {
   <div class="empty">
     <Icon name={icons.triangle_alert}/>
     <h2>"This hat can't be knitted yet"</h2>
     <p>"Its instructions will appear as soon as every round adds up."</p>
-    <button on.click={on.back()}>"Back to the chart"</button>
+    <button on.click={@step = :chart}>"Back to the chart"</button>
   </div>
 }
 
 view Header() {
+  var shows_gallery = false
+
   <header>
     <hgroup>
       <h1>"Tiny Hat Stitch Chart"</h1>
@@ -117,6 +121,16 @@ view Header() {
       >
         <Icon name={icons.redo_2}/>
       </button>
+      <button on.click={@shows_gallery = true}><Icon name={icons.layout_grid}/>"My hats"</button>
     </div>
   </header>
+  if @shows_gallery {
+    <Gallery
+      on.close={@shows_gallery = false}
+      on.start={
+        @shows_gallery = false
+        @step = :chart
+      }
+    />
+  }
 }

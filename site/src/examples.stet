@@ -5,7 +5,17 @@ import ./sizing { Gauge }
 
 pub fn all() -> List<Design> { [hearts(), eyelets(), pumpkin(), sailor()] }
 
-pub fn hearts() -> Design {
+// A short rib and one plain round, so that there's a hat to look at from the start.
+pub fn blank() -> Design {
+  Design {
+    name: "New hat",
+    chart: Chart.of(brim: "[kpkpkpkp] ".repeat(4), body: "[kkkkkkkk]"),
+    main: :sky,
+    contrast: :cream,
+  }
+}
+
+fn hearts() -> Design {
   Design {
     name: "Little Hearts",
     chart: Chart.of(
@@ -34,9 +44,9 @@ fn pumpkin() -> Design {
   Design {
     name: "Pumpkin Seed",
     chart: Chart.of(
-      brim: "[kpkp] [kpkp] [kpkp] [kpkp] [kvkp]",
-      body: "[kkkkp]",
-      crown: "[kkkkp] [kk/p] [kkkp] [kkkp] [k/p] [ckc] [ccc] [k/] [cc] [/] [c]",
+      brim: "[kpkpkp] ".repeat(4) + "[kkvkkp]",
+      body: "[kkkkkkp]",
+      crown: "[kkkk/p] [kkkkkp] [kkk/p] [kkkkp] [kk/p] [k/p] [/p] [/] [c] [c] [c] [c]",
     ),
     gauge: Gauge { stitches: 6, rounds: 8.5 },
     main: :pumpkin,

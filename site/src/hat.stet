@@ -37,6 +37,8 @@ pub view Hat(design: Design, fit: Fit, rounds_done: Size? = none, ...svg) {
   <svg
     class="hat"
     role="img"
+    style.--main-yarn={design.main.color}
+    style.--contrast-yarn={design.contrast.color}
     viewBox="{-half_width} {-above} {2 * half_width} {above + units(@frame.below)}"
     ...
   >

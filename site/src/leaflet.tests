@@ -24,19 +24,21 @@ test "the pattern is written for the chosen size" {
   expect tab.texts(css(".key b")) == ["k", "p", "k CC", "k2tog"]
 }
 
-test "the words on the page expand to the chart on the page" (style: Style) {
+test "the words on the page expand to the chart on the page" {
   tab = open_tab("/")
   tab.click(cell(6, 1))
   type_keys(tab, "o/o\\tttp")
   tab.click("Pattern")
-  tab.click(style.label)
   charted = List.filled_by(21, at => {
     round = Round.from_symbols(drawn_round(tab, at + 1)) else panic("unreadable")
     round.repeat.repeat(10)
   })
 
-  expect knitter.follow_pattern(tab.texts(css(".line")).join("\n"))
-    == charted[..5] + charted[5..11].repeat(6) + charted[11..]
+  for style in Style.all {
+    tab.click(style.label)
+    expect knitter.follow_pattern(tab.texts(css(".line")).join("\n"))
+      == charted[..5] + charted[5..11].repeat(6) + charted[11..]
+  }
 }
 
 test "the pattern is copied as it's worded" {

@@ -2,14 +2,17 @@ aside { position: sticky; top: 1rem; display: grid; gap: 0.8rem }
 
 .stage {
   display: grid;
-  grid-template: minmax(0, 1fr) / minmax(0, 1fr);
+  grid-template: auto minmax(0, 1fr) / minmax(0, 1fr);
   place-items: center;
-  height: 25rem;
-  padding: 1.2rem;
+  height: 26rem;
+  padding: 0.8rem 1.2rem 1.2rem;
   border-radius: 16px;
   background: var(--backdrop);
   text-align: center;
 }
+
+.name { width: 100%; border-color: transparent; background: none; box-shadow: none; font: 600 1.35rem var(--font-heading); text-align: center; text-overflow: ellipsis }
+.name:hover, .name:focus { background: color-mix(in srgb, var(--card) 55%, transparent) }
 
 .stage :global(svg) { height: 100%; transition: opacity 0.2s }
 .unsound :global(svg) { opacity: 0.55 }

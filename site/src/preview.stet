@@ -7,6 +7,19 @@ import ./studio
 pub view Preview() {
   <aside aria-label="Your hat">
     <div class="stage" class.unsound={not studio.is_sound}>
+      <input
+        class="name"
+        aria-label="Name of the hat"
+        data-tip="Rename"
+        maxlength="60"
+        key={studio.project.id}
+        value={studio.design.name}
+        on.change={
+          if not value.is_blank() {
+            studio.change(Design { ..studio.design, name: value.trim() })
+          }
+        }
+      />
       if studio.fit is some(fit) {
         <Hat design={studio.design} fit={fit} aria-label="The hat in size {studio.size.name}"/>
       } else {

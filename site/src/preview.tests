@@ -32,7 +32,7 @@ test "the picture follows the chart and the size" {
 test "a yarn is chosen, and can be undone" {
   tab = open_tab("/")
   tab.click("Main color: Sky")
-  expect (tab.attribute(css(".app"), "style") else "").contains("#9cc6e6")
+  expect (tab.attribute(css("aside .hat"), "style") else "").contains("#9cc6e6")
   tab.click("Undo")
   expect tab.attribute("Main color: Cream", "aria-pressed") == "true"
 }

@@ -97,6 +97,12 @@ pub fn Round.from_symbols(symbols: Str) -> Round? {
   Round { before: try read_all(before), repeat: try read_all(repeat), after: try read_all(after) }
 }
 
+pub Round is StandIn {
+  fn stand_in(self) -> Text { @symbols() }
+
+  fn from_stand_in(take symbols: Text) -> Round? { Round.from_symbols(symbols) }
+}
+
 fn spell(stitches: [Stitch]) -> Text { stitches.map(stitch => Text(stitch.symbol)).join("") }
 
 fn read_all(symbols: Str) -> List<Stitch>? {

@@ -1,25 +1,33 @@
 // The design that's open. Other files read it, and change it through the functions here.
+import storage
 import extra/undo
 import widgets/toasts
 import ./check
 import ./commands { Action }
 import ./design { Design, is_within_limits, max_rounds, max_stitches }
 import ./editing { Cursor, Draft }
-import ./examples
+import ./shelf { Project, Shelf }
 import ./wording { Style }
 
 // Undo brings the cursor back too, so that typing can go on from there.
 data Snapshot { design: Design, cursor: Cursor }
 
-pub var design = examples.hearts()
-var cursor = Cursor { round: examples.hearts().chart.body_start }
-var chosen_size: Size = 2
-pub var style = Style.abbreviated
 var history = undo.History<Snapshot>.new(max_steps: 200)
 
+// Undo would erase what another tab has done, so its changes end the history.
+live store = storage.slot("hats", Shelf.with_examples(), on.outside_change: @history.clear())
+
+// Each tab has its own hat open.
+var open_id = @store.value.last_opened
+var cursor = Cursor { round: @store.value.find(@open_id).design.chart.body_start }
+
+pub live projects = @store.value.projects
+pub live style = @store.value.style
+pub live project = @store.value.find(@open_id)
+pub live design = @project.design
 pub live chart = @design.chart
 pub live draft = Draft(@chart, @cursor)
-pub live size_index = min(@chosen_size, @design.sizes.size - 1)
+pub live size_index = min(@project.size, @design.sizes.size - 1)
 pub live size = @design.sizes[@size_index]
 pub live fit = @design.fit(@size)
 pub live flags = check.flags(@chart)
@@ -27,15 +35,17 @@ pub live is_sound = @flags.is_empty() and @fit is not none
 pub live can_undo = @history.can_undo()
 pub live can_redo = @history.can_redo()
 
-pub fn choose_size(index: Size) { @chosen_size = index }
+fn save(changed: Project) { @store.change(shelf => shelf.put(changed)) }
 
-pub fn choose_style(chosen: Style) { @style = chosen }
+pub fn choose_size(index: Size) { save(Project { ..@project, size: index }) }
+
+pub fn choose_style(chosen: Style) { @store.change(shelf => shelf.style = chosen) }
 
 // Makes a change as one step for Undo.
 pub fn change(changed: Design) {
   if changed == @design { return }
   @history.record(Snapshot { design: @design, cursor: @cursor })
-  @design = changed
+  save(Project { ..@project, design: changed })
 }
 
 // The chosen size stays chosen, unless it's the one that goes.
@@ -43,7 +53,7 @@ pub fn remove_size(index: Size) {
   if @design.sizes.size == 1 { return }
   var sizes = @design.sizes
   _ = sizes.remove(index)
-  if index < @size_index { @chosen_size = @size_index - 1 }
+  if index < @size_index { choose_size(@size_index - 1) }
   change(Design { ..@design, sizes })
 }
 
@@ -69,6 +79,21 @@ pub fn redo() {
 }
 
 fn restore(snapshot: Snapshot) {
-  @design = snapshot.design
+  save(Project { ..@project, design: snapshot.design })
   @cursor = snapshot.cursor
+}
+
+pub fn open(id: Int) {
+  if id != @open_id { @history.clear() }
+  @store.change(shelf => shelf.last_opened = id)
+  @open_id = id
+  @cursor = Cursor { round: @chart.body_start }
+}
+
+pub fn add(added: Design) { open(@store.change(shelf => shelf.add(added))) }
+
+pub fn remove(id: Int) {
+  was_open = id == @project.id
+  @store.change(shelf => shelf.remove(id))
+  if was_open { open(@projects[0].id) }
 }

@@ -1,0 +1,84 @@
+import test_tabs { BrowserTab, css, open_tab }
+import ./helpers { cell, drawn_round, enter, type_keys }
+
+with test_tabs
+
+fn choose(tab: BrowserTab, button: Str) {
+  tab.click("My hats")
+  tab.click(button)
+}
+
+test "the open hat, its chart, its size and the wording outlast a reload" {
+  tab = open_tab("/")
+  choose(tab, "Open Sailor Stripes")
+  enter(tab, "Name of the hat", "Ahoy")
+  tab.click(cell(6, 2))
+  type_keys(tab, "o\\")
+  tab.click("24 weeks")
+  tab.click("Pattern")
+  tab.click("Spelled out")
+  tab.reload()
+  expect tab.value("Name of the hat") == "Ahoy" and drawn_round(tab, 6) == "p[o\\kkkk]p"
+  tab.click("Pattern")
+  expect tab.texts(css(".line"))[2]
+    == "Round 6: purl 1, [yarn over, slip slip knit, knit 4] 9 times, purl 1."
+}
+
+test "a new hat and a copy leave the others alone, even after Undo" {
+  tab = open_tab("/")
+  choose(tab, "Copy Little Hearts")
+  tab.click(cell(6, 1))
+  type_keys(tab, "p")
+  choose(tab, "New hat")
+  expect tab.is_disabled("Undo") and tab.is_visible("Shape a crown")
+  choose(tab, "Open Little Hearts")
+  expect drawn_round(tab, 6) == "[kkkkkkkk]"
+  choose(tab, "Open Little Hearts copy")
+  expect drawn_round(tab, 6) == "[pkkkkkkk]"
+}
+
+test "deleting asks first, and leaves the last hat" {
+  tab = open_tab("/")
+  choose(tab, "Delete Little Hearts")
+  tab.click("Cancel")
+  expect tab.count(css(".gallery li")) == 4
+  for name in ["Little Hearts", "Pumpkin Seed", "Sailor Stripes"] {
+    tab.click("Delete {name}")
+    tab.click("Delete")
+  }
+
+  expect tab.is_disabled("Delete Snowdrop Lace")
+  tab.click("Close")
+  expect tab.value("Name of the hat") == "Snowdrop Lace"
+}
+
+test "two tabs work on their own hats, and Undo never erases the other's work" {
+  (first, second) = (open_tab("/"), open_tab("/"))
+  choose(second, "Open Snowdrop Lace")
+  first.click(cell(6, 1))
+  type_keys(first, "p")
+  second.click(cell(6, 1))
+  type_keys(second, "t")
+  expect drawn_round(first, 6) == "[pkkkkkkk]" and drawn_round(second, 6) == "[tkkkkk]"
+
+  type_keys(first, "p")
+  choose(second, "Open Little Hearts")
+  second.click(cell(6, 8))
+  type_keys(second, "c")
+  expect drawn_round(first, 6) == "[ppkkkkkc]" and first.is_disabled("Undo")
+}
+
+test "a hat that another tab deletes gives way to one that's left" {
+  (first, second) = (open_tab("/"), open_tab("/"))
+  first.click(cell(21, 1))
+  choose(second, "Delete Little Hearts")
+  second.click("Delete")
+  expect first.value("Name of the hat") == "Snowdrop Lace"
+}
+
+test "saved text that can't be read doesn't stop the page" {
+  tab = open_tab("/")
+  tab.store(:local, "hats", `{"projects":[],"next_id":1,"last_opened":0}`)
+  tab.reload()
+  expect tab.value("Name of the hat") == "Little Hearts"
+}

@@ -1,0 +1,54 @@
+// The hats that are kept in this browser.
+import json { Json }
+import ./design { Design }
+import ./examples
+import ./wording { Style }
+
+// `size` is the position of the size that was last chosen.
+pub data Project { key id: Int, design: Design, size: Size = 2 }
+
+pub data Shelf {
+  projects: List<Project>,
+  next_id: Int,
+  last_opened: Int,
+  style: Style = :abbreviated,
+} where projects.size >= 1
+
+pub Shelf is Json
+
+pub fn Shelf.with_examples() -> Shelf {
+  designs = examples.all()
+  projects = List.filled_by(designs.size, id => Project { id, design: designs[id] })
+  Shelf { projects, next_id: designs.size, last_opened: 0 }
+}
+
+// Falls back on the first, since another tab may have deleted the one that's asked for.
+pub fn Shelf.find(self, id: Int) -> read Project {
+  @projects[@projects.find_where(project => project.id == id) else 0]
+}
+
+// Returns the new project's id.
+pub fn Shelf.add(edit self, design: Design) -> Int {
+  id = @next_id
+  @projects.push(Project { id, design })
+  @next_id += 1
+  id
+}
+
+// A project that another tab has just deleted comes back, so that the change isn't lost.
+pub fn Shelf.put(edit self, project: Project) {
+  claim @projects.has(project)
+  claim every other in old @projects { other.id == project.id or @projects.has(other) }
+
+  if @projects.find_where(other => other.id == project.id) is some(at) {
+    @projects[at] = project
+  } else {
+    @projects.push(project)
+  }
+}
+
+// The last hat stays, so that there's always one to show.
+pub fn Shelf.remove(edit self, id: Int) {
+  rest = @projects.filter(project => project.id != id)
+  if not rest.is_empty() { @projects = rest }
+}
