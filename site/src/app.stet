@@ -1,4 +1,5 @@
 import icons { Icon }
+import site
 import widgets/dialog
 import widgets/shortcuts { Command }
 import widgets/tabs
@@ -12,8 +13,12 @@ import ./instructions
 import ./leaflet { Leaflet }
 import ./pattern
 import ./preview { Preview }
+import ./sharing { ShareButton }
 import ./sizes { Sizes }
 import ./studio
+
+// The site works in any folder.
+const config = site.Config { base: "./" }
 
 type Direction = undo | redo
 
@@ -121,6 +126,7 @@ view Header() {
       >
         <Icon name={icons.redo_2}/>
       </button>
+      <ShareButton/>
       <button on.click={@shows_gallery = true}><Icon name={icons.layout_grid}/>"My hats"</button>
     </div>
   </header>

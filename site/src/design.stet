@@ -1,4 +1,5 @@
 // Everything that a designer decides about one hat.
+import json { Json }
 import ./chart { Chart }
 import ./sizing { Ease, Fit, Gauge, HeadSize }
 
@@ -24,6 +25,8 @@ pub data Design {
   main: Yarn = :cream,
   contrast: Yarn = :berry,
 } where is_within_limits(chart) and 1 <= sizes.size <= max_sizes
+
+pub Design is Json
 
 // These are far more than a hat needs. They keep the page quick, whatever a link holds.
 pub const max_stitches = 100

@@ -92,6 +92,15 @@ pub fn open(id: Int) {
 
 pub fn add(added: Design) { open(@store.change(shelf => shelf.add(added))) }
 
+// Following the same link twice doesn't make a second copy.
+pub fn receive(sent: Design) {
+  if @projects.first_where(kept => kept.design == sent) is some(kept) {
+    open(kept.id)
+  } else {
+    add(sent)
+  }
+}
+
 pub fn remove(id: Int) {
   was_open = id == @project.id
   @store.change(shelf => shelf.remove(id))
