@@ -5,6 +5,7 @@ import widgets/shortcuts { Command }
 import widgets/tabs
 import widgets/toasts
 import widgets/tooltips
+import ./along { KnitAlong }
 import ./editor { Editor }
 import ./findings { Verdict }
 import ./gallery { Gallery }
@@ -43,7 +44,9 @@ view Page() {
     <Header/>
     <main>
       <Work/>
-      <Preview/>
+      <Preview
+        rounds_done={if @step == :knit and studio.is_sound { studio.rounds_done } else { none }}
+      />
     </main>
     <Lighting/>
     <dialog.ConfirmDialog/>
@@ -56,6 +59,7 @@ table Step | label: Str {
   chart    | "Chart"
   sizes    | "Sizes"
   pattern  | "Pattern"
+  knit     | "Knit along"
 }
 
 var step = Step.chart
@@ -78,6 +82,11 @@ view Work() {
       match @step {
         :chart => <Editor/>
         :sizes => <Sizes/>
+        :knit => if studio.is_sound and studio.fit is some(fit) {
+          <KnitAlong fit={fit}/>
+        } else {
+          <NotYet/>
+        }
         :pattern => {
           if studio.fit is some(fit) and pattern.write(studio.chart, fit.repeats) is some(written) {
             <Leaflet fit={fit} passages={instructions.passages(written, studio.style)}/>

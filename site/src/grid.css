@@ -71,3 +71,6 @@
 #cursor { z-index: 2; outline: 2px dotted var(--cursor); scroll-margin: 10rem 2rem 5rem }
 .chart:focus { outline: none }
 .chart:focus #cursor { outline: 3px solid var(--cursor) }
+
+.marked { border-radius: 6px; background: #ffd94a55 }
+.marked .cell { --paper: #ffe98f }

@@ -4,10 +4,12 @@ import ./editing { Cursor }
 import ./glyph { Glyph }
 import ./stitch { Stitch }
 
-// `note` draws what goes beside a round. A chart that's only for reading has no cursor.
+// `note` draws what goes beside a round. A chart that's only for reading has no cursor, but
+// may have a round that's `marked`.
 pub view ChartGrid(
   chart: Chart,
   cursor: Cursor? = none,
+  marked: Size? = none,
   note: view(Size),
   on.pick: Cursor,
   ...div,
@@ -33,7 +35,12 @@ pub view ChartGrid(
         <div class="rounds">
           for at in reverse first..end {
             own_cursor = if cursor?.round == at { cursor } else { none }
-            <div class="round" class.current={own_cursor is not none} role="row">
+            <div
+              class="round"
+              class.current={own_cursor is not none}
+              class.marked={marked == at}
+              role="row"
+            >
               <Cells
                 chart={chart}
                 at={at}

@@ -4,7 +4,8 @@ import ./hat { Hat }
 import ./sizing { Fit }
 import ./studio
 
-pub view Preview() {
+// With `rounds_done`, the hat is drawn only as far as it has been knitted.
+pub view Preview(rounds_done: Size?) {
   <aside aria-label="Your hat">
     <div class="stage" class.unsound={not studio.is_sound}>
       <input
@@ -21,7 +22,12 @@ pub view Preview() {
         }
       />
       if studio.fit is some(fit) {
-        <Hat design={studio.design} fit={fit} aria-label="The hat in size {studio.size.name}"/>
+        <Hat
+          design={studio.design}
+          fit={fit}
+          rounds_done={rounds_done}
+          aria-label="The hat in size {studio.size.name}"
+        />
       } else {
         <p class="muted">"Type a few stitches, and your hat will appear here."</p>
       }

@@ -1,11 +1,25 @@
 // The hats that are kept in this browser.
 import json { Json }
+import ./chart { Repeats }
 import ./design { Design }
 import ./examples
 import ./wording { Style }
 
 // `size` is the position of the size that was last chosen.
-pub data Project { key id: Int, design: Design, size: Size = 2 }
+pub data Project { key id: Int, design: Design, size: Size = 2, bookmarks: List<Bookmark> = [] }
+
+// A knitter's place goes with the repeat counts and not with a size's name, since a size that's
+// given other counts is a different hat.
+pub data Bookmark { repeats: Repeats, rounds_done: Size }
+
+pub fn Project.rounds_done(self, repeats: Repeats) -> Size {
+  @bookmarks.first_where(mark => mark.repeats == repeats)?.rounds_done else 0
+}
+
+pub fn Project.with_bookmark(self, bookmark: Bookmark) -> Project {
+  others = @bookmarks.filter(mark => mark.repeats != bookmark.repeats)
+  Project { ..self, bookmarks: others + [bookmark] }
+}
 
 pub data Shelf {
   projects: List<Project>,

@@ -6,7 +6,7 @@ import ./check
 import ./commands { Action }
 import ./design { Design, is_within_limits, max_rounds, max_stitches }
 import ./editing { Cursor, Draft }
-import ./shelf { Project, Shelf }
+import ./shelf { Bookmark, Project, Shelf }
 import ./wording { Style }
 
 // Undo brings the cursor back too, so that typing can go on from there.
@@ -32,6 +32,13 @@ pub live size = @design.sizes[@size_index]
 pub live fit = @design.fit(@size)
 pub live flags = check.flags(@chart)
 pub live is_sound = @flags.is_empty() and @fit is not none
+
+pub live rounds_done: Size = if @fit is some(hat) {
+  min(@project.rounds_done(hat.repeats), hat.rounds)
+} else {
+  0
+}
+
 pub live can_undo = @history.can_undo()
 pub live can_redo = @history.can_redo()
 
@@ -40,6 +47,11 @@ fn save(changed: Project) { @store.change(shelf => shelf.put(changed)) }
 pub fn choose_size(index: Size) { save(Project { ..@project, size: index }) }
 
 pub fn choose_style(chosen: Style) { @store.change(shelf => shelf.style = chosen) }
+
+pub fn set_rounds_done(count: Size) {
+  hat = @fit else return
+  save(@project.with_bookmark(Bookmark { repeats: hat.repeats, rounds_done: count }))
+}
 
 // Makes a change as one step for Undo.
 pub fn change(changed: Design) {
