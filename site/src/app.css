@@ -22,6 +22,21 @@ main { display: grid; grid-template-columns: minmax(0, 1fr) 24rem; align-items: 
 
 .empty { margin-top: 1rem }
 
+@media screen and (max-width: 66rem) {
+  main { grid-template-columns: minmax(0, 1fr) }
+  main > :global(aside) { order: -1 }
+}
+
+@media screen and (max-width: 40rem) {
+  .app { padding: 0.7rem 0.6rem 2rem }
+  .sheet { margin-inline: -0.6rem; padding: 0.3rem 0.6rem 0.8rem; border-inline: 0 }
+  h1 { font-size: 1.35rem }
+  hgroup { flex-basis: 100% }
+  .actions { flex: 1 }
+  .actions :global(button:nth-child(2)) { margin-right: auto }
+  .steps { padding-bottom: 0.4rem }
+}
+
 /* A printout is just the open step, which is usually the pattern. */
 @media print {
   header, .steps, main > :global(aside) { display: none }

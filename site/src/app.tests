@@ -75,3 +75,17 @@ test "a round can't grow past the limit" {
   expect tab.is_visible("A chart can have up to 150 rounds of 100 cells.")
   expect cursor_place(tab) == "End of round 21" and tab.count(cell(21, 101)) == 0
 }
+
+test "every step fits a phone" {
+  tab = open_tab("/")
+  tab.resize(360, 740)
+  for label in ["Chart", "Sizes", "Pattern", "Knit along"] {
+    tab.click(label)
+    expect not tab.overflows_horizontally(css("html"))
+  }
+}
+
+test "clicking and typing at random never breaks the page" {
+  set_time_limit(120s)
+  open_tab("/").run_random_steps(150)
+}

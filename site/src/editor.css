@@ -24,3 +24,20 @@
 
 .offer { display: flex; flex-wrap: wrap; align-items: center; gap: 0.6rem; margin: 0 }
 .hint { margin: 0; font-size: 0.82rem }
+
+/* On a phone, the stitches are a keyboard along the bottom. */
+@media (max-width: 40rem) {
+  .editor { --cell: 24px; padding-top: 0.5rem }
+  .controls { top: auto; bottom: 0; order: 1; grid-template-columns: minmax(0, 1fr); border-top: 1px solid var(--border); border-bottom: 0 }
+  .hint { order: -1 }
+  .palette { --cell: 22px; order: 1; grid-template-columns: repeat(5, 1fr) }
+  .stitch { gap: 0.25rem; padding-inline: 0.25rem }
+  .names kbd { display: none }
+  .tools { flex-wrap: nowrap; overflow-x: auto }
+  .group { flex: none }
+  .group:nth-child(3) { order: -1 }
+}
+
+@media print {
+  .controls, .hint, .offer { display: none }
+}

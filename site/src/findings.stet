@@ -32,7 +32,7 @@ pub view RoundNote(at: Size) {
       " "
       <span class="words">
         if flag.is_body_repeat() { "after round {flag.follows + 1}: " }
-        {explain.cause(flag.surplus)}
+        "uses {explain.cause(flag.surplus)}"
       </span>
     </p>
   } else {

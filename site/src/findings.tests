@@ -22,7 +22,7 @@ test "a decrease without its increase is flagged, with the difference in every s
   tab = open_small_size()
   tab.click(cell(3, 1))
   type_keys(tab, "/")
-  expect note(tab, 3) == "9 too many 1 too many in each repeat"
+  expect note(tab, 3) == "9 too many uses 1 too many in each repeat"
   expect tab.is_visible("1 round to mend")
   expect tab.is_visible("Round 3 uses 9 per repeat, but round 2 makes 8 per repeat.")
   expect tab.texts(css(".finding li")) == [
@@ -41,8 +41,8 @@ test "a short round flags the one above it too, and can be filled" {
   tab = open_small_size()
   tab.click(cell(6, 1))
   for _ in 0..2 { tab.press("delete") }
-  expect note(tab, 6) == "18 too few 2 too few in each repeat"
-  expect note(tab, 7) == "18 too many 2 too many in each repeat"
+  expect note(tab, 6) == "18 too few uses 2 too few in each repeat"
+  expect note(tab, 7) == "18 too many uses 2 too many in each repeat"
   expect tab.is_visible("2 rounds to mend")
   tab.click("Go to round 7")
   expect cursor_place(tab) == "Round 7, stitch 1"
@@ -54,7 +54,8 @@ test "a round that fits the chosen size by luck is still flagged" {
   tab = open_small_size()
   tab.click(cell(21, 1))
   type_keys(tab, "k]kkkkkkkkk")
-  expect note(tab, 21) == "just fits 1 too few in each repeat and 9 too many outside the repeat"
+  expect note(tab, 21)
+    == "just fits uses 1 too few in each repeat and 9 too many outside the repeat"
   expect tab.texts(css(".finding b"))
     == ["1 too many", "just fits", "1 too few", "2 too few", "4 too few"]
 }
@@ -63,7 +64,7 @@ test "shaping in the body is flagged where the body starts again" {
   tab = open_small_size()
   tab.click(cell(12, 1))
   tab.click("Body")
-  expect note(tab, 6) == "9 too many after round 12: 1 too many in each repeat"
+  expect note(tab, 6) == "9 too many after round 12: uses 1 too many in each repeat"
 }
 
 test "a hat with no crown is offered one" {

@@ -1,8 +1,9 @@
 .chart { overflow-x: auto; padding: 4px; border-radius: var(--radius) }
 
-.band { display: flex }
+.band { display: flex; min-width: fit-content }
 
 .band-name {
+  position: relative;
   display: grid;
   flex: none;
   place-items: center;
@@ -20,7 +21,6 @@
 }
 
 .band-name span { position: absolute; rotate: -90deg }
-.band-name { position: relative }
 .band-body .band-name { background: var(--repeat-wash); color: var(--primary-text) }
 
 .rounds { flex: 1; min-width: 0 }
@@ -43,14 +43,16 @@
 
 .round-number {
   flex: none;
-  width: 2.4rem;
+  width: 2.1rem;
   padding-left: 0.55rem;
   font-size: 0.78rem;
   font-weight: 600;
   font-variant-numeric: tabular-nums;
 }
 
-.note { flex: 1; min-width: 0; font-size: 0.82rem }
+/* A long note is cut short, and doesn't make the chart scroll. */
+.note { flex: 1; font-size: 0.82rem; contain: inline-size }
+.note:not(:empty) { min-width: 5.5rem }
 
 .current { border-radius: 6px; background: color-mix(in srgb, var(--cursor) 11%, transparent) }
 .chart[tabindex] .cells { cursor: cell; user-select: none }
@@ -68,7 +70,7 @@
 .next span { font-size: 0.85rem; line-height: 1 }
 
 /* The cursor stands in for the chart's focus ring, and is dotted while keys would go elsewhere. */
-#cursor { z-index: 2; outline: 2px dotted var(--cursor); scroll-margin: 10rem 2rem 5rem }
+#cursor { z-index: 2; outline: 2px dotted var(--cursor); scroll-margin: 9rem 2rem 11rem }
 .chart:focus { outline: none }
 .chart:focus #cursor { outline: 3px solid var(--cursor) }
 

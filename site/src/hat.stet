@@ -31,7 +31,7 @@ pub view Hat(design: Design, fit: Fit, rounds_done: Size? = none, ...svg) {
   live rings = rings_of(design, fit)
   live done = min(rounds_done else @rounds.size, @rounds.size)
   live knitted = fabric.knit(@rounds[..@done], @rings, fit.repeats.around)
-  live outline = fabric.outline(@rings[..@done + 1])
+  live outline = if @done == 0 { "" } else { fabric.outline(@rings[..@done + 1]) }
 
   (half_width, above) = (units(@frame.half_width), units(@frame.above))
   <svg

@@ -40,3 +40,19 @@ aside { position: sticky; top: 1rem; display: grid; gap: 0.8rem }
 }
 
 .yarns button[aria-pressed="true"] { box-shadow: 0 0 0 2px var(--background), 0 0 0 3.5px var(--foreground) }
+
+/* Above the work, the hat and its figures go side by side. */
+@media (max-width: 66rem) {
+  aside { position: static; grid-template-columns: minmax(0, 1fr) minmax(0, 1.3fr); align-items: center; gap: 0.6rem 1rem }
+  .stage { grid-row: span 4; height: 17rem }
+  .alert { grid-column: 1 / -1; order: 1 }
+}
+
+@media (max-width: 40rem) {
+  aside { grid-template-columns: minmax(0, 1fr) auto; gap: 0.6rem }
+  .stage { grid-area: 1 / 1; height: 14rem; padding: 0.3rem 0.5rem 0.9rem }
+  .name { font-size: 1.1rem }
+  .figures { grid-area: 1 / 2; flex-direction: column; padding-bottom: 0; border: 0 }
+  .figures dt + dd { font-size: 1.15rem }
+  .sizes, .yarns { grid-column: 1 / -1 }
+}

@@ -9,8 +9,19 @@ figcaption { overflow: hidden; color: var(--foreground); font-size: 0.8rem; text
 
 .sizing :global(td) input { width: 4.3rem; min-width: 0 }
 .sizing :global(td) input.name { width: 6.4rem }
-.sizing :global(:is(td, th)) { padding-inline: 0.45rem }
+.sizing :global(:is(td, th)) { padding-inline: 0.45rem; background: none }
 .outcome { font-variant-numeric: tabular-nums; line-height: 1.3 }
 .outcome small { display: block; color: var(--muted-foreground) }
 
 .foot { display: flex; flex-wrap: wrap; align-items: center; gap: 0.5rem 1rem }
+
+.caption { display: none; color: var(--muted-foreground); font-size: 0.75rem }
+
+/* The table's own cards would leave these cells without labels. */
+@media (max-width: 50rem) {
+  .sizing :global(:is(table, tbody)) { display: block; min-width: 0 }
+  .sizing :global(thead) { display: none }
+  .sizing :global(tbody tr) { display: grid; grid-template-columns: 1.25fr 1fr 1fr; padding-block: 0.5rem; border-bottom: 1px solid var(--border) }
+  .sizing :global(td) { display: block; width: auto !important; max-width: none; height: auto; padding-block: 0.25rem; border: 0; text-align: start }
+  .caption { display: block }
+}

@@ -114,8 +114,11 @@ view SizeTable() {
   live rows = List.filled_by(studio.design.sizes.size, index => SizeRow { index })
   live table = data_table.table(@rows, row => "{row.index}", columns)
 
-  <data_table.Table table={@table} label="Sizes" class="in-pane">
-    view cell(row, field) { <SizeCell index={row.index} field={field}/> }
+  <data_table.Table table={@table} label="Sizes" cards={false}>
+    view cell(row, field) {
+      <span class="caption" aria-hidden="true">{@table.column_for(field)?.label else ""}</span>
+      <SizeCell index={row.index} field={field}/>
+    }
   </data_table.Table>
 }
 
