@@ -89,3 +89,10 @@ test "clicking and typing at random never breaks the page" {
   set_time_limit(120s)
   open_tab("/").run_random_steps(150)
 }
+
+test "symbols can be typed on a keyboard that needs AltGr or Option for them" {
+  tab = open_tab("/")
+  tab.click(cell(6, 2))
+  for key in ["alt+[", "ctrl+alt+\\", "ctrl+alt+]", "ctrl+p"] { tab.press(key) }
+  expect drawn_round(tab, 6) == "k[\\]kkkkkk"
+}

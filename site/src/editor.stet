@@ -33,7 +33,7 @@ pub view Editor() {
       id="chart"
       tabindex="0"
       aria-activedescendant="cursor"
-      on.keydown={if @listener.press(event, @keys) is some(what) { perform(what) }}
+      on.keydown={if @listener.press(as_typed(event), @keys) is some(what) { perform(what) }}
     >
       view note(at) { <RoundNote at={at}/> }
     </ChartGrid>
@@ -41,6 +41,12 @@ pub view Editor() {
     <CrownOffer/>
     <Hint/>
   </div>
+}
+
+// Many keyboards need AltGr or Option for these symbols, which would hide them from the listener.
+fn as_typed(event: KeyEvent) -> KeyEvent {
+  needs_alt = event.alt and event.key is "[" | "]" | "\\"
+  if needs_alt { KeyEvent { ..event, alt: false, ctrl: false } } else { event }
 }
 
 view Palette() {
