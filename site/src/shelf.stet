@@ -8,6 +8,15 @@ import ./wording { Style }
 // `size` is the position of the size that was last chosen.
 pub data Project { key id: Int, design: Design, size: Size = 2, bookmarks: List<Bookmark> = [] }
 
+pub fn Project.size_index(self) -> Size { min(@size, @design.sizes.size - 1) }
+
+// The chosen size stays chosen when others come and go around it.
+pub fn Project.with_design(self, design: Design) -> Project {
+  at = @size_index()
+  if design.sizes.size == @design.sizes.size { return Project { ..self, design } }
+  Project { ..self, design, size: design.sizes.find(@design.sizes[at]) else at }
+}
+
 // A knitter's place goes with the repeat counts and not with a size's name, since a size that's
 // given other counts is a different hat.
 pub data Bookmark { repeats: Repeats, rounds_done: Size }

@@ -166,7 +166,7 @@ view SizeCell(index: Size, field: Str) {
         class="ghost icon small"
         aria-label="Remove {size.name}"
         disabled={studio.design.sizes.size == 1}
-        on.click={studio.remove_size(index)}
+        on.click={change_sizes(sizes => _ = sizes.remove(index))}
       >
         <Icon name={icons.x}/>
       </button>

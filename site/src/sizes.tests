@@ -64,6 +64,9 @@ test "removing sizes keeps the chosen one, and always leaves one" {
   tab = open_sizes()
   tab.click("Remove 24 weeks")
   expect tab.attribute("32 weeks", "aria-pressed") == "true"
+  tab.click("Undo")
+  expect tab.attribute("32 weeks", "aria-pressed") == "true"
+  tab.click("Redo")
   expect tab.value("Name of size 1") == "28 weeks"
   for name in ["32 weeks", "Full term", "36 weeks"] { tab.click("Remove {name}") }
   expect tab.is_disabled("Remove 28 weeks") and outcomes(tab, "repeats") == ["9 72 sts"]

@@ -27,7 +27,7 @@ pub live project = @store.value.find(@open_id)
 pub live design = @project.design
 pub live chart = @design.chart
 pub live draft = Draft(@chart, @cursor)
-pub live size_index = min(@project.size, @design.sizes.size - 1)
+pub live size_index = @project.size_index()
 pub live size = @design.sizes[@size_index]
 pub live fit = @design.fit(@size)
 pub live flags = check.flags(@chart)
@@ -57,16 +57,7 @@ pub fn set_rounds_done(count: Size) {
 pub fn change(changed: Design) {
   if changed == @design { return }
   @history.record(Snapshot { design: @design, cursor: @cursor })
-  save(Project { ..@project, design: changed })
-}
-
-// The chosen size stays chosen, unless it's the one that goes.
-pub fn remove_size(index: Size) {
-  if @design.sizes.size == 1 { return }
-  var sizes = @design.sizes
-  _ = sizes.remove(index)
-  if index < @size_index { choose_size(@size_index - 1) }
-  change(Design { ..@design, sizes })
+  save(@project.with_design(changed))
 }
 
 pub fn perform(action: Action) {
@@ -91,7 +82,7 @@ pub fn redo() {
 }
 
 fn restore(snapshot: Snapshot) {
-  save(Project { ..@project, design: snapshot.design })
+  save(@project.with_design(snapshot.design))
   @cursor = snapshot.cursor
 }
 
