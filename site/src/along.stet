@@ -7,7 +7,7 @@ import ./leaflet { StyleSwitch }
 import ./route { Place }
 import ./sizing { Fit }
 import ./studio
-import ./wording { shorten }
+import ./writing { round_text }
 
 pub view KnitAlong(fit: Fit) {
   live done = studio.rounds_done
@@ -72,7 +72,7 @@ view NextRound(fit: Fit, place: Place) {
       if section == :body { ", time {place.turn} of {fit.repeats.up}" }
     </small>
   </h2>
-  <p class="words">{shorten(round, fit.repeats.around).text(studio.style)}</p>
+  <p class="words">{round_text(round, fit.repeats.around, studio.style)}</p>
   <p class="muted">
     "You'll end with {instructions.stitches(round.makes().at(fit.repeats.around))}."
   </p>

@@ -4,7 +4,7 @@ import ./check { Flag }
 import ./commands { Action }
 import ./explain
 import ./studio
-import ./wording { shorten }
+import ./writing { round_text }
 
 pub view Verdict() {
   live rounds = Set.of(studio.flags.map(flag => flag.round)).size
@@ -39,7 +39,7 @@ pub view RoundNote(at: Size) {
     <p class="round-note" data-round={at + 1}>
       <span class="count">"{round.makes().at(around)} sts"</span>
       " "
-      <span class="words">{shorten(round, around).text(:abbreviated)}</span>
+      <span class="words">{round_text(round, around, :abbreviated)}</span>
     </p>
   }
 }

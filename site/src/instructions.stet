@@ -3,7 +3,7 @@ import ./chart { Section }
 import ./design { Design }
 import ./pattern { Pattern, Step }
 import ./sizing { Fit, HeadSize, Inches }
-import ./wording { Style }
+import ./writing { Style, wording_text }
 
 // `rounds` is a label such as "Rounds 1–6", and is empty for a sentence that stands alone.
 pub data Line { rounds: Text = "", words: Text }
@@ -74,7 +74,7 @@ fn lines(steps: [Step], first_round: Int, style: Style) -> List<Line> {
   var found = List<Line>(), round = first_round
   for step in steps {
     new_count = if step.makes == step.uses { "" } else { " ({stitches(step.makes)})" }
-    words = "{step.wording.text(style)}.{new_count}"
+    words = "{wording_text(step.wording, style)}.{new_count}"
     found.push(Line { rounds: numbered(round, step.rounds), words })
     round += step.rounds
   }

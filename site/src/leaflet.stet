@@ -7,7 +7,7 @@ import ./instructions { Passage }
 import ./sizing { Fit }
 import ./stitch { Stitch }
 import ./studio
-import ./wording { Style }
+import ./writing { Style }
 
 pub view Leaflet(fit: Fit, passages: List<Passage>) {
   live summary = instructions.summary(studio.design, studio.size, fit)

@@ -3,7 +3,7 @@ import json { Json }
 import ./chart { Repeats }
 import ./design { Design }
 import ./examples
-import ./wording { Style }
+import ./writing { Style }
 
 // `size` is the position of the size that was last chosen.
 pub data Project { key id: Int, design: Design, size: Size = 2, bookmarks: List<Bookmark> = [] }

@@ -7,7 +7,7 @@ import ./commands { Action }
 import ./design { Design, is_within_limits, max_rounds, max_stitches }
 import ./editing { Cursor, Draft }
 import ./shelf { Bookmark, Project, Shelf }
-import ./wording { Style }
+import ./writing { Style }
 
 // Undo brings the cursor back too, so that typing can go on from there.
 data Snapshot { design: Design, cursor: Cursor }

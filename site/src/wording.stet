@@ -14,7 +14,7 @@ pub data Wording {
   after: List<Phrase> = [],
 }
 
-spec fn expand(phrases: [Phrase]) -> [Stitch] { expand_runs(expand_groups(phrases)) }
+pub spec fn expand(phrases: [Phrase]) -> [Stitch] { expand_runs(expand_groups(phrases)) }
 
 // The stitches that a knitter works by following the wording.
 pub spec fn Wording.expanded(self) -> [Stitch] {
@@ -61,45 +61,4 @@ fn phrases(stitches: [Stitch]) -> List<Phrase> {
   claim expand(result) == stitches
 
   find_groups(find_runs(stitches))
-}
-
-// A beginner may want every word, where an old hand reads "k2tog" faster.
-pub table Style | label: Str {
-  abbreviated   | "Abbreviated"
-  spelled_out   | "Spelled out"
-}
-
-pub fn Wording.text(self, style: Style) -> Text {
-  var parts = @before.map(phrase => phrase_text(phrase, style))
-  if not @repeat.is_empty() {
-    inside = @repeat.map(phrase => phrase_text(phrase, style)).join(", ")
-    parts.push("[{inside}] {times_text(@times)}")
-  }
-
-  parts.append(@after.map(phrase => phrase_text(phrase, style)))
-  parts.join(", ")
-}
-
-fn phrase_text(phrase: Phrase, style: Style) -> Text {
-  inside = phrase.items.map(run => run_text(run, style)).join(", ")
-  if phrase.times == 1 { inside } else { "({inside}) {times_text(phrase.times)}" }
-}
-
-fn run_text(run: Run<Stitch>, style: Style) -> Text {
-  (knit, purl, in_contrast, twisted, name) = match style {
-    :abbreviated => ("k", "p", "CC", "tbl", run.item.abbreviation)
-    :spelled_out => ("knit ", "purl ", "in contrast color", "through the back loop", run.item.words)
-  }
-
-  match run.item {
-    :knit => "{knit}{run.count}"
-    :purl => "{purl}{run.count}"
-    :contrast => "{knit}{run.count} {in_contrast}"
-    :twisted => "{knit}{run.count} {twisted}"
-    else => if run.count == 1 { name } else { "{name} {times_text(run.count)}" }
-  }
-}
-
-fn times_text(times: Int) -> Text {
-  if times == 2 { "twice" } else { "{times} times" }
 }

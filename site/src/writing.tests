@@ -1,7 +1,7 @@
 import ./knitter
 
 fn written(symbols: Str, around: Size, style: Style = :abbreviated) -> Text {
-  shorten(Round.from_symbols(symbols) else panic("not a round"), around).text(style)
+  round_text(Round.from_symbols(symbols) else panic("not a round"), around, style)
 }
 
 expect written("[kkkk]", 16) == "k64"
@@ -32,5 +32,5 @@ test "a knitter who follows the words works exactly the round's stitches" (
 ) {
   round = Round { before: join(before), repeat: join(repeat), after: join(after) }
   expected = round.before + round.repeat.repeat(around) + round.after
-  expect knitter.follow_round(shorten(round, around).text(style)) == expected
+  expect knitter.follow_round(round_text(round, around, style)) == expected
 }

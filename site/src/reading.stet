@@ -1,0 +1,179 @@
+// What a round's printed words mean to a knitter. None of this runs: it's what the words that
+// writing.stet prints are proved against, so it shares nothing with that file.
+import ./stitch { Stitch }
+
+// The stitches that a knitter works from text such as "k1, [k2, (yo, ssk) twice] 8 times".
+pub spec fn follow(text: [u8]) -> [Stitch] {
+  decreases text.size
+
+  if text.size == 0 { return [] }
+  if text.starts_with(", ") { return follow(text[2..]) }
+  if text[0] == '[' or text[0] == '(' {
+    (inside, some(rest)) = text[1..].cut(closer(text[0])) else return []
+    count = rest.cut(',').0
+    return follow(inside).repeat(times_in(count)) + follow(rest[count.size..])
+  }
+
+  clause = text.cut(',').0
+  if clause.size == 0 { [] } else { follow_clause(clause) + follow(text[clause.size..]) }
+}
+
+pub spec fn closer(opener: u8) -> u8 {
+  if opener == '[' { ']' } else { ')' }
+}
+
+// Reads one clause, such as "k3 tbl" or "yarn over twice".
+pub spec fn follow_clause(clause: [u8]) -> [Stitch] {
+  if clause.starts_with("yo") { return named(:over, clause[2..]) }
+  if clause.starts_with("yarn over") { return named(:over, clause[9..]) }
+  if clause.starts_with("M1") { return named(:make_one, clause[2..]) }
+  if clause.starts_with("make one") { return named(:make_one, clause[8..]) }
+  if clause.starts_with("kfb") { return named(:kfb, clause[3..]) }
+  if clause.starts_with("knit front and back") { return named(:kfb, clause[19..]) }
+  if clause.starts_with("k2tog") { return named(:k2tog, clause[5..]) }
+  if clause.starts_with("knit two together") { return named(:k2tog, clause[17..]) }
+  if clause.starts_with("ssk") { return named(:ssk, clause[3..]) }
+  if clause.starts_with("slip slip knit") { return named(:ssk, clause[14..]) }
+  if clause.starts_with("cdd") { return named(:cdd, clause[3..]) }
+  if clause.starts_with("center double decrease") { return named(:cdd, clause[22..]) }
+  if clause.starts_with("knit ") { return knits(clause[5..]) }
+  if clause.starts_with("purl ") { return [Stitch.purl].repeat(number(clause[5..])) }
+  if clause.starts_with("k") { return knits(clause[1..]) }
+  if clause.starts_with("p") { return [Stitch.purl].repeat(number(clause[1..])) }
+  []
+}
+
+spec fn named(stitch: Stitch, count: [u8]) -> [Stitch] { [stitch].repeat(times_in(count)) }
+
+spec fn knits(text: [u8]) -> [Stitch] {
+  (count, some(manner)) = text.cut(' ') else return [Stitch.knit].repeat(number(text))
+  if manner == "CC" or manner == "in contrast color" {
+    return [Stitch.contrast].repeat(number(count))
+  }
+
+  if manner == "tbl" or manner == "through the back loop" {
+    return [Stitch.twisted].repeat(number(count))
+  }
+
+  []
+}
+
+// Reads what follows a stitch or a bracket: nothing, " twice" or " 3 times".
+pub spec fn times_in(text: [u8]) -> Int {
+  claim result >= 0
+
+  if text.size == 0 { return 1 }
+  if text == " twice" { return 2 }
+  if text[0] == ' ' and text[1..].cut(' ').1 == some("times") {
+    number(text[1..].cut(' ').0)
+  } else {
+    0
+  }
+}
+
+pub spec fn number(text: [u8]) -> Int { max(0, parsed_int(text) else 0) }
+
+// Whether the text asks for these stitches, both by itself and with more clauses after it.
+pub spec fn means(text: [u8], stitches: [Stitch]) -> Bool {
+  opaque
+  every more: List<u8> {
+    if can_extend(text, more) { follow(text + more) == stitches + follow(more) }
+  }
+}
+
+// The limit is only there because `every` goes over the lists that a program could hold.
+spec fn can_extend(text: [u8], more: [u8]) -> Bool {
+  can_come_next(more) and text.size + more.size <= Size.max_items()
+}
+
+spec fn can_come_next(more: [u8]) -> Bool { more.size == 0 or more.starts_with(", ") }
+
+// The rest of this file shows how texts that mean something are put together. Plain text has no
+// commas or brackets.
+pub spec fn is_plain(text: [u8]) -> Bool {
+  every byte in text {
+    byte != ',' and byte != '(' and byte != ')' and byte != '[' and byte != ']'
+  }
+}
+
+proof fn clause_reads(clause: [u8], more: [u8]) {
+  require clause.size > 0 and is_plain(clause) and can_come_next(more)
+  claim follow(clause + more) == follow_clause(clause) + follow(more)
+
+  if more.size > 0 { cut_join(clause, ',', more[1..]) }
+  prove (clause + more).cut(',').0 == clause
+}
+
+proof fn bracket_reads(opener: u8, inside: [u8], count: [u8], more: [u8]) {
+  require opener == '[' or opener == '('
+  require not inside.has(closer(opener)) and is_plain(count) and can_come_next(more)
+  claim follow([opener] + inside + [closer(opener)] + count + more)
+    == follow(inside).repeat(times_in(count)) + follow(more)
+
+  cut_join(inside, closer(opener), count + more)
+  if more.size > 0 { cut_join(count, ',', more[1..]) }
+  prove (count + more).cut(',').0 == count
+  prove ([opener] + inside + [closer(opener)] + count + more)[1..]
+    == inside + [closer(opener)] + (count + more)
+}
+
+pub proof fn means_alone(text: [u8], stitches: [Stitch]) {
+  require means(text, stitches) and text.size <= Size.max_items()
+  claim follow(text) == stitches
+
+  means_before(text, stitches, [])
+}
+
+proof fn means_before(text: [u8], stitches: [Stitch], more: [u8]) {
+  require means(text, stitches) and can_extend(text, more) and more.size <= Size.max_items()
+  claim follow(text + more) == stitches + follow(more)
+}
+
+pub proof fn clause_means(clause: [u8]) {
+  require clause.size > 0 and is_plain(clause)
+  claim means(clause, follow_clause(clause))
+
+  prove every more: List<u8> {
+    if can_come_next(more) {
+      follow(clause + more) == follow_clause(clause) + follow(more)
+    }
+  } by {
+    clause_reads(clause, more)
+  }
+}
+
+pub proof fn bracket_means(opener: u8, inside: [u8], stitches: [Stitch], count: [u8]) {
+  require opener == '[' or opener == '('
+  require inside.size <= Size.max_items()
+  require means(inside, stitches) and not inside.has(closer(opener)) and is_plain(count)
+
+  spec text = [opener] + inside + [closer(opener)] + count
+  claim means(text, stitches.repeat(times_in(count)))
+
+  means_alone(inside, stitches)
+  prove every more: List<u8> {
+    if can_come_next(more) {
+      follow(text + more) == stitches.repeat(times_in(count)) + follow(more)
+    }
+  } by {
+    bracket_reads(opener, inside, count, more)
+  }
+}
+
+pub proof fn list_means(first: [u8], firsts: [Stitch], second: [u8], seconds: [Stitch]) {
+  require means(first, firsts) and means(second, seconds)
+  require first.size <= Size.max_items() and second.size <= Size.max_items()
+  claim means(first + ", " + second, firsts + seconds)
+  claim if first.size == 0 or second.size == 0 { means(first + second, firsts + seconds) }
+
+  means_alone(first, firsts)
+  means_alone(second, seconds)
+  prove every more: List<u8> {
+    if can_extend(first + ", " + second, more) {
+      follow(first + ", " + second + more) == firsts + seconds + follow(more)
+    }
+  } by {
+    means_before(first, firsts, ", " + second + more)
+    means_before(second, seconds, more)
+  }
+}
