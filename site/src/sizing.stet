@@ -37,8 +37,13 @@ pub fn fit(chart: Chart, gauge: Gauge, ease: Ease, size: HeadSize) -> Fit? {
   // No other number of whole repeats comes closer, around or up.
   claim if result is some(hat) {
     every other: Times {
-      miss(hat.stitches, stitches_wanted) <= miss(first.uses().at(other), stitches_wanted)
-        and miss(hat.rounds, rounds_wanted) <= miss(round_count(chart).at(other), rounds_wanted)
+      miss(hat.stitches, stitches_wanted) <= miss(loops_used(first.worked(other)), stitches_wanted)
+    }
+  }
+
+  claim if result is some(hat) {
+    every other: Repeats {
+      miss(hat.rounds, rounds_wanted) <= miss(chart.worked(other).size, rounds_wanted)
     }
   }
 
@@ -54,6 +59,11 @@ pub fn fit(chart: Chart, gauge: Gauge, ease: Ease, size: HeadSize) -> Fit? {
   up = nearest(length, size.height.units * 100 * gauge.rounds.units)
   (stitches, rounds) = (cast_on.at(around), length.at(up))
   proof counts_are_exact(first, around)
+  prove every other: Times { loops_used(first.worked(other)) == cast_on.at(other) } by {
+    counts_are_exact(first, other)
+  }
+
+  prove every other: Repeats { chart.worked(other).size == length.at(other.up) }
   Fit {
     repeats: Repeats { around, up },
     stitches,
