@@ -108,8 +108,5 @@ proof fn repeats_fit(body: [[Stitch]], times: Size) {
     all.size > 0 and all[0] == body[0] and all[all.size - 1] == body[body.size - 1]
   }
 
-  if times > 1 {
-    repeats_fit(body, times - 1)
-    prove all == body.repeat(times - 1) + body
-  }
+  if times > 1 { repeats_fit(body, times - 1) }
 }

@@ -100,7 +100,6 @@ proof fn clause_reads(clause: [u8], more: [u8]) {
   require clause.size > 0 and is_plain(clause) and can_come_next(more)
   claim follow(clause + more) == follow_clause(clause) + follow(more)
 
-  if more.size > 0 { cut_join(clause, ',', more[1..]) }
   prove (clause + more).cut(',').0 == clause
 }
 
@@ -150,7 +149,6 @@ pub proof fn bracket_means(opener: u8, inside: [u8], stitches: [Stitch], count: 
   spec text = [opener] + inside + [closer(opener)] + count
   claim means(text, stitches.repeat(times_in(count)))
 
-  means_alone(inside, stitches)
   prove every more: List<u8> {
     if can_come_next(more) {
       follow(text + more) == stitches.repeat(times_in(count)) + follow(more)
@@ -166,13 +164,12 @@ pub proof fn list_means(first: [u8], firsts: [Stitch], second: [u8], seconds: [S
   claim means(first + ", " + second, firsts + seconds)
   claim if first.size == 0 or second.size == 0 { means(first + second, firsts + seconds) }
 
-  means_alone(first, firsts)
-  means_alone(second, seconds)
   prove every more: List<u8> {
     if can_extend(first + ", " + second, more) {
       follow(first + ", " + second + more) == firsts + seconds + follow(more)
     }
   } by {
+    // The first is read with the second after it, and then the second with whatever follows both.
     means_before(first, firsts, ", " + second + more)
     means_before(second, seconds, more)
   }

@@ -19,8 +19,6 @@ pub fn find_runs<T: Equal + Copy>(items: [T]) -> List<Run<T>> {
 
   var runs = List<Run<T>>(), at: Size = 0
   while at < items.size {
-    invariant at <= items.size and expand_runs(runs) == items[..at]
-
     count = times_at_start(items[at..], 1)
     runs.push(Run { item: items[at], count })
     at += count
@@ -35,8 +33,6 @@ pub fn find_groups<T: Equal + Copy>(items: [T]) -> List<Group<T>> {
 
   var groups = List<Group<T>>(), at: Size = 0
   while at < items.size {
-    invariant at <= items.size and expand_groups(groups) == items[..at]
-
     width = best_width(items[at..])
     times = times_at_start(items[at..], width)
     groups.push(Group { items: items[at..][..width], times })
@@ -81,7 +77,6 @@ fn times_at_start<T: Equal + Copy>(items: [T], width: Size) -> Size {
   var times: Size = 1, end = width
   while items[end..].starts_with(items[..width]) {
     invariant times >= 1 and end == width * times and end <= items.size
-    invariant items[..width].repeat(times) == items[..end]
 
     times += 1
     end += width

@@ -48,8 +48,6 @@ fn phrases_text(phrases: [Phrase], style: Style) -> Text {
 
   var text = ""
   for at, phrase in phrases {
-    invariant means(text, expand(phrases[..at])) and not text.bytes.has(']')
-
     next = phrase_text(phrase, style)
     proof list_means(
       text,
@@ -93,9 +91,6 @@ fn runs_text(runs: [Run<Stitch>], style: Style) -> Text {
 
   var text = ""
   for at, run in runs {
-    invariant means(text, expand_runs(runs[..at]))
-    invariant not text.bytes.has(')') and not text.bytes.has(']')
-
     next = run_text(run, style)
     proof clause_means(next)
     proof list_means(text, expand_runs(runs[..at]), next, follow_clause(next))
