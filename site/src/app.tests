@@ -96,3 +96,10 @@ test "symbols can be typed on a keyboard that needs AltGr or Option for them" {
   for key in ["alt+[", "ctrl+alt+\\", "ctrl+alt+]", "ctrl+p"] { tab.press(key) }
   expect drawn_round(tab, 6) == "k[\\]kkkkkk"
 }
+
+test "the repeat's outline steps in where the crown narrows" {
+  tab = open_tab("/")
+  outlined = tab.count(css(".top[aria-label^='Round 11,']"))
+  expect outlined == 1 and tab.count(css(".top[aria-label='Round 11, stitch 8']")) == 1
+  expect tab.count(css(".bottom")) == 8 and tab.count(css(".bottom[aria-label^='Round 1,']")) == 8
+}

@@ -83,3 +83,10 @@ test "an empty chart says what it needs" {
   type_keys(tab, "k")
   expect tab.is_visible("Every round adds up")
 }
+
+test "a flag compares a round with what the one below makes, and not with what that uses" {
+  tab = open_small_size()
+  tab.click(cell(13, 1))
+  type_keys(tab, "k[")
+  expect tab.is_visible("Round 13 uses 6 per repeat plus 1, but round 12 makes 7 per repeat.")
+}

@@ -20,3 +20,7 @@ table outline(stitch: Stitch) -> Str {
   :ssk      => "M18 18L6 6M11.5 11.5L6 18"
   :cdd      => "M5.5 18L12 6l6.5 12M12 6v12"
 }
+
+test "no two stitches are drawn alike" {
+  expect Set.of(Stitch.all.map(stitch => Text(outline(stitch)))).size == Stitch.all.size
+}

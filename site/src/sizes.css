@@ -1,4 +1,4 @@
-.sizing { display: grid; grid-template-columns: minmax(0, 1fr); gap: 1.1rem; padding-top: 1rem }
+.sizing { container-type: inline-size; display: grid; grid-template-columns: minmax(0, 1fr); gap: 1.1rem; padding-top: 1rem }
 
 .lineup { display: flex; justify-content: center; gap: 0.3rem; padding: 1rem 1rem 0.6rem; border-radius: 12px; background: var(--backdrop) }
 figure { flex: 1; min-width: 0; max-width: 11rem; margin: 0 }
@@ -18,7 +18,7 @@ figcaption { overflow: hidden; color: var(--foreground); font-size: 0.8rem; text
 .caption { display: none; color: var(--muted-foreground); font-size: 0.75rem }
 
 /* The table's own cards would leave these cells without labels. */
-@media (max-width: 50rem) {
+@container (max-width: 47rem) {
   .sizing :global(:is(table, tbody)) { display: block; min-width: 0 }
   .sizing :global(thead) { display: none }
   .sizing :global(tbody tr) { display: grid; grid-template-columns: 1.25fr 1fr 1fr; padding-block: 0.5rem; border-bottom: 1px solid var(--border) }
