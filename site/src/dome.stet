@@ -17,8 +17,7 @@ const stretch = 1.1
 
 // Returns the cast-on's ring, and then one for the top of each round.
 pub fn rings(rounds: [Round], around: Size, gauge: Gauge) -> List<Ring> {
-  var radii = rounds.map(round => radius_of(round, around, gauge) * stretch)
-  radii.insert(0, radii.first() else 0.0)
+  var radii = radii_of(rounds, around, gauge)
   row = 1.0 / F64(gauge.rounds) / stretch
   radii = smoothed(smoothed(over_a_head(radii, row)))
 
@@ -47,11 +46,23 @@ fn over_a_head(radii: [F64], row: F64) -> List<F64> {
   })
 }
 
+// A round that doesn't add up keeps the width of the one below, so that the hat holds its shape
+// while a round is half typed.
+fn radii_of(rounds: [Round], around: Size, gauge: Gauge) -> List<F64> {
+  var radii = List<F64>(), count = rounds.first()?.uses() else return [0.0]
+  for round in rounds {
+    if round.uses() == count { count = round.makes() }
+    radii.push(F64(count.at(around)) / F64(gauge.stitches) / full_turn * stretch * pull_of(round))
+  }
+
+  radii.insert(0, radii[0])
+  radii
+}
+
 // Purls make a rib, which draws the fabric in a little.
-fn radius_of(round: Round, around: Size, gauge: Gauge) -> F64 {
+fn pull_of(round: Round) -> F64 {
   purls = F64(round.repeat.count(stitch => stitch == Stitch.purl)) / F64(max(round.repeat.size, 1))
-  F64(round.makes().at(around)) / F64(gauge.stitches) / full_turn
-    * (1.0 - 0.14 * min(purls, 1.0 - purls))
+  1.0 - 0.14 * min(purls, 1.0 - purls)
 }
 
 fn smoothed(radii: [F64]) -> List<F64> {

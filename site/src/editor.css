@@ -1,4 +1,4 @@
-.editor { display: grid; grid-template-columns: minmax(0, 1fr); gap: 0.5rem }
+.editor { container-type: inline-size; display: grid; grid-template-columns: minmax(0, 1fr); gap: 0.5rem }
 
 .controls {
   position: sticky;
@@ -11,7 +11,7 @@
   background: var(--card);
 }
 
-.palette { display: grid; grid-template-columns: repeat(auto-fit, minmax(4.3rem, 1fr)); gap: 0.3rem }
+.palette { display: grid; grid-template-columns: repeat(10, 1fr); gap: 0.3rem }
 .stitch { justify-content: start; gap: 0.4rem; height: auto; padding: 0.3rem 0.35rem }
 .sample { border: 1px solid var(--rule) }
 .names { display: grid; justify-items: start; font-size: 0.74rem; line-height: 1.2; white-space: nowrap }
@@ -25,12 +25,16 @@
 .offer { display: flex; flex-wrap: wrap; align-items: center; gap: 0.6rem; margin: 0 }
 .hint { margin: 0; font-size: 0.82rem }
 
+@container (max-width: 46rem) {
+  .palette { grid-template-columns: repeat(5, 1fr) }
+}
+
 /* On a phone, the stitches are a keyboard along the bottom. */
 @media (max-width: 40rem) {
   .editor { --cell: 24px; padding-top: 0.5rem }
   .controls { top: auto; bottom: 0; order: 1; grid-template-columns: minmax(0, 1fr); border-top: 1px solid var(--border); border-bottom: 0 }
   .hint { order: -1 }
-  .palette { --cell: 22px; order: 1; grid-template-columns: repeat(5, 1fr) }
+  .palette { --cell: 22px; order: 1 }
   .stitch { gap: 0.25rem; padding-inline: 0.25rem }
   .names kbd { display: none }
   .tools { flex-wrap: nowrap; overflow-x: auto }

@@ -28,3 +28,8 @@ test "any chart can be drawn, however wrong it is" (rounds: List<Round>, around:
   _ = knit(rounds, rings, around % 4)
   expect shapes(outline(rings)) == 2 * rounds.size + 1
 }
+
+test "a half-typed round doesn't pinch the hat" {
+  (whole, half) = (Chart.of(brim: "[kkkk] [kkkk] [kk/]"), Chart.of(brim: "[kkkk] [k] [kk/]"))
+  expect dome.rings(half.rounds, 10, gauge) == dome.rings(whole.rounds, 10, gauge)
+}

@@ -9,7 +9,6 @@
   place-items: center;
   width: 1.4rem;
   margin-block: 1px;
-  overflow: hidden;
   border-radius: 6px;
   background: var(--muted);
   color: var(--muted-foreground);
@@ -17,10 +16,14 @@
   font-weight: 600;
   letter-spacing: 0.06em;
   text-transform: uppercase;
-  contain: size;
+  container-type: size;
 }
 
 .band-name span { position: absolute; rotate: -90deg }
+@container (max-height: 3rem) {
+  .band-name span { font-size: 0.58rem; letter-spacing: -0.02em; text-transform: none }
+}
+
 .band-body .band-name { background: var(--repeat-wash); color: var(--primary-text) }
 
 .rounds { flex: 1; min-width: 0 }
