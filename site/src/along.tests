@@ -1,5 +1,8 @@
 import test_tabs { BrowserTab, css, open_tab }
-import ./helpers { cell, type_keys }
+import ./chart { Chart }
+import ./design { Design }
+import ./helpers { cell, enter, open_design, type_keys }
+import ./sizing { Gauge }
 
 with test_tabs
 
@@ -42,6 +45,120 @@ test "each size keeps its own place, through a reload" {
   tab.click("Start over")
   tab.click("Yes, start over")
   expect tab.is_visible("0 of 39 rounds done, in size 24 weeks")
+}
+
+// At this gauge, 28 weeks and 32 weeks both get four repeats, and work the body once.
+fn open_chunky_hat() -> BrowserTab {
+  open_design(Design {
+    name: "Chunky",
+    chart: Chart.of(
+      brim: "[kpkpkpkpkpkp] ".repeat(4),
+      body: "[kkkkkkkkkkkk] ".repeat(16),
+      crown: "[kk/kk/kk/] [k/k/k/] [///] [kkk] [a]",
+    ),
+    gauge: Gauge { stitches: 5, rounds: 7 },
+  })
+}
+
+fn knit_in(tab: BrowserTab, size: Str, count: Int) {
+  tab.click(size)
+  tab.click("Knit along")
+  for _ in 0..count { tab.click("Round done") }
+}
+
+// How many rounds are done in each size, from the first to the last.
+fn places(tab: BrowserTab) -> Text {
+  tab.click("Knit along")
+  var done = List<Text>()
+  for number in 1..=tab.count(css("aside .sizes button")) {
+    tab.click(css("aside .sizes button:nth-child({number})"))
+    done.push(tab.texts(css(".tally"))[0].cut(' ').0)
+  }
+
+  done.join(" ")
+}
+
+test "two sizes with the same counts keep their own places" {
+  tab = open_chunky_hat()
+  knit_in(tab, "28 weeks", 2)
+  expect tab.is_visible("2 of 25 rounds done, in size 28 weeks")
+  expect tab.texts(css(".figures dd"))[1] == "4 repeats"
+  tab.click("32 weeks")
+  expect tab.is_visible("0 of 25 rounds done, in size 32 weeks")
+  expect tab.texts(css(".figures dd"))[1] == "4 repeats"
+  knit_in(tab, "32 weeks", 5)
+  tab.reload()
+  expect places(tab) == "0 2 5 0 0"
+  tab.click("32 weeks")
+  tab.click("Start over")
+  tab.click("Yes, start over")
+  expect places(tab) == "0 2 0 0 0"
+}
+
+test "a place stays with its size when that's renamed, or removed and brought back" {
+  tab = open_chunky_hat()
+  knit_in(tab, "28 weeks", 2)
+  knit_in(tab, "32 weeks", 5)
+  tab.click("Sizes")
+  enter(tab, "Name of size 3", "Twin")
+  tab.click("Remove 28 weeks")
+  knit_in(tab, "Twin", 1)
+  expect places(tab) == "0 6 0 0"
+  tab.click("Undo")
+  expect places(tab) == "0 2 6 0 0"
+  tab.click("Redo")
+  expect places(tab) == "0 6 0 0"
+}
+
+test "an added size starts at its cast-on, even if it's just like another" {
+  tab = open_chunky_hat()
+  knit_in(tab, "Full term", 1)
+  tab.click("Sizes")
+  tab.click("Add a size")
+  knit_in(tab, "New size", 3)
+  tab.click("Sizes")
+  tab.click("Add a size")
+  expect places(tab) == "0 0 0 0 1 3 0"
+  tab.click("Undo")
+  tab.click("Undo")
+  tab.click("Sizes")
+  tab.click("Add a size")
+  expect places(tab) == "0 0 0 0 1 0"
+}
+
+test "a size that's given other counts starts afresh, until it gets the old ones back" {
+  tab = knit_rounds(3)
+  tab.click("Sizes")
+  enter(tab, "Stitches per inch", "9")
+  expect places(tab) == "0 0 0 0 0"
+  tab.click("Undo")
+  expect places(tab) == "3 0 0 0 0"
+}
+
+test "a place that the first release saved is kept, and each size goes on from it by itself" {
+  tab = open_tab("/")
+  tab.store(
+    :local,
+    "hats",
+    """
+      \{"projects":[\{"id":7,"design":\{"name":"Old",
+      "chart":\{"rounds":["[kpkpkpkpkpkp]","[kkkkkkkkkkkk]"],"body_start":1,"body_end":2},
+      "gauge":\{"stitches":5.00,"rounds":7.00},"ease":10,"sizes":[
+      \{"name":"Small","head":8.50,"height":3.50},\{"name":"Ann","head":10.00,"height":4.00},
+      \{"name":"Bo","head":10.50,"height":4.00}],"main":"cream","contrast":"berry"},
+      "size":1,"bookmarks":[\{"repeats":\{"around":4,"up":27},"rounds_done":9}]}],
+      "next_id":8,"last_opened":7,"style":"abbreviated"}
+      """,
+  )
+  tab.reload()
+  expect tab.value("Name of the hat") == "Old" and places(tab) == "0 9 9"
+  tab.click("Sizes")
+  tab.click("Add a size")
+  knit_in(tab, "Ann", 1)
+  tab.click("Bo")
+  tab.click("Start over")
+  tab.click("Yes, start over")
+  expect places(tab) == "0 10 0 0"
 }
 
 test "the picture has only the rounds that are done" {

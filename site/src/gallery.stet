@@ -4,7 +4,7 @@ import widgets/dialog
 import ./design { Design }
 import ./examples
 import ./hat { Hat }
-import ./shelf { Project }
+import ./project { Project }
 import ./studio
 
 pub view Gallery(on.close, on.start) {

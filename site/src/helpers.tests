@@ -1,6 +1,10 @@
 // Steps and questions that the page's tests share.
-import test_tabs { BrowserTab, css }
+import test_tabs { BrowserTab, css, open_tab }
+import ./design { Design }
+import ./link
 import ./stitch { Stitch }
+
+pub fn open_design(design: Design) -> BrowserTab { open_tab("/#{link.fragment_for(design)}") }
 
 pub fn cell(round: Int, stitch: Int) -> Text {
   css("[aria-label='Round {round}, stitch {stitch}']")

@@ -17,7 +17,7 @@ pub view Sizes() {
       <button
         class="small"
         disabled={studio.design.sizes.size >= max_sizes}
-        on.click={change_sizes(sizes => sizes.push(HeadSize { ..studio.size, name: "New size" }))}
+        on.click={studio.add_size()}
       >
         <Icon name={icons.plus}/>
         "Add a size"
@@ -122,20 +122,20 @@ view SizeTable() {
   </data_table.Table>
 }
 
-fn change_sizes(make_change: fn(edit List<HeadSize>)) {
+fn change_size(index: Size, make_change: fn(edit HeadSize)) {
   var sizes = studio.design.sizes
-  make_change(edit sizes)
+  make_change(edit sizes[index])
   studio.change(Design { ..studio.design, sizes })
 }
 
 view SizeCell(index: Size, field: Str) {
   fn rename(name: Str) {
-    if not name.is_blank() { change_sizes(sizes => sizes[index].name = name.trim()) }
+    if not name.is_blank() { change_size(index, size => size.name = name.trim()) }
   }
 
   fn measure(head: Inches, height: Inches) {
     if Length.of(head) is some(around) and Length.of(height) is some(up) {
-      change_sizes(sizes => sizes[index] = HeadSize { ..sizes[index], head: around, height: up })
+      change_size(index, size => size = HeadSize { ..size, head: around, height: up })
     } else {
       toasts.show("A head or a height is from 1 to 30 inches.")
     }
@@ -166,7 +166,7 @@ view SizeCell(index: Size, field: Str) {
         class="ghost icon small"
         aria-label="Remove {size.name}"
         disabled={studio.design.sizes.size == 1}
-        on.click={change_sizes(sizes => _ = sizes.remove(index))}
+        on.click={studio.remove_size(index)}
       >
         <Icon name={icons.x}/>
       </button>

@@ -6,11 +6,13 @@ import ./check
 import ./commands { Action }
 import ./design { Design, is_within_limits, max_rounds, max_stitches }
 import ./editing { Cursor, Draft }
-import ./shelf { Bookmark, Project, Shelf }
+import ./project { Project }
+import ./shelf { Shelf }
+import ./sizing { HeadSize }
 import ./writing { Style }
 
 // Undo brings the cursor back too, so that typing can go on from there.
-data Snapshot { design: Design, cursor: Cursor }
+data Snapshot { project: Project, cursor: Cursor }
 
 var history = undo.History<Snapshot>.new(max_steps: 200)
 
@@ -34,7 +36,7 @@ pub live flags = check.flags(@chart)
 pub live is_sound = @flags.is_empty() and @fit is not none
 
 pub live rounds_done: Size = if @fit is some(hat) {
-  min(@project.rounds_done(hat.repeats), hat.rounds)
+  min(@project.rounds_done(@size_index, hat.repeats), hat.rounds)
 } else {
   0
 }
@@ -44,20 +46,29 @@ pub live can_redo = @history.can_redo()
 
 fn save(changed: Project) { @store.change(shelf => shelf.put(changed)) }
 
-pub fn choose_size(index: Size) { save(Project { ..@project, size: index }) }
+pub fn choose_size(index: Size) { save(@project.with_choice(index)) }
 
 pub fn choose_style(chosen: Style) { @store.change(shelf => shelf.style = chosen) }
 
 pub fn set_rounds_done(count: Size) {
   hat = @fit else return
-  save(@project.with_bookmark(Bookmark { repeats: hat.repeats, rounds_done: count }))
+  save(@project.with_rounds_done(hat.repeats, count))
 }
 
-// Makes a change as one step for Undo.
 pub fn change(changed: Design) {
-  if changed == @design { return }
-  @history.record(Snapshot { design: @design, cursor: @cursor })
-  save(@project.with_design(changed))
+  if changed != @design { save_step(@project.with_design(changed)) }
+}
+
+pub fn add_size() {
+  save_step(@project.with_size(HeadSize { ..@size, name: "New size" }))
+}
+
+pub fn remove_size(index: Size) { save_step(@project.without_size(index)) }
+
+// Makes a change as one step for Undo.
+fn save_step(changed: Project) {
+  @history.record(Snapshot { project: @project, cursor: @cursor })
+  save(changed)
 }
 
 pub fn perform(action: Action) {
@@ -72,17 +83,17 @@ pub fn perform(action: Action) {
 }
 
 pub fn undo() {
-  var now = Snapshot { design: @design, cursor: @cursor }
+  var now = Snapshot { project: @project, cursor: @cursor }
   if @history.undo(edit now) { restore(now) }
 }
 
 pub fn redo() {
-  var now = Snapshot { design: @design, cursor: @cursor }
+  var now = Snapshot { project: @project, cursor: @cursor }
   if @history.redo(edit now) { restore(now) }
 }
 
 fn restore(snapshot: Snapshot) {
-  save(@project.with_design(snapshot.design))
+  save(@project.with_design_of(snapshot.project))
   @cursor = snapshot.cursor
 }
 

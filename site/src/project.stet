@@ -1,0 +1,138 @@
+// One saved hat: its design, the size that's chosen, and the knitter's place in each size.
+import json { Json }
+import ./chart { Repeats }
+import ./design { Design, max_sizes }
+import ./sizing { HeadSize }
+
+// A place belongs to one size, and to the counts that it had, since a size that's given other
+// counts is a different hat. The first release saved no `size_id`.
+pub data Bookmark { repeats: Repeats, rounds_done: Size, size_id: Int? = none }
+
+// `size` is the position of the size that was last chosen. Two sizes can be alike in every way, so
+// each has an id. That's its position, until one is added or removed and `size_ids` lists them.
+pub type Project {
+  pub readonly key id: Int,
+  pub readonly design: Design,
+  size: Size = 2,
+  bookmarks: List<Bookmark> = [],
+  size_ids: List<Int> = [],
+  next_size_id: Int = max_sizes,
+}
+  claim @size_ids.is_empty() or @size_ids.size == @design.sizes.size
+  // No two sizes share an id, and no size or bookmark has one that's still to be given out.
+  // allow(slow-guard): a design has at most 12 sizes.
+  claim every later in 0..@size_ids.size {
+    every earlier in 0..later { @size_ids[earlier] != @size_ids[later] }
+  }
+  claim @next_size_id >= max_sizes and @size_ids.all(id => id < @next_size_id)
+  claim every mark in @bookmarks { (mark.size_id else 0) < @next_size_id }
+
+pub Project is Json
+
+pub fn Project.new(id: Int, design: Design) -> Project { Project { id, design } }
+
+pub fn Project.size_index(self) -> Size { min(@size, @design.sizes.size - 1) }
+
+pub fn Project.size_id(self, index: Size) -> Int { @size_ids.get(index) else index }
+
+fn Project.ids(self) -> List<Int> { List.filled_by(@design.sizes.size, index => @size_id(index)) }
+
+pub fn Project.rounds_done(self, index: Size, repeats: Repeats) -> Size {
+  id = @size_id(index)
+  if @marked(id, repeats) is some(count) { return count }
+
+  // A bookmark with no id was shown in every size that had its counts, so they all start from it.
+  if id < max_sizes { @marked(none, repeats) else 0 } else { 0 }
+}
+
+fn Project.marked(self, size_id: Int?, repeats: Repeats) -> Size? {
+  @bookmarks.first_where(mark => mark.size_id == size_id and mark.repeats == repeats)?.rounds_done
+}
+
+// Moves the knitter's place in the chosen size.
+pub fn Project.with_rounds_done(self, repeats: Repeats, count: Size) -> Project {
+  claim every index in 0..@design.sizes.size {
+    every counts: Repeats {
+      is_moved = index == @size_index() and counts == repeats
+      result.rounds_done(index, counts)
+        == if is_moved { count } else { @rounds_done(index, counts) }
+    }
+  }
+
+  claim result == Project { ..self, bookmarks: result.bookmarks }
+
+  size_id = some(@size_id(@size_index()))
+  others = @bookmarks.filter(mark => mark.size_id != size_id or mark.repeats != repeats)
+  Project { ..self, bookmarks: [Bookmark { repeats, rounds_done: count, size_id }] + others }
+}
+
+// Whether a size of one project has the same place as a size of another, whatever its counts.
+spec fn has_same_place(one: Project, index: Size, other: Project, other_index: Size) -> Bool {
+  every counts: Repeats {
+    one.rounds_done(index, counts) == other.rounds_done(other_index, counts)
+  }
+}
+
+pub fn Project.with_choice(self, index: Size) -> Project {
+  require index < @design.sizes.size
+  claim result.size_index() == index and result == Project { ..self, size: result.size }
+
+  Project { ..self, size: index }
+}
+
+// Sizes come and go by the functions below, which keep track of which is which.
+pub fn Project.with_design(self, design: Design) -> Project {
+  require design.sizes.size == @design.sizes.size
+  claim result.design == design and result.size_index() == @size_index()
+  claim every index in 0..design.sizes.size { has_same_place(result, index, self, index) }
+
+  Project { ..self, design }
+}
+
+pub fn Project.with_size(self, added: HeadSize) -> Project {
+  require @design.sizes.size < max_sizes
+  claim result.design.sizes == @design.sizes + [added] and result.size_index() == @size_index()
+  claim every index in 0..@design.sizes.size { has_same_place(result, index, self, index) }
+  claim every counts: Repeats { result.rounds_done(@design.sizes.size, counts) == 0 }
+
+  design = Design { ..@design, sizes: @design.sizes + [added] }
+  size_ids = @ids() + [@next_size_id]
+  Project { ..self, design, size: @size_index(), size_ids, next_size_id: @next_size_id + 1 }
+}
+
+// The size's bookmarks stay, since Undo may bring it back.
+pub fn Project.without_size(self, removed: Size) -> Project {
+  require removed < @design.sizes.size and @design.sizes.size > 1
+  claim result.design == Design { ..@design, sizes: result.design.sizes }
+  claim result.design.sizes == @design.sizes.without(removed)
+  claim every index in 0..result.design.sizes.size {
+    has_same_place(result, index, self, if index < removed { index } else { index + 1 })
+  }
+
+  var sizes = @design.sizes, size_ids = @ids()
+  _ = sizes.remove(removed)
+  _ = size_ids.remove(removed)
+  Project { ..self, design: Design { ..@design, sizes }, size: @chosen_among(size_ids), size_ids }
+}
+
+// For Undo, which brings a design back, and never takes back a round that has been knitted.
+pub fn Project.with_design_of(self, earlier: Project) -> Project {
+  claim result.design == earlier.design and result.bookmarks == @bookmarks
+  claim every index in 0..earlier.design.sizes.size {
+    result.size_id(index) == earlier.size_id(index)
+  }
+
+  claim every index in 0..earlier.design.sizes.size {
+    every now in 0..@design.sizes.size {
+      if earlier.size_id(index) == @size_id(now) { has_same_place(result, index, self, now) }
+    }
+  }
+
+  (size_ids, next_size_id) = (earlier.ids(), max(@next_size_id, earlier.next_size_id))
+  Project { ..self, design: earlier.design, size: @chosen_among(size_ids), size_ids, next_size_id }
+}
+
+// The chosen size stays chosen when others come and go around it.
+fn Project.chosen_among(self, size_ids: [Int]) -> Size {
+  size_ids.find(@size_id(@size_index())) else @size_index()
+}
