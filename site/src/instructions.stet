@@ -1,7 +1,8 @@
 // Puts a pattern into sentences. Its rounds have the numbers that they have in the chart.
 import ./chart { Section }
 import ./design { Design }
-import ./pattern { Pattern, Step }
+import ./pattern { Pattern, Step, expand }
+import ./reading { asks_for, names_rounds }
 import ./sizing { Fit, HeadSize, Inches }
 import ./writing { Style, wording_text }
 
@@ -71,19 +72,36 @@ fn line_text(line: Line) -> Text {
 }
 
 fn lines(steps: [Step], first_round: Int, style: Style) -> List<Line> {
+  claim result.size == steps.size
+  claim every at, step in steps {
+    first = first_round + expand(steps[..at]).size
+    last = first_round + expand(steps[..at + 1]).size - 1
+    names_rounds(result[at].rounds, first, last)
+      and asks_for(result[at].words, step.wording.expanded())
+  }
+
   var found = List<Line>(), round = first_round
-  for step in steps {
-    new_count = if step.makes == step.uses { "" } else { " ({stitches(step.makes)})" }
-    words = "{wording_text(step.wording, style)}.{new_count}"
-    found.push(Line { rounds: numbered(round, step.rounds), words })
+  for at, step in steps {
+    invariant round == first_round + expand(steps[..at]).size
+
+    found.push(Line { rounds: numbered(round, step.rounds), words: step_words(step, style) })
     round += step.rounds
   }
 
   found
 }
 
+fn step_words(step: Step, style: Style) -> Text {
+  claim asks_for(result, step.wording.expanded())
+
+  new_count = if step.makes == step.uses { "" } else { " ({stitches(step.makes)})" }
+  "{wording_text(step.wording, style)}.{new_count}"
+}
+
 fn round_count(steps: [Step]) -> Int { steps.sum(step => Int(step.rounds)) }
 
 fn numbered(first: Int, count: Int) -> Text {
+  claim if count >= 1 { names_rounds(result, first, first + count - 1) }
+
   if count == 1 { "Round {first}" } else { "Rounds {first}–{first + count - 1}" }
 }

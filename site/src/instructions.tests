@@ -1,8 +1,7 @@
 import ./chart { Chart, Repeats }
 import ./knitter
 import ./pattern
-import ./round { Round }
-import ./stitch { Stitch }
+import ./samples { Few, Idea }
 
 fn written(chart: Chart, around: Size, up: Size, style: Style = :abbreviated) -> Text {
   plain_text(passages(pattern.write(chart, Repeats { around, up }) else panic("flagged"), style))
@@ -42,45 +41,26 @@ test "a flagged chart has no pattern" {
   expect pattern.write(Chart.of(brim: "[kk] [k]"), Repeats { around: 8, up: 1 }) is none
 }
 
-type Few = Size where 1 <= it <= 4
+test "a round gives the new count only if it has changed in this size" {
+  chart = Chart.of(brim: "kk[vk] kk[o/k]", crown: "/[kkkm] k[ka]")
+  expect written(chart, 1, 1).contains("""
+    Round 1: k2, kfb, k1. (5 stitches)
+    Round 2: k2, yo, k2tog, k1.
 
-// Takes the wanted stitches that fit on `given` loops, and knits any loops that are left.
-fn fitted(wanted: [Stitch], given: Int) -> List<Stitch> {
-  var row = List<Stitch>(), left = given
-  for stitch in wanted.first_items(8) {
-    if stitch.uses > left { continue }
-    row.push(stitch)
-    left -= stitch.uses
-  }
-
-  row + List.filled(left, Stitch.knit)
+    Crown
+    Round 3: k2tog, k3, M1.
+    Round 4: k2, cdd. (3 stitches)
+    """)
+  expect written(chart, 2, 1).contains("Round 3: k2tog, [k3, M1] twice. (9 stitches)\n")
 }
 
 test "a knitter who follows the instructions knits exactly the chart" (
-  ideas: List<(List<Stitch>, List<Stitch>, Few)>,
-  body_at: u8,
+  idea: Idea,
   around: Few,
   up: Few,
   style: Style,
 ) {
-  var rounds: List<Round> = [Round { before: [:purl], repeat: List.filled(6, Stitch.knit) }]
-  for (edge, middle, copies) in ideas.first_items(6) {
-    for _ in 0..copies {
-      given = rounds[rounds.size - 1].makes()
-      rounds.push(Round {
-        repeat: fitted(middle, given.per_repeat),
-        after: fitted(edge, given.extra),
-      })
-    }
-  }
-
-  // The body is the longest band from `start` that can follow itself.
-  start = body_at % rounds.size
-  end = start
-    + (rounds[start..].find_last_where(round => round.makes() == rounds[start].uses()) else -1)
-    + 1
-  chart = Chart { rounds, body_start: start, body_end: end }
-  in_order = rounds[..start] + rounds[start..end].repeat(up) + rounds[end..]
+  chart = idea.chart()
   expect knitter.follow_pattern(written(chart, around, up, style: style))
-    == in_order.map(round => round.before + round.repeat.repeat(around) + round.after)
+    == samples.knitted(chart, around, up)
 }

@@ -53,7 +53,7 @@ fn number(text: Str) -> Int {
 }
 
 // Every round of the hat that some instructions describe. She keeps count as she goes, and stops
-// the test if a number is wrong or a round doesn't use up what's on her needles.
+// the test if a number is wrong or missing, or a round doesn't use up what's on her needles.
 pub fn follow_pattern(text: Str) -> List<List<Stitch>> {
   var hat = List<List<Stitch>>(), numbered = List<List<Stitch>>(), on_needles = 0
   for line in text.lines() {
@@ -64,14 +64,16 @@ pub fn follow_pattern(text: Str) -> List<List<Stitch>> {
       (first, last) = read_range(words[1].replace(":", ""))
       expect first == numbered.size + 1
       (written, new_count) = (line.cut_text(": ").1 else "").cut('.')
+      had = on_needles
       for _ in first..=last {
         numbered.push(follow_round(written))
         knit(edit hat, edit on_needles, follow_round(written))
       }
 
-      if new_count?.strip_prefix(" (") is some(count) {
-        expect number(count.cut(' ').0) == on_needles
-      }
+      // She's told the count just when it has changed.
+      told = new_count?.strip_prefix(" (")?.cut(' ').0
+      expect told.map(count => number(count))
+        == if on_needles == had { none } else { some(on_needles) }
     } else if line.starts_with("Work ") {
       (first, last) = read_range(words[2])
       for round in numbered[first - 1..last].repeat(number(words[6]) - 1) {

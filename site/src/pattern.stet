@@ -7,7 +7,14 @@ import ./stitch { Stitch }
 import ./wording { Wording, shorten }
 
 // `rounds` rounds in a row that are all worked alike. Each `uses` and `makes` so many stitches.
-pub data Step { wording: Wording, rounds: Size, uses: Int, makes: Int }
+pub type Step {
+  pub readonly wording: Wording,
+  pub readonly rounds: Size,
+  pub readonly uses: Int,
+  pub readonly makes: Int,
+}
+  claim @rounds >= 1
+  claim @uses == loops_used(@wording.expanded()) and @makes == loops_made(@wording.expanded())
 
 pub data Pattern {
   cast_on: Int,
@@ -18,7 +25,7 @@ pub data Pattern {
   left_at_top: Int,
 }
 
-spec fn expand(steps: [Step]) -> [[Stitch]] {
+pub spec fn expand(steps: [Step]) -> [[Stitch]] {
   steps.flat_map(step => [step.wording.expanded()].repeat(step.rounds))
 }
 
@@ -36,6 +43,15 @@ pub fn write(chart: Chart, repeats: Repeats) -> Pattern? {
     pattern.cast_on == loops_used(chart.rounds[0].worked(repeats.around))
       and pattern.left_at_top
         == loops_made(chart.rounds[chart.rounds.size - 1].worked(repeats.around))
+  }
+
+  // Each section has the chart's own rounds, so they can be given the chart's numbers.
+  claim if result is some(pattern) {
+    charted = chart.rounds.map(round => round.worked(repeats.around))
+    expand(pattern.brim) == charted[..chart.body_start]
+      and expand(pattern.body) == charted[chart.body_start..chart.body_end]
+      and expand(pattern.crown) == charted[chart.body_end..]
+      and pattern.body_times == repeats.up
   }
 
   if not flags(chart).is_empty() { return none }
@@ -62,6 +78,7 @@ fn steps(rounds: [Round], around: Size) -> List<Step> {
   for at, run in runs {
     invariant expand(found) == expand_runs(runs[..at]).map(round => round.worked(around))
 
+    proof counts_are_exact(run.item, around)
     (uses, makes) = (run.item.uses().at(around), run.item.makes().at(around))
     found.push(Step { wording: shorten(run.item, around), rounds: run.count, uses, makes })
   }

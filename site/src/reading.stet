@@ -1,5 +1,6 @@
 // What a round's printed words mean to a knitter. None of this runs: it's what the words that
-// writing.stet prints are proved against, so it shares nothing with that file.
+// writing.stet and instructions.stet print are proved against, so it shares nothing with them.
+import ./round { loops_made, loops_used }
 import ./stitch { Stitch }
 
 // The stitches that a knitter works from text such as "k1, [k2, (yo, ssk) twice] 8 times".
@@ -72,6 +73,25 @@ pub spec fn times_in(text: [u8]) -> Int {
 }
 
 pub spec fn number(text: [u8]) -> Int { max(0, parsed_int(text) else 0) }
+
+// Whether a sentence asks for this round, and then says how many stitches there are if, and only
+// if, that number has changed.
+pub spec fn asks_for(sentence: [u8], round: [Stitch]) -> Bool {
+  count = decimal_with_commas(loops_made(round))
+  noun = if loops_made(round) == 1 { "stitch" } else { "stitches" }
+  ending = if loops_made(round) == loops_used(round) {
+    ".".bytes
+  } else {
+    ". (" + count + " " + noun + ")"
+  }
+
+  sentence.ends_with(ending) and follow(sentence[..sentence.size - ending.size]) == round
+}
+
+pub spec fn names_rounds(label: [u8], first: Int, last: Int) -> Bool {
+  if first == last { return label == "Round " + signed_decimal(first) }
+  first < last and label == "Rounds " + signed_decimal(first) + "–" + signed_decimal(last)
+}
 
 // Whether the text asks for these stitches, both by itself and with more clauses after it.
 pub spec fn means(text: [u8], stitches: [Stitch]) -> Bool {

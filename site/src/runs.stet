@@ -15,7 +15,7 @@ pub spec fn expand_groups<T: Copy>(groups: [Group<T>]) -> [T] {
 
 // Puts equal neighbors together.
 pub fn find_runs<T: Equal + Copy>(items: [T]) -> List<Run<T>> {
-  claim expand_runs(result) == items
+  claim expand_runs(result) == items and result.all(run => run.count >= 1)
 
   var runs = List<Run<T>>(), at: Size = 0
   while at < items.size {
