@@ -4,14 +4,13 @@ import widgets/dialog
 import ./grid { ChartGrid }
 import ./instructions
 import ./leaflet { StyleSwitch }
-import ./route { Place }
+import ./route { Cue }
 import ./sizing { Fit }
 import ./studio
-import ./writing { round_text }
 
 pub view KnitAlong(fit: Fit) {
   live done = studio.rounds_done
-  live place = route.next_place(studio.chart, fit.repeats.up, @done)
+  live prompt = route.prompt(studio.chart, fit.repeats, @done, studio.style)
 
   <div class="along">
     <div class="guide">
@@ -24,10 +23,9 @@ pub view KnitAlong(fit: Fit) {
       <progress aria-label="Rounds done" value={@done} max={fit.rounds}></progress>
       <p class="tally">"{@done} of {fit.rounds} rounds done, in size {studio.size.name}"</p>
       <div class="now" aria-live="polite">
-        if @place is some(here) {
-          <NextRound fit={fit} place={here}/>
-        } else {
-          <Finished fit={fit}/>
+        match @prompt {
+          :work(cue) => <NextRound cue={cue} body_times={fit.repeats.up}/>
+          :finish(left_at_top) => <Finished left_at_top={left_at_top}/>
         }
       </div>
       <div class="stepper">
@@ -36,7 +34,7 @@ pub view KnitAlong(fit: Fit) {
         </button>
         <button
           class="primary"
-          disabled={@place is none}
+          disabled={@prompt is :finish(_)}
           on.click={studio.set_rounds_done(@done + 1)}
         >
           <Icon name={icons.check}/>
@@ -44,7 +42,10 @@ pub view KnitAlong(fit: Fit) {
         </button>
       </div>
     </div>
-    <ChartGrid chart={studio.chart} marked={@place?.round}/>
+    <ChartGrid
+      chart={studio.chart}
+      marked={if @prompt is :work(cue) { cue.place.round } else { none }}
+    />
   </div>
 }
 
@@ -58,28 +59,23 @@ fn start_over() {
   }
 }
 
-view NextRound(fit: Fit, place: Place) {
-  round = studio.chart.rounds.get(place.round) else return
-  section = studio.chart.section_of(place.round)
+view NextRound(cue: Cue, body_times: Size) {
+  section = studio.chart.section_of(cue.place.round)
 
-  if studio.rounds_done == 0 {
-    <p class="first">{instructions.casting_on(fit.stitches)}</p>
-  }
+  if cue.cast_on is some(count) { <p class="first">{instructions.casting_on(count)}</p> }
   <h2>
-    "Round {place.round + 1} "
+    "Round {cue.place.round + 1} "
     <small>
       {section.label}
-      if section == :body { ", time {place.turn} of {fit.repeats.up}" }
+      if section == :body { ", time {cue.place.turn} of {body_times}" }
     </small>
   </h2>
-  <p class="words">{round_text(round, fit.repeats.around, studio.style)}</p>
-  <p class="muted">
-    "You'll end with {instructions.stitches(round.makes().at(fit.repeats.around))}."
-  </p>
+  <p class="words">{cue.words}</p>
+  <p class="muted">"You'll end with {instructions.stitches(cue.ends_with)}."</p>
 }
 
-view Finished(fit: Fit) {
+view Finished(left_at_top: Int) {
   <h2>"That's the last round!"</h2>
-  <p class="words">{instructions.finishing(studio.chart.top().makes().at(fit.repeats.around))}</p>
+  <p class="words">{instructions.finishing(left_at_top)}</p>
   <p class="muted">"Someone very small is going to be warmer."</p>
 }

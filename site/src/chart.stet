@@ -23,8 +23,29 @@ pub spec fn Chart.worked(self, repeats: Repeats) -> [[Stitch]] {
 }
 
 // The chart's rounds as they're knitted, with the body worked `up` times.
-pub fn Chart.in_order(self, up: Size) -> List<Round> {
+pub fn Chart.in_order(self, up: Times) -> List<Round> {
+  claim every around: Times {
+    result.map(round => round.worked(around)) == @worked(Repeats { around, up })
+  }
+
+  prove every around: Times {
+    is_alike_repeated(@rounds[@body_start..@body_end], around, up)
+  } by {
+    repeats_alike(@rounds[@body_start..@body_end], around, up)
+  }
+
   @rounds[..@body_start] + @rounds[@body_start..@body_end].repeat(up) + @rounds[@body_end..]
+}
+
+spec fn is_alike_repeated(body: [Round], around: Size, times: Size) -> Bool {
+  body.repeat(times).map(round => round.worked(around))
+    == body.map(round => round.worked(around)).repeat(times)
+}
+
+proof fn repeats_alike(body: [Round], around: Size, times: Size) {
+  claim is_alike_repeated(body, around, times)
+
+  if times > 0 { repeats_alike(body, around, times - 1) }
 }
 
 pub fn Chart.has_body(self) -> Bool { @body_start < @body_end }

@@ -52,6 +52,11 @@ fn number(text: Str) -> Int {
   text.replace(",", "").to_int() else panic("{text} isn't a number")
 }
 
+// The number that comes after some words.
+pub fn count_in(sentence: Str, words: Str) -> Int {
+  number((sentence.cut_text(words).1 else panic("no {words} in {sentence}")).cut(' ').0)
+}
+
 // Every round of the hat that some instructions describe. She keeps count as she goes, and stops
 // the test if a number is wrong or missing, or a round doesn't use up what's on her needles.
 pub fn follow_pattern(text: Str) -> List<List<Stitch>> {
@@ -87,7 +92,7 @@ pub fn follow_pattern(text: Str) -> List<List<Stitch>> {
   hat
 }
 
-fn knit(edit hat: List<List<Stitch>>, edit on_needles: Int, round: [Stitch]) {
+pub fn knit(edit hat: List<List<Stitch>>, edit on_needles: Int, round: [Stitch]) {
   expect round.sum(stitch => loops(stitch).0) == on_needles
   on_needles = round.sum(stitch => loops(stitch).1)
   hat.push(round)

@@ -9,10 +9,10 @@ pub type Few = Size where 1 <= it <= 4
 // Each round that's wanted is worked a few times. The first may shape the hat, as any other may.
 pub data Idea { rounds: List<(Round, Few)>, first: Round, edges: Few, width: Few, body_at: u8 }
 
-pub fn Idea.chart(self) -> Chart {
+pub fn Idea.chart(self, max_kinds: Size = 6) -> Chart {
   cast_on = Count { per_repeat: 2 * @width, extra: @edges - 1 }
   var rounds: List<Round> = [fitted_round(@first, cast_on)]
-  for (wanted, copies) in @rounds.first_items(6) {
+  for (wanted, copies) in @rounds.first_items(max_kinds) {
     for _ in 0..copies {
       rounds.push(fitted_round(wanted, rounds[rounds.size - 1].makes()))
     }
