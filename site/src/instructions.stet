@@ -12,6 +12,15 @@ pub data Passage { title: Text, lines: List<Line> }
 
 // What a knitter needs to know before she starts.
 pub fn summary(design: Design, size: HeadSize, fit: Fit) -> List<Text> {
+  // A printout goes out without the page's warnings, so it has its own.
+  claim if sizing.is_too_tight(fit.circumference, size.head) {
+    result.last() == "Take care: this hat comes out too tight for that head."
+  } else if sizing.is_too_loose(fit.circumference, size.head) {
+    result.last() == "Take care: this hat comes out too loose for that head."
+  } else {
+    result.size == 3
+  }
+
   (stitches_per_inch, rounds_per_inch) = (short(design.gauge.stitches), short(design.gauge.rounds))
   var facts: List<Text> = [
     "Size: {size.name}, for a head of {short(size.head)} in.",

@@ -64,3 +64,11 @@ test "a knitter who follows the instructions knits exactly the chart" (
   expect knitter.follow_pattern(written(chart, around, up, style: style))
     == samples.knitted(chart, around, up)
 }
+
+test "a measurement loses only the zeros that say nothing" {
+  expect [short(10), short(8.5), short(12.75), short(4.09), short(0.3)].join(" ")
+    == "10 8.5 12.75 4.09 0.3"
+  for units in 0..=10_000 {
+    expect Inches.read(short(Inches.units(units))) == Inches.units(units)
+  }
+}

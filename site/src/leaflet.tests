@@ -1,5 +1,7 @@
 import test_tabs { css, open_tab }
-import ./helpers { cell, drawn_round, type_keys }
+import ./chart { Chart }
+import ./design { Design }
+import ./helpers { cell, drawn_round, open_design, type_keys }
 import ./knitter
 import ./round { Round }
 
@@ -22,6 +24,30 @@ test "the pattern is written for the chosen size" {
   expect lines[8..10]
     == ["Work rounds 6–11 a total of 5 times.", "Round 12: [k6, k2tog] 9 times. (63 stitches)"]
   expect tab.texts(css(".key b")) == ["k", "p", "k CC", "k2tog"]
+}
+
+test "a hat that's too tight or too loose says so, on the page and in the copied text" {
+  // A repeat is 4.5 inches wide, so a hat is 9 or 13.5 inches around.
+  tab = open_design(Design { name: "Wide", chart: Chart.of(body: "[{"k".repeat(36)}]") })
+  tab.click("Pattern")
+  tight = "Take care: this hat comes out too tight for that head."
+  loose = "Take care: this hat comes out too loose for that head."
+  cases: List<(Text, Text, List<Text>)> = [
+    ("24 weeks", "9", [loose]),
+    ("28 weeks", "9", []),
+    ("32 weeks", "9", [tight]),
+    ("36 weeks", "13.5", [loose]),
+    ("Full term", "13.5", []),
+  ]
+
+  for (size, around, warnings) in cases {
+    tab.click(size)
+    summary = tab.texts(css(".summary li"))
+    expect summary[1].starts_with("Finished hat: {around} in around") and summary[3..] == warnings
+    expect tab.count(css("aside .warning")) == warnings.size
+    tab.click("Copy text")
+    expect (tab.copied() else "").starts_with("Wide\n{summary.join("\n")}\n\nCast on\n")
+  }
 }
 
 test "the words on the page expand to the chart on the page" {

@@ -194,7 +194,7 @@ view Outcome(fit: Fit, size: HeadSize, field: Str) {
 
 view Measurement(inches: Inches) {
   <b>"{inches} in "</b>
-  <small>"{(F64(inches) * 2.54).to_fixed(1)} cm"</small>
+  <small>"{sizing.centimeters(inches)} cm"</small>
 }
 
 view SnugnessBadge(snugness: Snugness) {

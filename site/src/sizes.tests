@@ -79,4 +79,6 @@ test "a repeat that's too wide for a head is pointed out" {
   tab.click("Sizes")
   expect outcomes(tab, "fit") == ["Too loose", "Good", "Too tight", "Too loose", "Good"]
   expect tab.has_text(css("aside"), "too tight for this head")
+  tab.click("36 weeks")
+  expect tab.has_text(css("aside"), "too loose for this head")
 }

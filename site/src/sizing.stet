@@ -47,6 +47,22 @@ pub fn fit(chart: Chart, gauge: Gauge, ease: Ease, size: HeadSize) -> Fit? {
     }
   }
 
+  // A tie goes to the larger hat.
+  claim if result is some(hat) {
+    every other: Times {
+      stitches = loops_used(first.worked(other))
+      stitches <= hat.stitches
+        or miss(hat.stitches, stitches_wanted) < miss(stitches, stitches_wanted)
+    }
+  }
+
+  claim if result is some(hat) {
+    every other: Repeats {
+      rounds = chart.worked(other).size
+      rounds <= hat.rounds or miss(hat.rounds, rounds_wanted) < miss(rounds, rounds_wanted)
+    }
+  }
+
   // A hat is never more than half a repeat tighter than was asked for.
   claim if result is some(hat) {
     2 * (stitches_wanted - hat.stitches * million) <= loops_used(first.repeat) * million
@@ -102,10 +118,30 @@ fn measure(count: Int, per_inch: PerInch) -> Inches {
   Inches.units((count * 20_000 + per_inch.units).floor_div(2 * per_inch.units))
 }
 
+pub type Centimeters = Decimal(1)
+
+pub fn centimeters(length: Inches) -> Centimeters {
+  // An inch is 25.4 millimeters, and this is within half of one.
+  claim 2 * (result.units * 1000 - length.units * 254).abs() <= 1000
+
+  Centimeters.units((length.units * 254 + 500).floor_div(1000))
+}
+
 // A wide repeat leaves few circumferences to choose from, so even the nearest may be a poor fit.
 pub type Snugness = tight | good | loose
 
+pub spec fn is_too_tight(circumference: Inches, head: Length) -> Bool {
+  5 * (head.units - circumference.units) > head.units
+}
+
+pub spec fn is_too_loose(circumference: Inches, head: Length) -> Bool {
+  20 * (circumference.units - head.units) > head.units
+}
+
 pub fn snugness(circumference: Inches, head: Length) -> Snugness {
+  claim (result == :tight) == is_too_tight(circumference, head)
+  claim (result == :loose) == is_too_loose(circumference, head)
+
   if circumference.units * 100 < head.units * 80 {
     :tight
   } else if circumference.units * 100 > head.units * 105 {
