@@ -1,6 +1,7 @@
 // Takes a knitter through the chosen size a round at a time, and keeps her place.
 import icons { Icon }
 import widgets/dialog
+import widgets/toasts
 import ./grid { ChartGrid }
 import ./instructions
 import ./leaflet { StyleSwitch }
@@ -29,14 +30,10 @@ pub view KnitAlong(fit: Fit) {
         }
       </div>
       <div class="stepper">
-        <button disabled={@done == 0} on.click={studio.set_rounds_done(@done - 1)}>
+        <button disabled={@done == 0} on.click={studio.take_back_round()}>
           <Icon name={icons.arrow_left}/>"Back"
         </button>
-        <button
-          class="primary"
-          disabled={@prompt is :finish(_)}
-          on.click={studio.set_rounds_done(@done + 1)}
-        >
+        <button class="primary" disabled={@prompt is :finish(_)} on.click={studio.finish_round()}>
           <Icon name={icons.check}/>
           "Round done"
         </button>
@@ -50,12 +47,18 @@ pub view KnitAlong(fit: Fit) {
 }
 
 fn start_over() {
-  if await dialog.confirm(
+  asked_about = copy studio.work_in_hand
+  is_wanted = await dialog.confirm(
     "Start this size over?",
     detail: "Your place in it will be lost.",
     accept: "Yes, start over",
-  ) {
-    studio.set_rounds_done(0)
+  )
+
+  if not is_wanted { return }
+  if studio.work_in_hand == asked_about {
+    studio.start_over()
+  } else {
+    toasts.show("Another tab has changed the hat or its size, so nothing was started over.")
   }
 }
 

@@ -222,6 +222,40 @@ test "a place that the first release saved is kept, and each size goes on from i
   expect places(tab) == "0 10 0 0"
 }
 
+test "starting over never loses the place in a size that another tab has switched to" {
+  first = knit_rounds(2)
+  knit_in(first, "Full term", 3)
+  second = open_tab("/")
+  first.click("Start over")
+  second.click("24 weeks")
+  first.click("Yes, start over")
+  expect places(first) == "2 0 0 0 3"
+  expect first.has_text(css(".toasts"), "nothing was started over")
+}
+
+test "a no to starting over keeps the place, and Undo never takes back a round" {
+  tab = knit_rounds(2)
+  tab.click("Start over")
+  tab.click("Cancel")
+  tab.click("Main color: Sky")
+  tab.click("Round done")
+  tab.click("Undo")
+  expect places(tab) == "3 0 0 0 0"
+}
+
+test "two tabs knit their own hats at the same time" {
+  (first, second) = (knit_rounds(0), open_tab("/"))
+  second.click("My hats")
+  second.click("Copy Little Hearts")
+  knit_in(second, "24 weeks", 1)
+  for _ in 0..3 {
+    first.click("Round done")
+    second.click("Round done")
+  }
+
+  expect places(first) == "3 0 0 0 0" and places(second) == "4 0 0 0 0"
+}
+
 test "the picture has only the rounds that are done" {
   tab = knit_rounds(6)
   expect tab.attribute(css("aside .contrast"), "d") == ""

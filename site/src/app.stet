@@ -15,11 +15,17 @@ import ./leaflet { Leaflet }
 import ./pattern
 import ./preview { Preview }
 import ./sharing { ShareButton }
+import ./shelf { Shelf }
 import ./sizes { Sizes }
 import ./studio
 
 // The site works in any folder.
 const config = site.Config { base: "./" }
+
+// Undo brings back neither a deleted hat nor a knitter's place, so she's always asked first.
+claim before studio.remove(_) { dialog.confirm returned true }
+claim never uses Shelf.remove except [studio.remove]
+claim before studio.start_over() { dialog.confirm returned true }
 
 type Direction = undo | redo
 

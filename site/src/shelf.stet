@@ -22,11 +22,16 @@ pub fn Shelf.with_examples() -> Shelf {
 
 // Falls back on the first, since another tab may have deleted the one that's asked for.
 pub fn Shelf.find(self, id: Int) -> read Project {
+  claim result.id == id or not @projects.any(project => project.id == id)
+
   @projects[@projects.find_where(project => project.id == id) else 0]
 }
 
 // Returns the new project's id.
 pub fn Shelf.add(edit self, design: Design) -> Int {
+  claim @projects == old @projects + [Project(result, design)]
+  claim result == old @next_id and @next_id > result
+
   id = @next_id
   @projects.push(Project(id, design))
   @next_id += 1
@@ -37,6 +42,7 @@ pub fn Shelf.add(edit self, design: Design) -> Int {
 pub fn Shelf.put(edit self, project: Project) {
   claim @projects.has(project)
   claim every other in old @projects { other.id == project.id or @projects.has(other) }
+  claim @find(project.id) == project
 
   if @projects.find_where(other => other.id == project.id) is some(at) {
     @projects[at] = project
@@ -47,6 +53,11 @@ pub fn Shelf.put(edit self, project: Project) {
 
 // The last hat stays, so that there's always one to show.
 pub fn Shelf.remove(edit self, id: Int) {
+  claim every other in old @projects { other.id == id or @projects.has(other) }
+  claim @projects.all(project => project.id != id)
+    or (old @projects).all(project => project.id == id)
+  claim @next_id == old @next_id
+
   rest = @projects.filter(project => project.id != id)
   if not rest.is_empty() { @projects = rest }
 }

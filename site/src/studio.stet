@@ -41,6 +41,9 @@ pub live rounds_done: Size = if @fit is some(hat) {
   0
 }
 
+// Tells apart the places that a knitter can have, in all of her hats.
+pub live work_in_hand = (@project.id, @project.size_id(@size_index), @fit?.repeats)
+
 pub live can_undo = @history.can_undo()
 pub live can_redo = @history.can_redo()
 
@@ -50,7 +53,13 @@ pub fn choose_size(index: Size) { save(@project.with_choice(index)) }
 
 pub fn choose_style(chosen: Style) { @store.change(shelf => shelf.style = chosen) }
 
-pub fn set_rounds_done(count: Size) {
+pub fn finish_round() { set_rounds_done(@rounds_done + 1) }
+
+pub fn take_back_round() { set_rounds_done(@rounds_done - 1) }
+
+pub fn start_over() { set_rounds_done(0) }
+
+fn set_rounds_done(count: Size) {
   hat = @fit else return
   save(@project.with_rounds_done(hat.repeats, count))
 }
