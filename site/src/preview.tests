@@ -35,4 +35,7 @@ test "a yarn is chosen, and can be undone" {
   expect (tab.attribute(css("aside .hat"), "style") else "").contains("#9cc6e6")
   tab.click("Undo")
   expect tab.attribute("Main color: Cream", "aria-pressed") == "true"
+  tab.click("Contrast color: Leaf")
+  expect tab.attribute("Contrast color: Leaf", "aria-pressed") == "true"
+  expect tab.attribute("Main color: Cream", "aria-pressed") == "true"
 }

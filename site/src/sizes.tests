@@ -1,5 +1,8 @@
 import test_tabs { BrowserTab, css, open_tab }
-import ./helpers { cell, enter, type_keys }
+import ./chart { Chart }
+import ./design { Design }
+import ./helpers { cell, enter, open_design, type_keys }
+import ./sizing { Gauge, HeadSize }
 
 with test_tabs
 
@@ -81,4 +84,56 @@ test "a repeat that's too wide for a head is pointed out" {
   expect tab.has_text(css("aside"), "too tight for this head")
   tab.click("36 weeks")
   expect tab.has_text(css("aside"), "too loose for this head")
+}
+
+test "the figures count edge stitches once, and cast on what the first round uses" {
+  tab = open_design(Design {
+    name: "Edges",
+    chart: Chart.of(brim: "v[vkkkk]k", crown: "kk[///]k"),
+    gauge: Gauge { stitches: 6, rounds: 8 },
+    ease: 15,
+    sizes: [HeadSize { name: "Doll", head: 10, height: 4 }],
+  })
+
+  // The aim is 51 stitches, so there are ten repeats of five, and two at the edges.
+  expect tab.texts(css(".figures dd"))
+    == ["8.67 in", "10 repeats", "0.25 in", "2 rounds", "52", "for a head of 10.00 in"]
+  expect tab.texts(css(".round-note .count")) == ["33 sts", "63 sts"]
+  tab.click("Sizes")
+  expect tab.texts(css(".outcome"))
+    == ["10 52 sts", "8.67 in 22.0 cm", "No body 2 rounds in all", "0.25 in 0.6 cm", "Good"]
+}
+
+test "each field changes its own figure, and no other" {
+  tab = open_sizes()
+  fields: List<(Text, Text, Text)> = [
+    ("Rounds per inch", "11.00", "9.25"),
+    ("Stitches per inch", "8.00", "6.75"),
+    ("Stretch to fit, in percent", "10", "15"),
+    ("Head for 24 weeks", "8.50", "7.75"),
+    ("Height for 24 weeks", "3.50", "3.25"),
+    ("Height for 32 weeks", "4.50", "4.75"),
+    ("Head for 32 weeks", "11.50", "12.00"),
+    ("Name of size 5", "Full term", "Newborn"),
+  ]
+
+  for changed in 0..fields.size {
+    enter(tab, fields[changed].0, fields[changed].2)
+    for at, (label, before, after) in fields {
+      expect tab.value(label) == if at <= changed { after } else { before }
+    }
+  }
+}
+
+test "a design can have twelve sizes, and no more" {
+  tab = open_sizes()
+  for _ in 0..7 { tab.click("Add a size") }
+  expect outcomes(tab, "repeats").size == 12 and tab.is_disabled("Add a size")
+}
+
+test "a chart with nothing to cast on has no measurements" {
+  tab = open_design(Design { name: "Empty", chart: Chart.of(body: "kk[]") })
+  tab.click("Sizes")
+  expect tab.has_text(css(".sizing"), "there are no hats to measure")
+  expect tab.count(css(".outcome")) == 0 and tab.count(css(".figures")) == 0
 }
