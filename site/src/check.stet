@@ -70,6 +70,7 @@ pub proof fn flags_are_exact(chart: Chart, flag: Flag, around: Size) {
   spec above = chart.rounds[flag.round]
   claim flag.surplus.at(around) == counted_surplus(below, above, around)
   claim counted_surplus(below, above, 1) != 0 or counted_surplus(below, above, 2) != 0
+  claim flag.is_body_repeat() == (flag.follows != flag.round - 1)
 }
 
 spec fn fits_on(below: [Stitch], above: [Stitch]) -> Bool { loops_used(above) == loops_made(below) }

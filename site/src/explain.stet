@@ -5,6 +5,9 @@ import ./count { Count }
 
 // Such as "8 too many", for a round that uses eight more stitches than it's given.
 pub fn difference(surplus: Int) -> Text {
+  claim if surplus > 0 { result == signed_decimal(surplus) + " too many" }
+  claim if surplus < 0 { result == signed_decimal(-surplus) + " too few" }
+
   if surplus == 0 { return "just fits" }
   "{surplus.abs()} too {if surplus > 0 { "many" } else { "few" }}"
 }

@@ -1,5 +1,7 @@
 import test_tabs { BrowserTab, css, open_tab }
-import ./helpers { cell, cursor_place, drawn_round, type_keys }
+import ./chart { Chart }
+import ./design { Design }
+import ./helpers { cell, cursor_place, drawn_round, open_design, type_keys }
 
 with test_tabs
 
@@ -65,6 +67,47 @@ test "shaping in the body is flagged where the body starts again" {
   tab.click(cell(12, 1))
   tab.click("Body")
   expect note(tab, 6) == "9 too many after round 12: uses 1 too many in each repeat"
+  expect tab.texts(css(".finding p")) == [
+    "When the body repeats, round 6 follows round 12. Round 6 uses 8 per repeat, but round 12 makes 7 per repeat. Shaping belongs in the brim or the crown.",
+  ]
+
+  for step in ["Pattern", "Knit along"] {
+    tab.click(step)
+    expect tab.is_visible("This hat can't be knitted yet") and tab.is_visible("1 round to mend")
+  }
+}
+
+// A first round of eight stitches gets ten repeats.
+fn open_chart(chart: Chart) -> BrowserTab { open_design(Design { name: "Draft", chart }) }
+
+test "a body of one round is flagged if it can't follow itself, and filling won't mend that" {
+  tab = open_chart(Chart.of(body: "[kkkkkkkv]"))
+  expect note(tab, 1) == "10 too few after round 1: uses 1 too few in each repeat"
+  expect tab.texts(css(".finding button")) == ["Go to round 1"]
+}
+
+test "a round that fits neither of the rounds that it follows has both differences" {
+  tab = open_chart(Chart.of(brim: "[kkkkkkkk]", body: "[kkkkkk] [kkkk/]k"))
+  expect tab.texts(css(".finding li:nth-child(3) b")) == ["20 too few", "1 too many", "9 too many"]
+  expect tab.is_visible("2 rounds to mend")
+}
+
+test "a round is filled after its own stitches, up to what the one below makes" {
+  tab = open_chart(Chart.of(brim: "v[vvkkkkkk]", crown: "p[c/]"))
+  tab.click("Fill round 2 with knits")
+  expect drawn_round(tab, 2) == "p[c/kkkkkkk]k" and tab.is_visible("Every round adds up")
+}
+
+test "filling isn't offered for a round that has too many outside its repeat" {
+  tab = open_chart(Chart.of(brim: "[kkkkkkkk] k[kkkk]"))
+  expect tab.texts(css(".finding button")) == ["Go to round 2"]
+}
+
+test "a crown is shaped from what the last round makes" {
+  tab = open_chart(Chart.of(brim: "v[vvvvvvvv]"))
+  tab.click("Shape a crown")
+  expect drawn_round(tab, 2) == "[{"k".repeat(14)}/]kk" and drawn_round(tab, 23) == "[/]kk"
+  expect tab.is_visible("Every round adds up")
 }
 
 test "a hat with no crown is offered one" {

@@ -7,6 +7,9 @@ import ./stitch { Stitch, used_by }
 pub fn filled(round: Round, given: Count) -> Round {
   spec is_short = round.uses().per_repeat <= given.per_repeat and round.uses().extra <= given.extra
   claim if is_short { result.uses() == given }
+  claim result.before == round.before
+    and result.repeat.starts_with(round.repeat)
+    and result.after.starts_with(round.after)
 
   missing = given.minus(round.uses())
   Round {
