@@ -1,5 +1,7 @@
 import test_tabs { css, open_tab }
-import ./helpers { cell, cursor_place, drawn_round, type_keys }
+import ./chart { Chart }
+import ./design { Design }
+import ./helpers { cell, cursor_place, drawn_round, open_design, type_keys }
 
 with test_tabs
 
@@ -45,6 +47,46 @@ test "buttons do what keys do, and typing goes on after one" {
   expect drawn_round(tab, 1) == "k[pkpkpk]p"
 }
 
+test "keys copy a round, make room in it, and take it away again" {
+  tab = open_tab("/")
+  tab.click(cell(21, 1))
+  type_keys(tab, "d")
+  expect drawn_round(tab, 22) == "[/]"
+  type_keys(tab, "i")
+  expect drawn_round(tab, 22) == "[k/]"
+  tab.press("end")
+  tab.press("backspace")
+  expect drawn_round(tab, 22) == "[k]"
+  tab.press("backspace")
+  expect drawn_round(tab, 22) == "[]" and cursor_place(tab) == "End of round 22"
+  tab.press("backspace")
+  expect tab.count(css(".round-number")) == 21 and drawn_round(tab, 21) == "[/]"
+}
+
+test "each key types the stitch that README.md gives it, and its button says what that does" {
+  tab = open_tab("/")
+  tab.click(cell(21, 1))
+  stitches = [
+    ("k", "knit", 1, 1),
+    ("p", "purl", 1, 1),
+    ("c", "knit in contrast color", 1, 1),
+    ("t", "knit through the back loop", 1, 1),
+    ("o", "yarn over", 0, 1),
+    ("m", "make one", 0, 1),
+    ("v", "knit front and back", 1, 2),
+    ("/", "knit two together", 2, 1),
+    ("\\", "slip slip knit", 2, 1),
+    ("a", "center double decrease", 3, 1),
+  ]
+
+  expect tab.count(css(".palette button")) == stitches.size
+  for at, (key, name, uses, makes) in stitches {
+    tab.press(key)
+    expect tab.attribute(cell(21, at + 1), "aria-description") == name
+    expect tab.attribute(name, "data-tip") == "{name}: uses {uses}, makes {makes}"
+  }
+}
+
 test "rounds are copied, removed and moved between sections" {
   tab = open_tab("/")
   tab.click(cell(7, 1))
@@ -74,6 +116,16 @@ test "a round can't grow past the limit" {
   type_keys(tab, "k".repeat(101))
   expect tab.is_visible("A chart can have up to 150 rounds of 100 cells.")
   expect cursor_place(tab) == "End of round 21" and tab.count(cell(21, 101)) == 0
+}
+
+test "a chart can't grow past 150 rounds, and all of them are drawn" {
+  chart = Chart.of(brim: "[k] ".repeat(50), body: "[p] ".repeat(50), crown: "[t] ".repeat(49))
+  tab = open_design(Design { name: "Tall", chart })
+  tab.click("Copy this round")
+  expect not tab.is_visible("A chart can have up to 150 rounds of 100 cells.")
+  tab.click("Copy this round")
+  expect tab.is_visible("A chart can have up to 150 rounds of 100 cells.")
+  expect tab.texts(css(".round-number")) == List.filled_by(150, at => "{150 - at}")
 }
 
 test "every step fits a phone" {

@@ -60,6 +60,10 @@ pub fn Chart.section_of(self, round: Int) -> Section {
 
 // Where a section starts and ends among the rounds.
 pub fn Chart.span_of(self, section: Section) -> (Size, Size) {
+  claim every round in 0..@rounds.size {
+    (result.0 <= round < result.1) == (@section_of(round) == section)
+  }
+
   match section {
     :brim => (0, @body_start)
     :body => (@body_start, @body_end)

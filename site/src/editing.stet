@@ -29,6 +29,8 @@ pub fn Draft.move_to(edit self, round: Int, cell: Int) { @cursor = place_in(@cha
 
 fn Draft.set_round(edit self, round: Round, cell: Size, is_past_repeat: Bool = false) {
   require cell <= round.size()
+  claim @chart == Chart { ..old @chart, rounds: @chart.rounds }
+  claim @chart.rounds == (old @chart.rounds).with_item_at(old @cursor.round, round)
 
   var chart = @chart
   chart.rounds[@cursor.round] = round
@@ -54,12 +56,19 @@ pub fn Draft.type_in(edit self, stitch: Stitch) {
 
 // Makes room at the cursor with a knit stitch.
 pub fn Draft.insert_cell(edit self) {
+  spec cells = (old self).round().cells()
+  claim @round().cells() == cells[..old @cursor.cell] + [Stitch.knit] + cells[old @cursor.cell..]
+
   var round = copy @round()
   round.insert(@cursor.cell, :knit, @cursor.is_past_repeat)
   @set_round(round, @cursor.cell)
 }
 
 pub fn Draft.delete_cell(edit self) {
+  spec cells = (old self).round().cells()
+  spec at = old @cursor.cell
+  claim @round().cells() == cells[..at] + cells[min(at + 1, cells.size)..]
+
   var round = copy @round()
   if @cursor.cell == round.size() { return }
   is_past_repeat = @cursor.cell >= round.repeat_end()
@@ -68,6 +77,9 @@ pub fn Draft.delete_cell(edit self) {
 }
 
 pub fn Draft.backspace(edit self) {
+  // It only takes a round away if that's empty.
+  claim @chart.rounds.size == old @chart.rounds.size or (old self).round().size() == 0
+
   if @cursor.cell > 0 {
     @move_to(@cursor.round, @cursor.cell - 1)
     @delete_cell()
@@ -119,6 +131,15 @@ pub fn Draft.add_round(edit self, round: Round) {
 
 // A chart's only round is emptied instead.
 pub fn Draft.remove_round(edit self) {
+  spec was = old @chart
+  spec removed = old @cursor.round
+  claim if was.rounds.size > 1 {
+    @chart.rounds == was.rounds.without(removed)
+      and every round in 0..@chart.rounds.size {
+        @chart.section_of(round) == was.section_of(if round < removed { round } else { round + 1 })
+      }
+  }
+
   (at, chart) = (@cursor.round, @chart)
   if chart.rounds.size == 1 { return @set_round(Round {}, 0) }
 

@@ -29,6 +29,8 @@ pub fn Round.marked(self, start: Size, end: Size) -> Round {
 
 // Leaves the round as it is if the edges would take all of it.
 pub fn Round.with_edges(self, before: Size, after: Size) -> Round {
+  claim result.cells() == @cells()
+
   if before + after < @size() { @marked(before, @size() - after) } else { self }
 }
 
@@ -48,6 +50,7 @@ pub fn Round.set(edit self, cell: Size, stitch: Stitch) {
 // with its repeat, it joins that unless it `is_past_repeat`.
 pub fn Round.insert(edit self, cell: Size, stitch: Stitch, is_past_repeat: Bool) {
   require cell <= @size()
+  claim @cells() == (old @cells())[..cell] + [stitch] + (old @cells())[cell..]
 
   if cell < @before.size {
     @before.insert(cell, stitch)
@@ -60,6 +63,7 @@ pub fn Round.insert(edit self, cell: Size, stitch: Stitch, is_past_repeat: Bool)
 
 pub fn Round.remove(edit self, cell: Size) {
   require cell < @size()
+  claim @cells() == (old @cells()).without(cell)
 
   _ = if cell < @before.size {
     @before.remove(cell)
