@@ -37,6 +37,27 @@ test "a new hat and a copy leave the others alone, even after Undo" {
   expect drawn_round(tab, 6) == "[pkkkkkkk]"
 }
 
+test "going back to an earlier hat ends Undo, and that hat is the one that a reload opens" {
+  tab = open_tab("/")
+  choose(tab, "Open Sailor Stripes")
+  tab.click("Main color: Sky")
+  expect not tab.is_disabled("Undo")
+  choose(tab, "Open Snowdrop Lace")
+  expect tab.is_disabled("Undo")
+  tab.reload()
+  expect tab.value("Name of the hat") == "Snowdrop Lace"
+}
+
+test "deleting one hat leaves another open" {
+  tab = open_tab("/")
+  choose(tab, "Open Sailor Stripes")
+  choose(tab, "Delete Pumpkin Seed")
+  tab.click("Delete")
+  expect tab.texts(css(".gallery .name")) == ["Little Hearts", "Snowdrop Lace", "Sailor Stripes"]
+  tab.click("Close")
+  expect tab.value("Name of the hat") == "Sailor Stripes"
+}
+
 test "deleting asks first, and leaves the last hat" {
   tab = open_tab("/")
   choose(tab, "Delete Little Hearts")

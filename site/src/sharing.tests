@@ -1,8 +1,10 @@
 import codec
 import json
 import test_tabs { css, open_tab }
+import ./design { Design }
 import ./examples
 import ./helpers { cell, drawn_round, enter, type_keys }
+import ./sizing { Gauge }
 
 with test_tabs
 
@@ -22,6 +24,31 @@ test "a link brings a hat to a friend, once, and leaves her own alone" {
   expect friend.count(css(".gallery li")) == 5
   friend.click("Open Little Hearts")
   expect drawn_round(friend, 6) == "[kkkkkkkk]"
+}
+
+test "the Share button's link has the gauge, the sizes and the yarns too" {
+  tab = open_tab("/")
+  tab.click("Sizes")
+  enter(tab, "Rounds per inch", "9")
+  enter(tab, "Stretch to fit, in percent", "5")
+  tab.click("Remove 28 weeks")
+  tab.click("Main color: Sky")
+  tab.click("Share")
+  fragment = (tab.copied() else "").cut('#').1 else ""
+
+  hearts = examples.all()[0]
+  expect link.design_in(fragment) == Design {
+    ..hearts,
+    gauge: Gauge { stitches: 8, rounds: 9 },
+    ease: 5,
+    sizes: hearts.sizes[..1] + hearts.sizes[2..],
+    main: :sky,
+  }
+
+  // The friend's own Little Hearts has the same name and chart, but isn't this hat.
+  friend = open_tab("/#{fragment}", browser: "friend")
+  friend.click("Sizes")
+  expect friend.value("Rounds per inch") == "9.00"
 }
 
 test "a link that's cut short or breaks a limit is refused" {
