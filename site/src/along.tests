@@ -102,6 +102,7 @@ test "each size keeps its own place, through a reload" {
   tab.reload()
   tab.click("Knit along")
   expect tab.is_visible("12 of 39 rounds done, in size 24 weeks")
+  expect tab.attribute(css("progress"), "max") == "39"
   expect showing(tab)[..2] == ["Round 7 Body, time 2 of 4", "[k3, k1 CC, k4] 8 times"]
   tab.click("Start over")
   tab.click("Yes, start over")
@@ -223,14 +224,21 @@ test "a place that the first release saved is kept, and each size goes on from i
 }
 
 test "starting over never loses the place in a size that another tab has switched to" {
-  first = knit_rounds(2)
-  knit_in(first, "Full term", 3)
+  first = open_chunky_hat()
+  knit_in(first, "24 weeks", 1)
+  knit_in(first, "28 weeks", 2)
+  knit_in(first, "32 weeks", 3)
   second = open_tab("/")
-  first.click("Start over")
-  second.click("24 weeks")
-  first.click("Yes, start over")
-  expect places(first) == "2 0 0 0 3"
-  expect first.has_text(css(".toasts"), "nothing was started over")
+
+  // The first of these has other counts than 32 weeks, and the second has the same.
+  for other in ["24 weeks", "28 weeks"] {
+    first.click("32 weeks")
+    first.click("Start over")
+    second.click(other)
+    first.click("Yes, start over")
+    expect first.has_text(css(".toasts"), "nothing was started over")
+    expect places(first) == "1 2 3 0 0"
+  }
 }
 
 test "a no to starting over keeps the place, and Undo never takes back a round" {
@@ -256,11 +264,25 @@ test "two tabs knit their own hats at the same time" {
   expect places(first) == "3 0 0 0 0" and places(second) == "4 0 0 0 0"
 }
 
+test "a hat that's made shorter than the knitter's place is finished" {
+  tab = open_design(Design { name: "Band", chart: Chart.of(brim: "[kp] [kp] [kp]") })
+  knit_in(tab, "32 weeks", 3)
+  tab.click("Chart")
+  tab.click("Remove this round")
+  tab.click("Knit along")
+  expect tab.is_visible("2 of 2 rounds done, in size 32 weeks")
+  tab.click("Back")
+  expect showing(tab)[0] == "Round 2 Brim"
+}
+
 test "the picture has only the rounds that are done" {
   tab = knit_rounds(6)
   expect tab.attribute(css("aside .contrast"), "d") == ""
   tab.click("Round done")
   expect tab.attribute(css("aside .contrast"), "d") != ""
+  expect tab.count(css("aside .to-come")) == 1
+  tab.click("Pattern")
+  expect tab.count(css("aside .to-come")) == 0
 }
 
 test "a flagged chart can't be knitted along with" {

@@ -134,10 +134,9 @@ pub fn Draft.remove_round(edit self) {
   spec was = old @chart
   spec removed = old @cursor.round
   claim if was.rounds.size > 1 {
-    @chart.rounds == was.rounds.without(removed)
-      and every round in 0..@chart.rounds.size {
-        @chart.section_of(round) == was.section_of(if round < removed { round } else { round + 1 })
-      }
+    @chart.rounds == was.rounds.without(removed) and every round in 0..@chart.rounds.size {
+      @chart.section_of(round) == was.section_of(if round < removed { round } else { round + 1 })
+    }
   }
 
   (at, chart) = (@cursor.round, @chart)

@@ -1,9 +1,12 @@
 import test_tabs { css, open_tab }
 import ./chart { Chart }
 import ./design { Design }
+import ./examples
 import ./helpers { cell, drawn_round, open_design, type_keys }
 import ./knitter
 import ./round { Round }
+import ./samples
+import ./sizing { Gauge, HeadSize }
 
 with test_tabs
 
@@ -75,7 +78,53 @@ test "the pattern is copied as it's worded" {
   expect tab.is_visible("Copied the pattern.")
   copied = tab.copied() else ""
   expect copied.starts_with("Little Hearts\nSize: 32 weeks, for a head of 11.5 in.\n")
+  expect copied.ends_with("the remaining 10 stitches, and pull tight. Weave in the ends.\n")
+  expect knitter.follow_pattern(copied) == samples.knitted(examples.all()[0].chart, 10, 6)
   expect copied.contains("\nRound 12: [knit 6, knit two together] 10 times. (70 stitches)\n")
+}
+
+test "the key explains every stitch in the chart, in the repeat or outside it" {
+  tab = open_design(Design { name: "Sampler", chart: Chart.of(brim: `v[kpcto/\]ma`) })
+  tab.click("Pattern")
+  expect tab.texts(css(".key li")) == [
+    "k knit",
+    "p purl",
+    "k CC knit in contrast color",
+    "k tbl knit through the back loop",
+    "yo yarn over",
+    "M1 make one: lift the bar between two stitches, and knit into its back",
+    "kfb knit into the front and the back of one stitch",
+    "k2tog knit two together",
+    "ssk slip two knitwise, one at a time, and knit them together through the back",
+    "cdd center double decrease: slip two together knitwise, knit one, pass both over",
+    "Repeats around the hat",
+  ]
+}
+
+test "a chart at its limits is written out, with counts in the thousands" {
+  set_time_limit(2m)
+
+  // One stitch in the repeat grows to a hundred, so the largest head gets 600 repeats.
+  chart = Chart.of(
+    brim: "[k{"m".repeat(99)}]",
+    body: "[{"kp".repeat(50)}] [{"k".repeat(100)}] ".repeat(74),
+    crown: "[{"/".repeat(50)}]",
+  )
+
+  sizes = List.filled(12, HeadSize { name: "Giant", head: 30, height: 15 })
+  gauge = Gauge { stitches: 20, rounds: 20 }
+  tab = open_design(Design { name: "Limits", chart, gauge, ease: 0, sizes })
+  tab.click("Pattern")
+  lines = tab.texts(css(".line"))
+  expect lines.size == 153 and lines[0].starts_with("Cast on 600 stitches")
+  expect lines[1..4] == [
+    "Round 1: [k1, M1 99 times] 600 times. (60,000 stitches)",
+    "Round 2: [k1, p1] 30000 times.",
+    "Round 3: k60000.",
+  ]
+
+  expect lines[150..152]
+    == ["Work rounds 2–149 a total of 2 times.", "Round 150: k2tog 30000 times. (30,000 stitches)"]
 }
 
 test "a flagged chart gets no instructions until it's mended" {

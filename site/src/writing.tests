@@ -11,6 +11,7 @@ expect written("[kkkkkk/]", 2) == "[k6, k2tog] twice"
 expect written("[kkkkkk/]", 1) == "k6, k2tog"
 expect written("[////]", 8) == "k2tog 32 times"
 expect written("p[kko\\o\\o\\]vm", 8) == "p1, [k2, (yo, ssk) 3 times] 8 times, kfb, M1"
+expect written("[kko/o/]", 3) == "[k2, (yo, k2tog) twice] 3 times"
 expect written("[cckttaa]", 5) == "[k2 CC, k1, k2 tbl, cdd twice] 5 times"
 
 expect written("[cpo/]", 9, style: :spelled_out)
