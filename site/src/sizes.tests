@@ -92,16 +92,16 @@ test "the figures count edge stitches once, and cast on what the first round use
     chart: Chart.of(brim: "v[vkkkk]k", crown: "kk[///]k"),
     gauge: Gauge { stitches: 6, rounds: 8 },
     ease: 15,
-    sizes: [HeadSize { name: "Doll", head: 10, height: 4 }],
+    sizes: [HeadSize { name: "Doll", head: 12, height: 4 }],
   })
 
-  // The aim is 51 stitches, so there are ten repeats of five, and two at the edges.
+  // The aim is 61.2 stitches, so there are twelve repeats of five, and two at the edges.
   expect tab.texts(css(".figures dd"))
-    == ["8.67 in", "10 repeats", "0.25 in", "2 rounds", "52", "for a head of 10.00 in"]
-  expect tab.texts(css(".round-note .count")) == ["33 sts", "63 sts"]
+    == ["10.33 in", "12 repeats", "0.25 in", "2 rounds", "62", "for a head of 12.00 in"]
+  expect tab.texts(css(".round-note .count")) == ["39 sts", "75 sts"]
   tab.click("Sizes")
   expect tab.texts(css(".outcome"))
-    == ["10 52 sts", "8.67 in 22.0 cm", "No body 2 rounds in all", "0.25 in 0.6 cm", "Good"]
+    == ["12 62 sts", "10.33 in 26.2 cm", "No body 2 rounds in all", "0.25 in 0.6 cm", "Good"]
 }
 
 test "each field changes its own figure, and no other" {
