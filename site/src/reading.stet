@@ -189,8 +189,10 @@ pub proof fn list_means(first: [u8], firsts: [Stitch], second: [u8], seconds: [S
       follow(first + ", " + second + more) == firsts + seconds + follow(more)
     }
   } by {
-    // The first is read with the second after it, and then the second with whatever follows both.
+    // The first is read with the second after it.
     means_before(first, firsts, ", " + second + more)
+
+    // Then the second is read with whatever follows both.
     means_before(second, seconds, more)
   }
 }
