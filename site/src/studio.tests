@@ -1,4 +1,8 @@
-import test_tabs { css, open_tab }
+import test_tabs { BrowserTab, css, open_tab }
+import ./chart { Chart }
+import ./design { Design }
+import ./helpers { open_design }
+import ./sizing { Gauge, HeadSize }
 
 with test_tabs
 
@@ -11,4 +15,44 @@ test "looking at a size in another tab doesn't change the one that's being knitt
   knitting.click("Round done")
   expect knitting.texts(css(".tally")) == ["2 of 51 rounds done, in size 32 weeks"]
   expect looking.attribute("Full term", "aria-pressed") == "true"
+}
+
+// Its three sizes are alike but for their names, and it's quick to draw.
+fn open_small_hat() -> BrowserTab {
+  open_design(Design {
+    name: "Small",
+    chart: Chart.of(body: "[k]"),
+    gauge: Gauge { stitches: 2, rounds: 8 },
+    sizes: ["A", "B", "C"].map(name => HeadSize { name, head: 2, height: 1 }),
+  })
+}
+
+type Turn = choose(u8) | knit | reword
+
+test "each tab stays in the size that was chosen in it" (turns: List<(Bool, Turn)>) {
+  set_time_limit(5m)
+  tabs = [open_small_hat(), open_tab("/")]
+  for tab in tabs { tab.click("Knit along") }
+
+  names = ["A", "B", "C"]
+  var chosen = [2, 2], done = [0, 0, 0]
+  for (is_first, turn) in turns.first_items(6) {
+    at = if is_first { 0 } else { 1 }
+    match turn {
+      :choose(index) => {
+        chosen[at] = index % 3
+        tabs[at].click(names[chosen[at]])
+      }
+      :knit => {
+        done[chosen[at]] += 1
+        tabs[at].click("Round done")
+      }
+      :reword => tabs[at].click("Spelled out")
+    }
+
+    for number, tab in tabs {
+      index = chosen[number]
+      expect tab.texts(css(".tally")) == ["{done[index]} of 8 rounds done, in size {names[index]}"]
+    }
+  }
 }
