@@ -236,9 +236,23 @@ test "starting over never loses the place in a size that another tab has switche
     first.click("Start over")
     second.click(other)
     first.click("Yes, start over")
-    expect first.has_text(css(".toasts"), "nothing was started over")
-    expect places(first) == "1 2 3 0 0"
+    expect places(first) == "1 2 0 0 0"
+    knit_in(first, "32 weeks", 3)
   }
+}
+
+test "nothing is started over if another tab removes the size that was asked about" {
+  first = open_chunky_hat()
+  knit_in(first, "36 weeks", 1)
+  knit_in(first, "32 weeks", 3)
+  second = open_tab("/")
+  first.click("Start over")
+  second.click("Sizes")
+  second.click("Remove 32 weeks")
+  first.click("Yes, start over")
+  expect first.has_text(css(".toasts"), "nothing was started over")
+  second.click("Undo")
+  expect places(first) == "0 0 3 1 0"
 }
 
 test "a no to starting over keeps the place, and Undo never takes back a round" {

@@ -80,6 +80,18 @@ pub fn Project.with_choice(self, index: Size) -> Project {
   Project { ..self, size: index }
 }
 
+// Chooses the size that was chosen in an earlier copy of this hat, unless it has been removed.
+pub fn Project.with_choice_of(self, earlier: Project) -> Project {
+  spec wanted = earlier.size_id(earlier.size_index())
+  claim result == Project { ..self, size: result.size }
+  claim every index in 0..@design.sizes.size {
+    if @size_id(index) == wanted { result.size_index() == index }
+  }
+
+  chosen = @ids().find(earlier.size_id(earlier.size_index()))
+  Project { ..self, size: chosen else @size }
+}
+
 // Sizes come and go by the functions below, which keep track of which is which.
 pub fn Project.with_design(self, design: Design) -> Project {
   require design.sizes.size == @design.sizes.size

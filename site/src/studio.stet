@@ -19,13 +19,13 @@ var history = undo.History<Snapshot>.new(max_steps: 200)
 // Undo would erase what another tab has done, so its changes end the history.
 live store = storage.slot("hats", Shelf.with_examples(), on.outside_change: @history.clear())
 
-// Each tab has its own hat open.
-var open_id = @store.value.last_opened
-var cursor = Cursor { round: @store.value.find(@open_id).design.chart.body_start }
+// The hat as this tab last opened or saved it. Each tab has its own hat open, in its own size.
+var held = copy @store.value.find(@store.value.last_opened)
+var cursor = Cursor { round: @held.design.chart.body_start }
 
 pub live projects = @store.value.projects
 pub live style = @store.value.style
-pub live project = @store.value.find(@open_id)
+pub live project = @store.value.find(@held.id).with_choice_of(@held)
 pub live design = @project.design
 pub live chart = @design.chart
 pub live draft = Draft(@chart, @cursor)
@@ -47,7 +47,10 @@ pub live work_in_hand = (@project.id, @project.size_id(@size_index), @fit?.repea
 pub live can_undo = @history.can_undo()
 pub live can_redo = @history.can_redo()
 
-fn save(changed: Project) { @store.change(shelf => shelf.put(changed)) }
+fn save(changed: Project) {
+  @store.change(shelf => shelf.put(changed))
+  @held = changed
+}
 
 pub fn choose_size(index: Size) { save(@project.with_choice(index)) }
 
@@ -107,9 +110,12 @@ fn restore(snapshot: Snapshot) {
 }
 
 pub fn open(id: Int) {
-  if id != @open_id { @history.clear() }
   @store.change(shelf => shelf.last_opened = id)
-  @open_id = id
+  if id != @held.id {
+    @history.clear()
+    @held = @store.value.find(id)
+  }
+
   @cursor = Cursor { round: @chart.body_start }
 }
 
