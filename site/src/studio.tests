@@ -56,3 +56,13 @@ test "each tab stays in the size that was chosen in it" (turns: List<(Bool, Turn
     }
   }
 }
+
+test "a round that's removed by mistake can be undone after a look at another hat in another tab" {
+  (editing, looking) = (open_tab("/"), open_tab("/"))
+  editing.click("Remove this round")
+  looking.click("My hats")
+  looking.click("Open Snowdrop Lace")
+  expect editing.is_enabled("Undo")
+  editing.click("Undo")
+  expect editing.count(css(".round-number")) == 21
+}
