@@ -66,3 +66,35 @@ test "a round that's removed by mistake can be undone after a look at another ha
   editing.click("Undo")
   expect editing.count(css(".round-number")) == 21
 }
+
+// The clicks that another tab makes, and whether they change the design of Little Hearts.
+const errands: List<(List<Text>, Bool)> = [
+  (["24 weeks"], false),
+  (["Pattern", "Spelled out"], false),
+  (["Knit along", "Round done"], false),
+  (["My hats", "New hat", "purl"], false),
+  (["My hats", "Copy Little Hearts", "Main color: Sky"], false),
+  (["My hats", "Delete Pumpkin Seed", "Delete"], false),
+  (["purl"], true),
+  (["Main color: Sky"], true),
+  (["Sizes", "Add a size"], true),
+  (["Sizes", "Remove 24 weeks"], true),
+  (["My hats", "Delete Little Hearts", "Delete"], true),
+]
+
+test "another tab ends Undo just when it changes this hat's design" {
+  for number, (clicks, changes_design) in errands {
+    browser = "browser{number}"
+    (editing, other) = (open_tab("/", browser: browser), open_tab("/", browser: browser))
+    editing.click("Contrast color: Leaf")
+    for label in clicks { other.click(label) }
+    expect editing.is_disabled("Undo") == changes_design
+    if changes_design { continue }
+
+    // Undo takes back this tab's step, and nothing that the other has done.
+    shown = copy other.texts(css(".tally"))
+    editing.click("Undo")
+    expect editing.attribute("Contrast color: Berry", "aria-pressed") == "true"
+    expect other.texts(css(".tally")) == shown
+  }
+}
