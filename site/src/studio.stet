@@ -16,8 +16,7 @@ data Snapshot { project: Project, cursor: Cursor }
 
 var history = undo.History<Snapshot>.new(max_steps: 200)
 
-// Undo would erase what another tab has done, so its changes end the history.
-live store = storage.slot("hats", Shelf.with_examples(), on.outside_change: @history.clear())
+live store = storage.slot("hats", Shelf.with_examples(), on.outside_change: end_stale_history())
 
 // The hat as this tab last opened or saved it. Each tab has its own hat open, in its own size.
 var held = copy @store.value.find(@store.value.last_opened)
@@ -46,6 +45,11 @@ pub live work_in_hand = (@project.id, @project.size_id(@size_index), @fit?.repea
 
 pub live can_undo = @history.can_undo()
 pub live can_redo = @history.can_redo()
+
+// Undo would erase what another tab has done to this design, so such a change ends the history.
+fn end_stale_history() {
+  if @project.id != @held.id or @design != @held.design { @history.clear() }
+}
 
 fn save(changed: Project) {
   @store.change(shelf => shelf.put(changed))
