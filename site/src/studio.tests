@@ -1,7 +1,7 @@
 import test_tabs { BrowserTab, css, open_tab }
 import ./chart { Chart }
 import ./design { Design }
-import ./helpers { open_design }
+import ./helpers { cell, drawn_round, open_design, type_keys }
 import ./sizing { Gauge, HeadSize }
 
 with test_tabs
@@ -97,4 +97,17 @@ test "another tab ends Undo just when it changes this hat's design" {
     expect editing.attribute("Contrast color: Berry", "aria-pressed") == "true"
     expect other.texts(css(".tally")) == shown
   }
+}
+
+// A browser that's killed loses its latest writes to `:local`, and gets back those to `:unsent`.
+test "the latest work outlasts a browser that's killed" {
+  tab = open_tab("/")
+  tab.click(cell(6, 1))
+  type_keys(tab, "p")
+  on_disk = tab.stored(:local, "hats")
+  type_keys(tab, "tt")
+  tab.store(:local, "hats", on_disk, is_heard: false)
+  tab.reload()
+  expect drawn_round(tab, 6) == "[pttkkkkk]"
+  expect (tab.stored(:unsent, "hats") else "").contains("[pttkkkkk]")
 }
