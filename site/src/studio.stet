@@ -16,7 +16,12 @@ data Snapshot { project: Project, cursor: Cursor }
 
 var history = undo.History<Snapshot>.new(max_steps: 200)
 
-live store = storage.slot("hats", Shelf.with_examples(), on.outside_change: end_stale_history())
+// Earlier releases saved here. It's only read, and stands in until `store` is first saved.
+live old_store = storage.slot("hats", Shelf.with_examples())
+
+// This area outlasts a browser that's killed.
+live store =
+  storage.slot("hats", @old_store.value, area: :unsent, on.outside_change: end_stale_history())
 
 // The hat as this tab last opened or saved it. Each tab has its own hat open, in its own size.
 var held = copy @store.value.find(@store.value.last_opened)

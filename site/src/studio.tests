@@ -1,6 +1,8 @@
-import test_tabs { BrowserTab, css, open_tab }
+import json
+import test_tabs { BrowserTab, css, open_blank_tab, open_tab }
 import ./chart { Chart }
 import ./design { Design }
+import ./examples
 import ./helpers { cell, drawn_round, open_design, type_keys }
 import ./sizing { Gauge, HeadSize }
 
@@ -110,4 +112,19 @@ test "the latest work outlasts a browser that's killed" {
   tab.reload()
   expect drawn_round(tab, 6) == "[pttkkkkk]"
   expect (tab.stored(:unsent, "hats") else "").contains("[pttkkkkk]")
+}
+
+test "hats that an earlier release saved are all brought along, and its copy is left alone" {
+  var shelf = Shelf.with_examples()
+  shelf.last_opened = shelf.add(Design { ..examples.blank(), name: "Mine" })
+  tab = open_blank_tab()
+  tab.store(:local, "hats", json.encode(shelf))
+  tab.visit("/")
+  tab.click("purl")
+  expect tab.stored(:local, "hats") == json.encode(shelf)
+  tab.store(:local, "hats", none)
+  tab.reload()
+  expect tab.value("Name of the hat") == "Mine" and drawn_round(tab, 5) == "[pkkkkkkk]"
+  tab.click("My hats")
+  expect tab.count(css(".gallery li")) == 5
 }
