@@ -128,3 +128,21 @@ test "hats that an earlier release saved are all brought along, and its copy is 
   tab.click("My hats")
   expect tab.count(css(".gallery li")) == 5
 }
+
+// Another tab saves a change to the text, and this one doesn't hear of it.
+fn save_unheard(tab: BrowserTab, old_text: Str, new_text: Str) {
+  saved = tab.stored(:unsent, "hats") else panic("nothing is saved")
+  expect saved.contains(old_text)
+  tab.store(:unsent, "hats", saved.replace(old_text, new_text), is_heard: false)
+}
+
+test "a tab that missed another's save doesn't erase it" {
+  tab = open_tab("/")
+  tab.click("Knit along")
+  tab.click("Round done")
+  save_unheard(tab, `"rounds_done":1`, `"rounds_done":20`)
+  tab.click("Main color: Sky")
+  tab.reload()
+  tab.click("Knit along")
+  expect tab.texts(css(".tally")) == ["20 of 51 rounds done, in size 32 weeks"]
+}
