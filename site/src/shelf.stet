@@ -39,7 +39,10 @@ pub fn Shelf.add(edit self, design: Design) -> Int {
 }
 
 // A project that another tab has just deleted comes back, so that the change isn't lost.
-pub fn Shelf.put(edit self, project: Project) {
+// `seen` is the hat that the change was made to.
+pub fn Shelf.put(edit self, project: Project, seen: Project) {
+  // Nothing is replaced but the very hat that was seen, so nobody's later work is.
+  claim every other in old @projects { other == seen or @projects.has(other) }
   claim @projects.has(project)
   claim every other in old @projects { other.id == project.id or @projects.has(other) }
   claim @find(project.id) == project

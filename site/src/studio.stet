@@ -57,7 +57,8 @@ fn end_stale_history() {
 }
 
 fn save(changed: Project) {
-  @store.change(shelf => shelf.put(changed))
+  seen = copy @store.value.find(@held.id)
+  @store.change(shelf => shelf.put(changed, seen))
   @held = changed
 }
 
