@@ -38,20 +38,23 @@ pub fn Shelf.add(edit self, design: Design) -> Int {
   id
 }
 
-// A project that another tab has just deleted comes back, so that the change isn't lost.
-// `seen` is the hat that the change was made to.
-pub fn Shelf.put(edit self, project: Project, seen: Project) {
+// Saves a change that was made to `seen`, unless another tab has changed that hat since. One that
+// another tab has just deleted comes back, so that the change isn't lost.
+pub fn Shelf.put(edit self, project: Project, seen: Project) -> Bool {
   // Nothing is replaced but the very hat that was seen, so nobody's later work is.
   claim every other in old @projects { other == seen or @projects.has(other) }
-  claim @projects.has(project)
   claim every other in old @projects { other.id == project.id or @projects.has(other) }
-  claim @find(project.id) == project
+  claim if result { @projects.has(project) and @find(project.id) == project }
+  claim result or (old @projects).any(other => other.id == project.id and other != seen)
 
   if @projects.find_where(other => other.id == project.id) is some(at) {
+    if @projects[at] != seen { return false }
     @projects[at] = project
   } else {
     @projects.push(project)
   }
+
+  true
 }
 
 // The last hat stays, so that there's always one to show.

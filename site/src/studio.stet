@@ -58,8 +58,12 @@ fn end_stale_history() {
 
 fn save(changed: Project) {
   seen = copy @store.value.find(@held.id)
-  @store.change(shelf => shelf.put(changed, seen))
-  @held = changed
+  if @store.change(shelf => shelf.put(changed, seen)) {
+    @held = changed
+  } else {
+    @history.clear()
+    toasts.show("Another tab has just changed this hat, so please try that again.")
+  }
 }
 
 pub fn choose_size(index: Size) { save(@project.with_choice(index)) }

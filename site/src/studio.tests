@@ -142,7 +142,23 @@ test "a tab that missed another's save doesn't erase it" {
   tab.click("Round done")
   save_unheard(tab, `"rounds_done":1`, `"rounds_done":20`)
   tab.click("Main color: Sky")
+  expect tab.has_text(css(".toasts"), "please try that again")
+  tab.click("Main color: Sky")
   tab.reload()
   tab.click("Knit along")
   expect tab.texts(css(".tally")) == ["20 of 51 rounds done, in size 32 weeks"]
+  expect tab.attribute("Main color: Sky", "aria-pressed") == "true"
+}
+
+test "work goes on while the storage is full, and is saved once there's room" {
+  tab = open_tab("/")
+  tab.click(cell(6, 1))
+  type_keys(tab, "p")
+  tab.set_storage_full(true)
+  type_keys(tab, "tt")
+  expect tab.is_visible("Your changes couldn't be saved on this device.")
+  tab.set_storage_full(false)
+  type_keys(tab, "c")
+  tab.reload()
+  expect drawn_round(tab, 6) == "[pttckkkk]"
 }
