@@ -103,3 +103,14 @@ test "saved text that can't be read doesn't stop the page" {
   tab.reload()
   expect tab.value("Name of the hat") == "Little Hearts"
 }
+
+test "the page says so when it shows the examples in place of hats that it can't read" {
+  tab = open_tab("/")
+  enter(tab, "Name of the hat", "Mine")
+  expect not tab.has_text(css("body"), "couldn't be read")
+
+  // A later release might add a yarn.
+  tab.store(:unsent, "hats", tab.stored(:unsent, "hats")?.replace("leaf", "teal"))
+  tab.reload()
+  expect tab.has_text(css("body"), "couldn't be read")
+}
