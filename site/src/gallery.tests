@@ -1,5 +1,9 @@
-import test_tabs { BrowserTab, css, open_tab }
+import json
+import test_tabs { BrowserTab, TabStorageArea, css, open_blank_tab, open_tab }
+import ./examples
 import ./helpers { cell, drawn_round, enter, type_keys }
+import ./link
+import ./shelf { Shelf }
 
 with test_tabs
 
@@ -113,4 +117,24 @@ test "the page says so when it shows the examples in place of hats that it can't
   tab.store(:unsent, "hats", tab.stored(:unsent, "hats")?.replace("leaf", "teal"))
   tab.reload()
   expect tab.has_text(css("body"), "couldn't be read")
+}
+
+test "hats that can't be read can be downloaded, however the page comes on them" {
+  good = json.encode(Shelf.with_examples())
+  var browsers = 0
+  for text in [good[..good.size / 2], good.replace("leaf", "teal"), good.replace("[/]", "[?]")] {
+    for area in [TabStorageArea.local, :unsent] {
+      // Following a link saves at once. With no address, the page is open when the text arrives.
+      for address in ["/", "/#{link.fragment_for(examples.blank())}", ""] {
+        browsers += 1
+        tab = open_blank_tab(browser: "browser{browsers}")
+        if address.is_empty() { tab.visit("/") }
+        tab.store(area, "hats", text)
+        if not address.is_empty() { tab.visit(address) }
+        tab.click("24 weeks")
+        tab.click("Download them")
+        expect tab.downloads().map(file => file.text()) == [text]
+      }
+    }
+  }
 }
