@@ -21,6 +21,7 @@ main { display: grid; grid-template-columns: minmax(0, 1fr) 24rem; align-items: 
 .sheet :global([role="tabpanel"]) { margin: 0; padding: 0 }
 
 .empty { margin-top: 1rem }
+.unreadable { display: flex; flex-wrap: wrap; align-items: center; gap: 0.5rem 1rem; margin: 0 0 0.9rem }
 
 @media screen and (max-width: 66rem) {
   main { grid-template-columns: minmax(0, 1fr) }
@@ -39,7 +40,7 @@ main { display: grid; grid-template-columns: minmax(0, 1fr) 24rem; align-items: 
 
 /* A printout is just the open step, which is usually the pattern. */
 @media print {
-  header, .steps, main > :global(aside) { display: none }
+  header, .unreadable, .steps, main > :global(aside) { display: none }
   .app, .sheet { padding: 0; border: 0 }
   main { display: block }
 }

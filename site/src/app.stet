@@ -1,3 +1,4 @@
+import browser
 import icons { Icon }
 import site
 import widgets/dialog
@@ -48,6 +49,7 @@ view Page() {
     }}
   >
     <Header/>
+    if studio.unreadable is some(text) { <Unreadable text={text}/> }
     <main>
       <Work/>
       <Preview
@@ -59,6 +61,16 @@ view Page() {
     <toasts.ToastList/>
     <tooltips.Tooltips/>
   </div>
+}
+
+view Unreadable(text: Str) {
+  <p class="alert warning unreadable" role="alert">
+    "The hats saved in this browser couldn't be read, so it has started again from the examples. "
+    "Keep a copy, which whoever looks after this page may be able to mend. "
+    <button class="small" on.click={Files.download(File([text], "hats.json"))}>
+      "Download them"
+    </button>
+  </p>
 }
 
 table Step | label: Str {

@@ -1,5 +1,5 @@
 import json
-import test_tabs { BrowserTab, TabStorageArea, css, open_blank_tab, open_tab }
+import test_tabs { BrowserTab, TabStorageArea, css, open_tab }
 import ./examples
 import ./helpers { cell, drawn_round, enter, type_keys }
 import ./link
@@ -120,16 +120,16 @@ test "the page says so when it shows the examples in place of hats that it can't
 }
 
 test "hats that can't be read can be downloaded, however the page comes on them" {
+  set_time_limit(2m)
   good = json.encode(Shelf.with_examples())
   var browsers = 0
   for text in [good[..good.size / 2], good.replace("leaf", "teal"), good.replace("[/]", "[?]")] {
     for area in [TabStorageArea.local, :unsent] {
       // Following a link saves at once. With no address, the page is open when the text arrives.
-      for address in ["/", "/#{link.fragment_for(examples.blank())}", ""] {
+      for address in ["/?again", "/?again#{link.fragment_for(examples.blank())}", ""] {
         browsers += 1
-        tab = open_blank_tab(browser: "browser{browsers}")
-        if address.is_empty() { tab.visit("/") }
-        tab.store(area, "hats", text)
+        tab = open_tab("/", browser: "browser{browsers}")
+        tab.store(area, "hats", text, is_heard: address.is_empty())
         if not address.is_empty() { tab.visit(address) }
         tab.click("24 weeks")
         tab.click("Download them")

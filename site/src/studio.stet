@@ -20,8 +20,10 @@ var history = undo.History<Snapshot>.new(max_steps: 200)
 live old_store = storage.slot("hats", Shelf.with_examples())
 
 // This area outlasts a browser that's killed.
-live store =
-  storage.slot("hats", @old_store.value, area: :unsent, on.outside_change: end_stale_history())
+live store = storage.slot("hats", @old_store.value, area: :unsent, on.outside_change: end_stale_history())
+
+// Saved text that the examples are standing in for. It's kept here, since the next save replaces it.
+pub var unreadable = unreadable_text()
 
 // The hat as this tab last opened or saved it. Each tab has its own hat open, in its own size.
 var held = copy @store.value.find(@store.value.last_opened)
@@ -50,6 +52,17 @@ pub live work_in_hand = (@project.id, @project.size_id(@size_index), @fit?.repea
 
 pub live can_undo = @history.can_undo()
 pub live can_redo = @history.can_redo()
+
+fn unreadable_text() -> Text? {
+  if @store.is_unreadable { return Storage.get(:unsent, "hats") }
+  if @store.found is none and @old_store.is_unreadable { Storage.get(:local, "hats") } else { none }
+}
+
+task keep_unreadable {
+  restart on @store.is_unreadable, @old_store.is_unreadable
+
+  if unreadable_text() is some(text) { @unreadable = text }
+}
 
 // Undo would erase what another tab has done to this design, so such a change ends the history.
 fn end_stale_history() {
