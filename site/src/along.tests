@@ -1,6 +1,7 @@
 import test_tabs { BrowserTab, css, open_tab }
 import ./chart { Chart }
 import ./design { Design }
+import ./examples
 import ./helpers { cell, enter, open_design, type_keys }
 import ./knitter
 import ./samples { Idea }
@@ -305,4 +306,14 @@ test "a flagged chart can't be knitted along with" {
   type_keys(tab, "o")
   tab.click("Knit along")
   expect tab.is_visible("This hat can't be knitted yet")
+}
+
+test "a knitter who shapes the crown partway through is told how far she had got" {
+  tab = open_design(examples.blank())
+  knit_in(tab, "32 weeks", 20)
+  expect not tab.has_text(css(".guide"), "You had done")
+  tab.click("Chart")
+  tab.click("Shape a crown")
+  tab.click("Knit along")
+  expect tab.has_text(css(".guide"), "You had done 20 rounds of this size")
 }
