@@ -317,3 +317,50 @@ test "a knitter who shapes the crown partway through is told how far she had got
   tab.click("Knit along")
   expect tab.has_text(css(".guide"), "You had done 20 rounds of this size")
 }
+
+// The count of rounds that the page gives as her latest in this size.
+fn latest_count(tab: BrowserTab) -> Int {
+  tab.click("Knit along")
+  if tab.texts(css(".earlier")).first() is some(note) {
+    knitter.count_in(note, "You had done ")
+  } else {
+    tab.texts(css(".tally"))[0].cut(' ').0.to_int() else panic("no count")
+  }
+}
+
+type Edit = gauge | height | add_round | remove_round | undo | knit
+
+test "no edit hides how many rounds a knitter last marked" (edits: List<Edit>) {
+  set_time_limit(5m)
+  tab = open_design(Design {
+    name: "Small",
+    chart: Chart.of(brim: "[k] ".repeat(6), body: "[k]"),
+    gauge: Gauge { stitches: 2, rounds: 8 },
+    sizes: [HeadSize { name: "Doll", head: 2, height: 2 }],
+  })
+
+  tab.click(cell(6, 1))
+  knit_in(tab, "Doll", 2)
+  var marked = 2
+  for number, step in edits.first_items(4) {
+    tab.click(match step {
+      :gauge | :height => "Sizes"
+      :add_round | :remove_round | :undo => "Chart"
+      :knit => "Knit along"
+    })
+
+    match step {
+      :gauge => enter(tab, "Stitches per inch", "{number + 3}")
+      :height => enter(tab, "Height for Doll", "{number + 3}")
+      :add_round => tab.click("Copy this round")
+      :remove_round => tab.click("Remove this round")
+      :undo => tab.press("ctrl+z")
+      :knit => {
+        tab.click("Round done")
+        marked = tab.texts(css(".tally"))[0].cut(' ').0.to_int() else panic("no count")
+      }
+    }
+
+    expect latest_count(tab) == marked
+  }
+}
