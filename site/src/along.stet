@@ -5,6 +5,7 @@ import widgets/toasts
 import ./grid { ChartGrid }
 import ./instructions
 import ./leaflet { StyleSwitch }
+import ./project { Bookmark }
 import ./route { Cue }
 import ./sizing { Fit }
 import ./studio
@@ -23,6 +24,9 @@ pub view KnitAlong(fit: Fit) {
       </div>
       <progress aria-label="Rounds done" value={@done} max={fit.rounds}></progress>
       <p class="tally">"{@done} of {fit.rounds} rounds done, in size {studio.size.name}"</p>
+      if studio.project.earlier_place(studio.size_index, fit.repeats) is some(mark) {
+        <EarlierPlace mark={mark}/>
+      }
       <div class="now" aria-live="polite">
         match @prompt {
           :work(cue) => <NextRound cue={cue} body_times={fit.repeats.up}/>
@@ -60,6 +64,15 @@ fn start_over() {
   } else {
     toasts.show("Another tab has changed the hat or its size, so nothing was started over.")
   }
+}
+
+view EarlierPlace(mark: Bookmark) {
+  <p class="alert warning earlier">
+    "You had done {mark.rounds_done.with_noun("round", "rounds")} of this size, with "
+    "{mark.repeats.around.with_noun("repeat", "repeats")} and the body worked "
+    "{mark.repeats.up.with_noun("time", "times")}. The chart or the measurements have changed since, "
+    "so check your work against the pattern before you go on."
+  </p>
 }
 
 view NextRound(cue: Cue, body_times: Size) {

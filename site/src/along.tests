@@ -316,6 +316,9 @@ test "a knitter who shapes the crown partway through is told how far she had got
   tab.click("Shape a crown")
   tab.click("Knit along")
   expect tab.has_text(css(".guide"), "You had done 20 rounds of this size")
+  expect tab.has_text(css(".earlier"), "with 10 repeats and the body worked 46 times.")
+  tab.click("24 weeks")
+  expect tab.count(css(".earlier")) == 0
 }
 
 // The count of rounds that the page gives as her latest in this size.

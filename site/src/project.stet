@@ -5,7 +5,7 @@ import ./design { Design, max_sizes }
 import ./sizing { HeadSize }
 
 // A place belongs to one size, and to the counts that it had, since a size that's given other
-// counts is a different hat. The first release saved no `size_id`.
+// counts is a different hat. The first release saved no `size_id`. The latest is listed first.
 pub data Bookmark { repeats: Repeats, rounds_done: Size, size_id: Int? = none }
 
 // `size` is the position of the size that was last chosen. Two sizes can be alike in every way, so
@@ -49,6 +49,12 @@ fn Project.marked(self, size_id: Int?, repeats: Repeats) -> Size? {
   @bookmarks.first_where(mark => mark.size_id == size_id and mark.repeats == repeats)?.rounds_done
 }
 
+// Where she last was in a size, if that was under other counts than it has now.
+pub fn Project.earlier_place(self, index: Size, repeats: Repeats) -> Bookmark? {
+  latest = try @bookmarks.first_where(mark => mark.size_id == @size_id(index))
+  if latest.repeats != repeats and latest.rounds_done > 0 { latest } else { none }
+}
+
 // Moves the knitter's place in the chosen size.
 pub fn Project.with_rounds_done(self, repeats: Repeats, count: Size) -> Project {
   claim every index in 0..@design.sizes.size {
@@ -57,6 +63,12 @@ pub fn Project.with_rounds_done(self, repeats: Repeats, count: Size) -> Project 
       result.rounds_done(index, counts)
         == if is_moved { count } else { @rounds_done(index, counts) }
     }
+  }
+
+  // Whatever counts the size is given next, this place is still there to show.
+  claim every counts: Repeats {
+    result.earlier_place(@size_index(), counts)?.rounds_done
+      == if counts == repeats or count == 0 { none } else { some(count) }
   }
 
   claim result == Project { ..self, bookmarks: result.bookmarks }
