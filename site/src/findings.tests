@@ -133,3 +133,11 @@ test "a flag compares a round with what the one below makes, and not with what t
   type_keys(tab, "k[")
   expect tab.is_visible("Round 13 uses 6 per repeat plus 1, but round 12 makes 7 per repeat.")
 }
+
+test "a size that works the body once has no difference where the body would start again" {
+  body = "[kkkkkkkk] ".repeat(30) + "[kkkkkk/]"
+  tab = open_chart(Chart.of(brim: "[kkkkkkkk] ".repeat(5), body: body))
+  once = "body worked once"
+  expect tab.texts(css(".finding b")) == [once, once, once, "11 too many", "13 too many"]
+  expect note(tab, 6) == "{once} after round 36: uses 1 too many in each repeat"
+}
