@@ -1,5 +1,5 @@
 // Says in words what the check found.
-import ./chart { Chart }
+import ./chart { Chart, Repeats }
 import ./check { Flag }
 import ./count { Count }
 
@@ -11,6 +11,9 @@ pub fn difference(surplus: Int) -> Text {
   if surplus == 0 { return "just fits" }
   "{surplus.abs()} too {if surplus > 0 { "many" } else { "few" }}"
 }
+
+// What a flag comes to in one size.
+pub fn in_size(flag: Flag, repeats: Repeats) -> Text { difference(flag.surplus.at(repeats.around)) }
 
 // Where in the round the difference is, which is the same for every size.
 pub fn cause(surplus: Count) -> Text {

@@ -24,11 +24,11 @@ pub view Verdict() {
 // A round's flag, or else its stitch count and its words, in the size that's chosen.
 pub view RoundNote(at: Size) {
   round = studio.chart.rounds.get(at) else return
-  around = studio.fit?.repeats.around else return
+  repeats = studio.fit?.repeats else return
 
   if studio.flags.first_where(flag => flag.round == at) is some(flag) {
     <p class="round-note flagged" data-round={at + 1}>
-      <strong>{explain.difference(flag.surplus.at(around))}</strong>
+      <strong>{explain.in_size(flag, repeats)}</strong>
       " "
       <span class="words">
         if flag.is_body_repeat() { "after round {flag.follows + 1}: " }
@@ -37,9 +37,9 @@ pub view RoundNote(at: Size) {
     </p>
   } else {
     <p class="round-note" data-round={at + 1}>
-      <span class="count">"{round.makes().at(around)} sts"</span>
+      <span class="count">"{round.makes().at(repeats.around)} sts"</span>
       " "
-      <span class="words">{round_text(round, around, :abbreviated)}</span>
+      <span class="words">{round_text(round, repeats.around, :abbreviated)}</span>
     </p>
   }
 }
@@ -62,8 +62,8 @@ view Finding(flag: Flag, on.act: Action) {
     <p>{explain.comparison(studio.chart, flag)}</p>
     <ul aria-label="The difference in each size">
       for index, size in studio.design.sizes key index {
-        around = studio.design.fit(size)?.repeats.around else continue
-        <li>"{size.name}: " <b>{explain.difference(flag.surplus.at(around))}</b></li>
+        repeats = studio.design.fit(size)?.repeats else continue
+        <li>"{size.name}: " <b>{explain.in_size(flag, repeats)}</b></li>
       }
     </ul>
     <div class="row">
