@@ -13,7 +13,10 @@ pub fn difference(surplus: Int) -> Text {
 }
 
 // What a flag comes to in one size.
-pub fn in_size(flag: Flag, repeats: Repeats) -> Text { difference(flag.surplus.at(repeats.around)) }
+pub fn in_size(flag: Flag, repeats: Repeats) -> Text {
+  if flag.is_body_repeat() and repeats.up == 1 { return "body worked once" }
+  difference(flag.surplus.at(repeats.around))
+}
 
 // Where in the round the difference is, which is the same for every size.
 pub fn cause(surplus: Count) -> Text {
