@@ -1,4 +1,4 @@
-import test_tabs { css, open_tab }
+import test_tabs { BoundingBox, css, open_tab }
 import ./chart { Chart }
 import ./design { Design }
 import ./helpers { cell, open_design }
@@ -18,4 +18,32 @@ test "the keys can bring a wide round's count into sight" {
   tab.press_in(css("#chart"), "home")
   (count, frame) = (tab.bounding_box(css(".count")), tab.bounding_box(css("#chart")))
   expect count.x + count.width <= frame.x + frame.width
+}
+
+fn is_inside(inner: BoundingBox, outer: BoundingBox) -> Bool {
+  outer.x <= inner.x
+    and outer.y <= inner.y
+    and inner.x + inner.width <= outer.x + outer.width
+    and inner.y + inner.height <= outer.y + outer.height
+}
+
+test "at any width, the keys keep the cursor in sight, and Home shows the round's count" {
+  set_time_limit(3m)
+  tab = open_design(Design {
+    name: "Large",
+    chart: Chart.of(body: "[{"k".repeat(40)}] ".repeat(18)),
+  })
+
+  for width in [320, 640, 660, 760, 900, 1060, 1280] {
+    tab.resize(width, 480)
+    window = BoundingBox { x: 0.0, y: 0.0, width: F64(width), height: 480.0 }
+    for (key, presses) in [("up", 17), ("end", 1), ("down", 17), ("home", 1)] {
+      for _ in 0..presses { tab.press_in(css("#chart"), key) }
+      cursor = tab.bounding_box(css("#cursor"))
+      expect is_inside(cursor, window) and is_inside(cursor, tab.bounding_box(css("#chart")))
+      expect not cursor.overlaps(tab.bounding_box(css(".controls")))
+    }
+
+    expect is_inside(tab.bounding_box(css(".current .count")), tab.bounding_box(css("#chart")))
+  }
 }
