@@ -73,9 +73,12 @@
 .next span { font-size: 0.85rem; line-height: 1 }
 
 /* The cursor stands in for the chart's focus ring, and is dotted while keys would go elsewhere. */
-#cursor { z-index: 2; outline: 2px dotted var(--cursor); scroll-margin: 9rem 2rem 11rem }
+#cursor { z-index: 2; outline: 2px dotted var(--cursor) }
 .chart:focus { outline: none }
 .chart:focus #cursor { outline: 3px solid var(--cursor) }
+
+/* Scrolling to the cursor leaves room for the buttons that stick, and for the round's note. */
+#cursor { scroll-margin: 13rem 10rem 11rem 2rem }
 
 .marked { border-radius: 6px; background: #ffd94a55 }
 .marked .cell { --paper: #ffe98f }
