@@ -137,3 +137,13 @@ test "a chart with nothing to cast on has no measurements" {
   expect tab.has_text(css(".sizing"), "there are no hats to measure")
   expect tab.count(css(".outcome")) == 0 and tab.count(css(".figures")) == 0
 }
+
+test "the keyboard can reach every tooltip, such as why a hat is too tight" {
+  tab = open_design(Design { name: "Wide", chart: Chart.of(body: "[{"k".repeat(36)}]") })
+  for step in ["Chart", "Pattern", "Knit along", "Sizes"] {
+    tab.click(step)
+    expect tab.texts(css("[data-tip]:not(button, input, [tabindex='0'])")).is_empty()
+  }
+
+  expect tab.count(css(".badge[data-tip]")) == 3
+}
