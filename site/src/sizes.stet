@@ -202,12 +202,14 @@ view SnugnessBadge(snugness: Snugness) {
     :good => <span class="badge success">"Good"</span>
     :tight => <span
       class="badge danger"
+      tabindex="0"
       data-tip="Over 20% smaller than the head. Try a narrower repeat, or less stretch."
     >
       "Too tight"
     </span>
     :loose => <span
       class="badge warning"
+      tabindex="0"
       data-tip="Over 5% larger than the head. Try a narrower repeat, or more stretch."
     >
       "Too loose"
