@@ -2,6 +2,7 @@ import test_tabs { BoundingBox, css, open_tab }
 import ./chart { Chart }
 import ./design { Design }
 import ./helpers { cell, open_design }
+import ./stitch { Stitch }
 
 with test_tabs
 
@@ -45,5 +46,16 @@ test "at any width, the keys keep the cursor in sight, and Home shows the round'
     }
 
     expect is_inside(tab.bounding_box(css(".current .count")), tab.bounding_box(css("#chart")))
+  }
+}
+
+test "every symbol that isn't a letter can be typed with AltGr or Option" {
+  tab = open_tab("/")
+  for stitch in Stitch.all.filter(each => each.symbol[0] is not 'a'..='z') {
+    for number, held in ["alt", "ctrl+alt"] {
+      tab.click(cell(6, number + 1))
+      tab.press("{held}+{stitch.symbol}")
+      expect tab.attribute(cell(6, number + 1), "aria-description") == stitch.words
+    }
   }
 }
