@@ -45,7 +45,7 @@ pub view Editor() {
 
 // Many keyboards need AltGr or Option for these symbols, which would hide them from the listener.
 fn as_typed(event: KeyEvent) -> KeyEvent {
-  needs_alt = event.alt and event.key is "[" | "]" | "\\"
+  needs_alt = event.alt and event.key is "[" | "]" | "/" | "\\"
   if needs_alt { KeyEvent { ..event, alt: false, ctrl: false } } else { event }
 }
 
