@@ -138,3 +138,18 @@ test "a flagged chart gets no instructions until it's mended" {
   tab.click("Pattern")
   expect tab.count(css(".line")) == 20
 }
+
+test "a printed chart fits the paper at any width, with its round numbers apart" {
+  set_time_limit(2m)
+  for cells in [8, 30, 60, 100] {
+    chart = Chart.of(body: "[{"k".repeat(cells)}] ".repeat(3))
+    tab = open_design(Design { name: "Printed", chart })
+    tab.click("Pattern")
+    tab.resize(700, 1000)
+    tab.set_printing(true)
+    numbers = tab.bounding_boxes(css(".round-number"))
+    for at in 1..numbers.size { expect not numbers[at].overlaps(numbers[at - 1]) }
+    expect numbers.size == 3 and not tab.overflows_horizontally(css(".printed"))
+    tab.set_printing(false)
+  }
+}
