@@ -48,7 +48,8 @@
   flex: none;
   width: 2.1rem;
   padding-left: 0.55rem;
-  font-size: 0.78rem;
+  font-size: min(0.78rem, var(--cell) * 0.9);
+  line-height: 1;
   font-weight: 600;
   font-variant-numeric: tabular-nums;
 }
