@@ -147,3 +147,11 @@ test "the keyboard can reach every tooltip, such as why a hat is too tight" {
 
   expect tab.count(css(".badge[data-tip]")) == 3
 }
+
+test "a stretch that's out of range is turned down with the range" {
+  for text in ["-1", "16"] {
+    tab = open_sizes()
+    enter(tab, "Stretch to fit, in percent", text)
+    expect tab.has_text(css("body"), "from 0 to 15") and tab.is_disabled("Undo")
+  }
+}
