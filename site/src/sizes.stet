@@ -5,7 +5,7 @@ import extra/data_table { column }
 import widgets/toasts
 import ./design { Design, max_sizes }
 import ./hat { Hat }
-import ./sizing { Fit, Gauge, HeadSize, Inches, Length, PerInch, Snugness }
+import ./sizing { Ease, Fit, Gauge, HeadSize, Inches, Length, PerInch, Snugness }
 import ./studio
 
 pub view Sizes() {
@@ -59,6 +59,14 @@ view GaugeFields() {
     }
   }
 
+  fn set_ease(percent: Int) {
+    if Ease.of(percent) is some(ease) {
+      studio.change(Design { ..studio.design, ease })
+    } else {
+      toasts.show("The stretch is from 0 to 15 percent.")
+    }
+  }
+
   <div class="gauge">
     <label>
       "Stitches per inch"
@@ -83,8 +91,8 @@ view GaugeFields() {
       <input
         aria-label="Stretch to fit, in percent"
         inputmode="numeric"
-        value={studio.design.ease}
-        on.change={studio.change(Design { ..studio.design, ease: value })}
+        value={Int(studio.design.ease)}
+        on.change={set_ease(value)}
       />
       <small>"How much smaller than the head to aim"</small>
     </label>

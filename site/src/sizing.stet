@@ -8,7 +8,7 @@ pub type Length = Inches where 1 <= it <= 30
 pub type PerInch = Inches where 2 <= it <= 20
 
 // How much smaller than the head a hat should be, in percent, so that it stays on.
-pub type Ease = Int where 0 <= it <= 15, "Use a whole number from 0 to 15."
+pub type Ease = Int where 0 <= it <= 15
 
 pub data Gauge { stitches: PerInch, rounds: PerInch }
 
