@@ -15,6 +15,7 @@ import ./instructions
 import ./leaflet { Leaflet }
 import ./pattern
 import ./preview { Preview }
+import ./project { Project }
 import ./sharing { ShareButton }
 import ./shelf { Shelf }
 import ./sizes { Sizes }
@@ -27,6 +28,12 @@ const config = site.Config { base: "./" }
 claim before studio.remove(_) { dialog.confirm returned true }
 claim never uses Shelf.remove except [studio.remove]
 claim before studio.start_over() { dialog.confirm returned true }
+
+claim never uses Project.with_rounds_done except [
+  studio.finish_round,
+  studio.take_back_round,
+  studio.start_over,
+]
 
 type Direction = undo | redo
 

@@ -37,12 +37,20 @@ fn Draft.set_round(edit self, round: Round, cell: Size, is_past_repeat: Bool = f
   self = Draft { chart, cursor: Cursor { round: @cursor.round, cell, is_past_repeat } }
 }
 
+// Whether the cursor is still in its round, and every other round and section is as it was.
+spec fn changes_one_round(before: Draft, after: Draft) -> Bool {
+  after.cursor.round == before.cursor.round
+    and after.chart.rounds == before.chart.rounds.with_item_at(before.cursor.round, after.round())
+    and after.chart.body_start == before.chart.body_start
+    and after.chart.body_end == before.chart.body_end
+}
+
 // Types over the cursor's cell, or adds one at the end of the round.
 pub fn Draft.type_in(edit self, stitch: Stitch) {
   spec cells = (old self).round().cells()
   spec at = old @cursor.cell
   claim @round().cells() == cells[..at] + [stitch] + cells[min(at + 1, cells.size)..]
-  claim @chart.rounds.without(@cursor.round) == (old @chart.rounds).without(old @cursor.round)
+  claim changes_one_round(old self, self)
 
   var round = copy @round()
   if @cursor.cell < round.size() {
@@ -58,6 +66,7 @@ pub fn Draft.type_in(edit self, stitch: Stitch) {
 pub fn Draft.insert_cell(edit self) {
   spec cells = (old self).round().cells()
   claim @round().cells() == cells[..old @cursor.cell] + [Stitch.knit] + cells[old @cursor.cell..]
+  claim changes_one_round(old self, self)
 
   var round = copy @round()
   round.insert(@cursor.cell, :knit, @cursor.is_past_repeat)
@@ -68,6 +77,7 @@ pub fn Draft.delete_cell(edit self) {
   spec cells = (old self).round().cells()
   spec at = old @cursor.cell
   claim @round().cells() == cells[..at] + cells[min(at + 1, cells.size)..]
+  claim changes_one_round(old self, self)
 
   var round = copy @round()
   if @cursor.cell == round.size() { return }
@@ -79,6 +89,10 @@ pub fn Draft.delete_cell(edit self) {
 pub fn Draft.backspace(edit self) {
   // It only takes a round away if that's empty.
   claim @chart.rounds.size == old @chart.rounds.size or (old self).round().size() == 0
+  claim if old @cursor.cell > 0 {
+    @round().cells() == (old self).round().cells().without(old @cursor.cell - 1)
+      and changes_one_round(old self, self)
+  }
 
   if @cursor.cell > 0 {
     @move_to(@cursor.round, @cursor.cell - 1)
@@ -119,7 +133,10 @@ pub fn Draft.mark_every_round(edit self) {
 // Puts a round above the cursor's, in the same section.
 pub fn Draft.add_round(edit self, round: Round) {
   claim @round() == round and @chart.rounds.without(@cursor.round) == old @chart.rounds
-  claim @chart.section_of(@cursor.round) == (old @chart).section_of(old @cursor.round)
+  claim @cursor.round == old @cursor.round + 1
+  claim every at in 0..@chart.rounds.size {
+    @chart.section_of(at) == (old @chart).section_of(if at < @cursor.round { at } else { at - 1 })
+  }
 
   (at, chart) = (@cursor.round, @chart)
   var rounds = chart.rounds

@@ -107,7 +107,7 @@ pub fn Project.with_choice_of(self, earlier: Project) -> Project {
 // Sizes come and go by the functions below, which keep track of which is which.
 pub fn Project.with_design(self, design: Design) -> Project {
   require design.sizes.size == @design.sizes.size
-  claim result.design == design and result.size_index() == @size_index()
+  claim result.id == @id and result.design == design and result.size_index() == @size_index()
   claim every index in 0..design.sizes.size { has_same_place(result, index, self, index) }
 
   Project { ..self, design }
@@ -115,6 +115,7 @@ pub fn Project.with_design(self, design: Design) -> Project {
 
 pub fn Project.with_size(self, added: HeadSize) -> Project {
   require @design.sizes.size < max_sizes
+  claim result.id == @id and result.design == Design { ..@design, sizes: result.design.sizes }
   claim result.design.sizes == @design.sizes + [added] and result.size_index() == @size_index()
   claim every index in 0..@design.sizes.size { has_same_place(result, index, self, index) }
   claim every counts: Repeats { result.rounds_done(@design.sizes.size, counts) == 0 }
@@ -127,7 +128,7 @@ pub fn Project.with_size(self, added: HeadSize) -> Project {
 // The size's bookmarks stay, since Undo may bring it back.
 pub fn Project.without_size(self, removed: Size) -> Project {
   require removed < @design.sizes.size and @design.sizes.size > 1
-  claim result.design == Design { ..@design, sizes: result.design.sizes }
+  claim result.id == @id and result.design == Design { ..@design, sizes: result.design.sizes }
   claim result.design.sizes == @design.sizes.without(removed)
   claim every index in 0..result.design.sizes.size {
     has_same_place(result, index, self, if index < removed { index } else { index + 1 })
@@ -141,7 +142,7 @@ pub fn Project.without_size(self, removed: Size) -> Project {
 
 // For Undo, which brings a design back, and never takes back a round that has been knitted.
 pub fn Project.with_design_of(self, earlier: Project) -> Project {
-  claim result.design == earlier.design and result.bookmarks == @bookmarks
+  claim result.id == @id and result.design == earlier.design and result.bookmarks == @bookmarks
   claim every index in 0..earlier.design.sizes.size {
     result.size_id(index) == earlier.size_id(index)
   }

@@ -65,7 +65,7 @@ pub fn fit(chart: Chart, gauge: Gauge, ease: Ease, size: HeadSize) -> Fit? {
 
   // A hat is never more than half a repeat tighter than was asked for.
   claim if result is some(hat) {
-    2 * (stitches_wanted - hat.stitches * million) <= loops_used(first.repeat) * million
+    2 * (stitches_wanted - millionths(hat.stitches)) <= millionths(loops_used(first.repeat))
   }
 
   (cast_on, length) = (chart.rounds[0].uses(), round_count(chart))
@@ -94,7 +94,11 @@ fn round_count(chart: Chart) -> Count {
   Count { per_repeat: body, extra: chart.rounds.size - body }
 }
 
-spec fn miss(count: Int, aim: Int) -> Int { (count * million - aim).abs() }
+// An aim is in hundredths of an inch, times a percentage, times hundredths of a stitch per inch.
+// The claims don't use `million`, so that they'd catch a slip in it.
+spec fn millionths(count: Int) -> Int { count * 100 * 100 * 100 }
+
+spec fn miss(count: Int, aim: Int) -> Int { (millionths(count) - aim).abs() }
 
 // The number of repeats that comes closest to the aim. A tie goes to the larger hat.
 fn nearest(count: Count, aim: Int) -> Times {

@@ -20,9 +20,11 @@ var history = undo.History<Snapshot>.new(max_steps: 200)
 live old_store = storage.slot("hats", Shelf.with_examples())
 
 // This area outlasts a browser that's killed.
-live store = storage.slot("hats", @old_store.value, area: :unsent, on.outside_change: end_stale_history())
+live store =
+  storage.slot("hats", @old_store.value, area: :unsent, on.outside_change: end_stale_history())
 
-// Saved text that the examples are standing in for. It's kept here, since the next save replaces it.
+// Saved text that the examples are standing in for. It's kept here, since the next save replaces
+// it.
 pub var unreadable = unreadable_text()
 
 // The hat as this tab last opened or saved it. Each tab has its own hat open, in its own size.
