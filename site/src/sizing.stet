@@ -103,7 +103,10 @@ spec fn miss(count: Int, aim: Int) -> Int { (millionths(count) - aim).abs() }
 // The number of repeats that comes closest to the aim. A tie goes to the larger hat.
 fn nearest(count: Count, aim: Int) -> Times {
   require count.per_repeat >= 0
-  claim every other: Times { miss(count.at(result), aim) <= miss(count.at(other), aim) }
+  claim every other: Times {
+    miss(count.at(result), aim) <= miss(count.per_repeat * other + count.extra, aim)
+  }
+
   claim count.per_repeat == 0 or 2 * (aim - count.at(result) * million) < count.per_repeat * million
 
   if count.per_repeat == 0 { return 1 }
