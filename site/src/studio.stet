@@ -23,8 +23,7 @@ live old_store = storage.slot("hats", Shelf.with_examples())
 live store =
   storage.slot("hats", @old_store.value, area: :unsent, on.outside_change: end_stale_history())
 
-// Saved text that the examples are standing in for. It's kept here, since the next save replaces
-// it.
+// Saved text that the examples stand in for. It's kept here, since the next save replaces it.
 pub var unreadable = unreadable_text()
 
 // The hat as this tab last opened or saved it. Each tab has its own hat open, in its own size.
