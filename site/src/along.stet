@@ -24,9 +24,6 @@ pub view KnitAlong(fit: Fit) {
       </div>
       <progress aria-label="Rounds done" value={@done} max={fit.rounds}></progress>
       <p class="tally">"{@done} of {fit.rounds} rounds done, in size {studio.size.name}"</p>
-      if studio.project.earlier_place(studio.size_index, fit.repeats) is some(mark) {
-        <EarlierPlace mark={mark}/>
-      }
       <div class="now" aria-live="polite">
         match @prompt {
           :work(cue) => <NextRound cue={cue} body_times={fit.repeats.up}/>
@@ -42,6 +39,9 @@ pub view KnitAlong(fit: Fit) {
           "Round done"
         </button>
       </div>
+      if studio.project.earlier_place(studio.size_index, fit.repeats) is some(mark) {
+        <EarlierPlace mark={mark}/>
+      }
     </div>
     <ChartGrid
       chart={studio.chart}
