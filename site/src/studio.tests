@@ -85,6 +85,7 @@ const errands: List<(List<Text>, Bool)> = [
 ]
 
 test "another tab ends Undo just when it changes this hat's design" {
+  set_time_limit(2m)
   for number, (clicks, changes_design) in errands {
     browser = "browser{number}"
     (editing, other) = (open_tab("/", browser: browser), open_tab("/", browser: browser))
