@@ -1,0 +1,62 @@
+import test_tabs { BrowserTab, css }
+import ./chart { Chart }
+import ./design { Design }
+import ./helpers { open_design }
+import ./sizing { Gauge, HeadSize, Length }
+
+with test_tabs
+
+const plain = "[kkkkkkkk] "
+
+// Opens the sizes of a hat that has only one, and whose rounds are each a tenth of an inch.
+fn open_one_size(chart: Chart, head: Length, height: Length) -> BrowserTab {
+  gauge = Gauge { stitches: 8, rounds: 10 }
+  sizes: List<HeadSize> = [HeadSize { name: "Doll", head, height }]
+  tab = open_design(Design { name: "Sample", chart, gauge, sizes })
+  tab.click("Sizes")
+  tab
+}
+
+fn badges(tab: BrowserTab) -> List<Text> { tab.texts(css("[data-field='fit'] .badge")) }
+
+fn inches(tab: BrowserTab, field: Str) -> List<Text> { tab.texts(css("[data-field='{field}'] b")) }
+
+// The lines that follow the summary's measurements.
+fn cautions(tab: BrowserTab) -> List<Text> {
+  tab.click("Pattern")
+  tab.texts(css(".summary li"))[3..]
+}
+
+test "a hat of the wrong height is too tall or too short, and still has its instructions" {
+  chart = Chart.of(brim: plain.repeat(5), body: plain.repeat(31))
+  tab = open_design(Design { name: "Deep", chart })
+  tab.click("Sizes")
+  expect inches(tab, "height") == ["3.27 in", "3.27 in", "3.27 in", "6.09 in", "6.09 in"]
+  expect badges(tab) == ["Good", "Too short", "Too short", "Too tall", "Too tall"]
+  expect cautions(tab) == ["Take care: this hat comes out too short for that head."]
+  expect tab.has_text(css("aside .warning"), "Too short")
+
+  tab.click("36 weeks")
+  expect tab.has_text(css("aside .warning"), "Too tall")
+  tab.click("Copy text")
+  expect (tab.copied() else "").contains(
+    "\nTake care: this hat comes out too tall for that head.\n\nCast on\nCast on 88 "
+  )
+}
+
+test "a hat may be 10% taller than was wanted, or 15% shorter, and no more" {
+  for (rounds, verdict) in [(33, "Too short"), (34, "Good"), (44, "Good"), (45, "Too tall")] {
+    expect badges(open_one_size(Chart.of(brim: plain.repeat(rounds)), 10, 4)) == [verdict]
+  }
+}
+
+test "a hat that's too loose and too tall has both warnings, in that order" {
+  tab = open_one_size(Chart.of(brim: "[{"k".repeat(40)}] ".repeat(50)), 9, 4)
+  expect inches(tab, "circumference") + inches(tab, "height") == ["10.00 in", "5.00 in"]
+  expect badges(tab) == ["Too loose", "Too tall"]
+  expect tab.texts(css("aside .warning b")) == ["Too loose", "Too tall"]
+  expect cautions(tab) == [
+    "Take care: this hat comes out too loose for that head.",
+    "Take care: this hat comes out too tall for that head.",
+  ]
+}
