@@ -13,13 +13,7 @@ pub data Passage { title: Text, lines: List<Line> }
 // What a knitter needs to know before she starts.
 pub fn summary(design: Design, size: HeadSize, fit: Fit) -> List<Text> {
   // A printout goes out without the page's warnings, so it has its own.
-  claim if sizing.is_too_tight(fit.circumference, size.head) {
-    result.last() == "Take care: this hat comes out too tight for that head."
-  } else if sizing.is_too_loose(fit.circumference, size.head) {
-    result.last() == "Take care: this hat comes out too loose for that head."
-  } else {
-    result.size == 3
-  }
+  claim result.size >= 3 and result[3..] == around_caution(size, fit) + height_caution(size, fit)
 
   (stitches_per_inch, rounds_per_inch) = (short(design.gauge.stitches), short(design.gauge.rounds))
   var facts: List<Text> = [
@@ -34,6 +28,26 @@ pub fn summary(design: Design, size: HeadSize, fit: Fit) -> List<Text> {
   }
 
   facts
+}
+
+spec fn around_caution(size: HeadSize, fit: Fit) -> [Text] {
+  if sizing.is_too_tight(fit.circumference, size.head) {
+    ["Take care: this hat comes out too tight for that head."]
+  } else if sizing.is_too_loose(fit.circumference, size.head) {
+    ["Take care: this hat comes out too loose for that head."]
+  } else {
+    []
+  }
+}
+
+spec fn height_caution(size: HeadSize, fit: Fit) -> [Text] {
+  if sizing.is_too_tall(fit.height, size.height) {
+    ["Take care: this hat comes out too tall for that head."]
+  } else if sizing.is_too_short(fit.height, size.height) {
+    ["Take care: this hat comes out too short for that head."]
+  } else {
+    []
+  }
 }
 
 // Writes 8.50 as 8.5, and 10.00 as 10.

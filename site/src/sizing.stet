@@ -145,6 +145,14 @@ pub spec fn is_too_loose(circumference: Inches, head: Length) -> Bool {
   20 * (circumference.units - head.units) > head.units
 }
 
+pub spec fn is_too_tall(height: Inches, wanted: Length) -> Bool {
+  10 * (height.units - wanted.units) > wanted.units
+}
+
+pub spec fn is_too_short(height: Inches, wanted: Length) -> Bool {
+  20 * (wanted.units - height.units) > 3 * wanted.units
+}
+
 pub fn snugness(circumference: Inches, head: Length) -> Snugness {
   claim (result == :tight) == is_too_tight(circumference, head)
   claim (result == :loose) == is_too_loose(circumference, head)

@@ -2,7 +2,8 @@ import test_tabs { BrowserTab, css }
 import ./chart { Chart }
 import ./design { Design }
 import ./helpers { open_design }
-import ./sizing { Gauge, HeadSize, Length }
+import ./samples { Few, Idea }
+import ./sizing { Gauge, HeadSize, Inches, Length }
 
 with test_tabs
 
@@ -59,4 +60,43 @@ test "a hat that's too loose and too tall has both warnings, in that order" {
     "Take care: this hat comes out too loose for that head.",
     "Take care: this hat comes out too tall for that head.",
   ]
+}
+
+// What a hat is to be told of, from knitting it and measuring it: each badge, and its line.
+fn faults(design: Design, size: HeadSize) -> List<(Text, Text)> {
+  repeats = (design.fit(size) else panic("nothing to cast on")).repeats
+  hat = samples.knitted(design.chart, repeats.around, repeats.up)
+  (cast_on, head) = (hat[0].sum(stitch => Int(stitch.uses)), size.head.units)
+  (around, high) =
+    (hundredths(cast_on, design.gauge.stitches), hundredths(hat.size, design.gauge.rounds))
+
+  var found = List<(Text, Text)>()
+  if around * 100 < head * 80 { found.push(("Too tight", "hat comes out too tight")) }
+  if around * 100 > head * 105 { found.push(("Too loose", "hat comes out too loose")) }
+  if high * 100 > size.height.units * 110 { found.push(("Too tall", "hat comes out too tall")) }
+  if high * 100 < size.height.units * 85 { found.push(("Too short", "hat comes out too short")) }
+  found.map(((badge, words)) => (badge, "Take care: this {words} for that head."))
+}
+
+fn hundredths(count: Int, per_inch: Inches) -> Int {
+  (Inches.from_ratio(count * 100, per_inch.units, :half_up) else panic("too long")).units
+}
+
+test "the table, the picture and the pattern all tell of every fault that a knitted hat has" (
+  idea: Idea,
+  head: Few,
+  height: Few,
+) {
+  set_time_limit(5m)
+  size = HeadSize { name: "Doll", head: Inches(head), height: Inches(height) }
+  gauge = Gauge { stitches: 3, rounds: 2.5 }
+  design = Design { name: "Sample", chart: idea.chart(max_kinds: 2), gauge, sizes: [size] }
+  wanted = faults(design, size).map(fault => fault.0)
+
+  tab = open_design(design)
+  tab.click("Sizes")
+  expect badges(tab) == if wanted.is_empty() { ["Good"] } else { wanted }
+  expect tab.count(css("[data-field='fit'] [data-tip]")) == wanted.size
+  expect cautions(tab) == faults(design, size).map(fault => fault.1)
+  expect tab.texts(css("aside .warning b")) == wanted
 }
