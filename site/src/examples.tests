@@ -1,12 +1,12 @@
 import ./check
-import ./sizing
+import ./warnings
 
 test "every example knits up, and fits each of its heads" {
   for design in all() {
     expect check.flags(design.chart).is_empty()
     for size in design.sizes {
       hat = design.fit(size) else panic("nothing to cast on")
-      expect sizing.snugness(hat.circumference, size.head) == :good
+      expect warnings.for_size(size, hat).is_empty()
     }
   }
 }

@@ -4,6 +4,7 @@ import ./design { Design }
 import ./pattern { Pattern, Step, expand }
 import ./reading { asks_for, names_rounds }
 import ./sizing { Fit, HeadSize, Inches }
+import ./warnings { Warning }
 import ./writing { Style, wording_text }
 
 // `rounds` is a label such as "Rounds 1–6", and is empty for a sentence that stands alone.
@@ -16,18 +17,22 @@ pub fn summary(design: Design, size: HeadSize, fit: Fit) -> List<Text> {
   claim result.size >= 3 and result[3..] == around_caution(size, fit) + height_caution(size, fit)
 
   (stitches_per_inch, rounds_per_inch) = (short(design.gauge.stitches), short(design.gauge.rounds))
-  var facts: List<Text> = [
+  facts: List<Text> = [
     "Size: {size.name}, for a head of {short(size.head)} in.",
     "Finished hat: {short(fit.circumference)} in around, and {short(fit.height)} in high.",
     "Gauge: {stitches_per_inch} stitches and {rounds_per_inch} rounds per inch.",
   ]
 
-  snugness = sizing.snugness(fit.circumference, size.head)
-  if snugness != :good {
-    facts.push("Take care: this hat comes out too {snugness.name} for that head.")
-  }
+  facts + warnings.for_size(size, fit).map(caution)
+}
 
-  facts
+fn caution(warning: Warning) -> Text {
+  match warning {
+    :too_tight => "Take care: this hat comes out too tight for that head."
+    :too_loose => "Take care: this hat comes out too loose for that head."
+    :too_tall => "Take care: this hat comes out too tall for that head."
+    :too_short => "Take care: this hat comes out too short for that head."
+  }
 }
 
 spec fn around_caution(size: HeadSize, fit: Fit) -> [Text] {

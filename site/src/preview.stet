@@ -3,6 +3,7 @@ import ./design { Design, Yarn }
 import ./hat { Hat }
 import ./sizing { Fit }
 import ./studio
+import ./warnings
 
 // With `rounds_done`, the hat is drawn only as far as it has been knitted.
 pub view Preview(rounds_done: Size?) {
@@ -68,12 +69,8 @@ view Figures(fit: Fit) {
     </div>
   </dl>
 
-  snugness = sizing.snugness(fit.circumference, studio.size.head)
-
-  if snugness != :good {
-    <p class="alert warning">
-      "The nearest whole repeat is too {snugness.name} for this head. A narrower repeat would fit better."
-    </p>
+  for warning in warnings.for_size(studio.size, fit) key warning.label() {
+    <p class="alert warning"><span><b>{warning.label()}</b> ". {warning.note()}"</span></p>
   }
 }
 

@@ -13,6 +13,8 @@ figcaption { overflow: hidden; color: var(--foreground); font-size: 0.8rem; text
 .outcome { font-variant-numeric: tabular-nums; line-height: 1.3 }
 .outcome small { display: block; color: var(--muted-foreground) }
 
+.badges { display: grid; justify-items: start; gap: 0.2rem }
+
 .foot { display: flex; flex-wrap: wrap; align-items: center; gap: 0.5rem 1rem }
 
 .caption { display: none; color: var(--muted-foreground); font-size: 0.75rem }

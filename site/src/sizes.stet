@@ -5,8 +5,9 @@ import extra/data_table { column }
 import widgets/toasts
 import ./design { Design, max_sizes }
 import ./hat { Hat }
-import ./sizing { Ease, Fit, Gauge, HeadSize, Inches, Length, PerInch, Snugness }
+import ./sizing { Ease, Fit, Gauge, HeadSize, Inches, Length, PerInch }
 import ./studio
+import ./warnings { Warning }
 
 pub view Sizes() {
   <div class="sizing">
@@ -195,7 +196,7 @@ view Outcome(fit: Fit, size: HeadSize, field: Str) {
         <small>"{fit.rounds} rounds in all"</small>
       }
       "height" => <Measurement inches={fit.height}/>
-      else => <SnugnessBadge snugness={sizing.snugness(fit.circumference, size.head)}/>
+      else => <Badges found={warnings.for_size(size, fit)}/>
     }
   </div>
 }
@@ -205,22 +206,17 @@ view Measurement(inches: Inches) {
   <small>"{sizing.centimeters(inches)} cm"</small>
 }
 
-view SnugnessBadge(snugness: Snugness) {
-  match snugness {
-    :good => <span class="badge success">"Good"</span>
-    :tight => <span
-      class="badge danger"
-      tabindex="0"
-      data-tip="Over 20% smaller than the head. Try a narrower repeat, or less stretch."
-    >
-      "Too tight"
-    </span>
-    :loose => <span
-      class="badge warning"
-      tabindex="0"
-      data-tip="Over 5% larger than the head. Try a narrower repeat, or more stretch."
-    >
-      "Too loose"
-    </span>
-  }
+view Badges(found: List<Warning>) {
+  <div class="badges">
+    if found.is_empty() { <span class="badge success">"Good"</span> }
+    for warning in found key warning.label() {
+      <span
+        class={if warning.is_dangerous() { "badge danger" } else { "badge warning" }}
+        tabindex="0"
+        data-tip={warning.tip()}
+      >
+        {warning.label()}
+      </span>
+    }
+  </div>
 }

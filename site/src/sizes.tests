@@ -101,7 +101,7 @@ test "the figures count edge stitches once, and cast on what the first round use
   expect tab.texts(css(".round-note .count")) == ["39 sts", "75 sts"]
   tab.click("Sizes")
   expect tab.texts(css(".outcome"))
-    == ["12 62 sts", "10.33 in 26.2 cm", "No body 2 rounds in all", "0.25 in 0.6 cm", "Good"]
+    == ["12 62 sts", "10.33 in 26.2 cm", "No body 2 rounds in all", "0.25 in 0.6 cm", "Too short"]
 }
 
 test "each field changes its own figure, and no other" {

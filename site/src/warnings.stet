@@ -1,0 +1,62 @@
+// What's wrong with the hat that a size gets. The table, the picture and the pattern all ask here.
+import ./sizing { Fit, HeadSize }
+
+pub type Warning = too_tight | too_loose | too_tall | too_short
+
+// A size is good when it has none. They're in the order that they're shown.
+pub fn for_size(size: HeadSize, fit: Fit) -> List<Warning> {
+  claim result.has(:too_tight) == sizing.is_too_tight(fit.circumference, size.head)
+  claim result.has(:too_loose) == sizing.is_too_loose(fit.circumference, size.head)
+  claim result.has(:too_tall) == sizing.is_too_tall(fit.height, size.height)
+  claim result.has(:too_short) == sizing.is_too_short(fit.height, size.height)
+
+  var found = List<Warning>()
+  match sizing.snugness(fit.circumference, size.head) {
+    :tight => found.push(:too_tight)
+    :loose => found.push(:too_loose)
+    :good => {}
+  }
+
+  if fit.height.units * 100 > size.height.units * 110 {
+    found.push(:too_tall)
+  } else if fit.height.units * 100 < size.height.units * 85 {
+    found.push(:too_short)
+  }
+
+  found
+}
+
+pub fn Warning.label(self) -> Str {
+  match self {
+    :too_tight => "Too tight"
+    :too_loose => "Too loose"
+    :too_tall => "Too tall"
+    :too_short => "Too short"
+  }
+}
+
+// Whether the hat could hurt a baby, and not just fall off.
+pub fn Warning.is_dangerous(self) -> Bool { self is :too_tight | :too_tall }
+
+// The advice on a badge in the table of sizes.
+pub fn Warning.tip(self) -> Str {
+  match self {
+    :too_tight => "Over 20% smaller than the head. Try a narrower repeat, or less stretch."
+    :too_loose => "Over 5% larger than the head. Try a narrower repeat, or more stretch."
+    :too_tall => "Over 10% taller than was wanted. Try fewer rounds in the brim, body or crown."
+    :too_short => "Over 15% shorter than was wanted. Try more rounds, or a body of just a few."
+  }
+}
+
+// The advice beside the hat's picture.
+pub fn Warning.note(self) -> Str {
+  match self {
+    :too_tight =>
+      "The nearest whole repeat is too tight for this head. A narrower repeat would fit better."
+    :too_loose =>
+      "The nearest whole repeat is too loose for this head. A narrower repeat would fit better."
+    :too_tall =>
+      "This hat could slip over a baby's face. Try fewer rounds in the brim, body or crown."
+    :too_short => "This hat may not stay on. Add rounds, or use a body of just a few, which repeats to the height."
+  }
+}
