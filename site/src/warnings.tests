@@ -62,6 +62,46 @@ test "a hat that's too loose and too tall has both warnings, in that order" {
   ]
 }
 
+test "a body that's far narrower than the cast-on is too tight, in every size" {
+  chart = Chart.of(brim: "[kkkkkkkk] [kkkkkkkk] [////]", body: "[kkkk]", crown: "[//] [/]")
+  tab = open_design(Design { name: "Ruffle", chart })
+  tab.click("Sizes")
+  expect badges(tab) == List<Text>.filled(5, "Body too tight")
+  expect inches(tab, "circumference")[0] == "8.00 in"
+  tab.click("24 weeks")
+  expect tab.texts(css("aside .warning b")) == ["Body too tight"]
+  expect cautions(tab)
+    == ["Take care: this hat's body is only 4 in around, too tight for that head."]
+  expect tab.texts(css(".line"))[0].starts_with("Cast on 64 ")
+}
+
+test "a body may be 20% smaller than the head, and no more" {
+  chart = Chart.of(brim: "[kkkkkkkkk] [kkkkkkk/]", body: plain)
+  tab = open_one_size(chart, 10, 4)
+  expect badges(tab) == ["Good"] and tab.texts(css("[data-field='repeats']")) == ["8 72 sts"]
+  expect badges(open_one_size(chart, 10.01, 4)) == ["Body too tight"]
+}
+
+test "a body is only too tight if there is one, and it's narrower than the cast-on" {
+  // One repeat is 5 inches around, and the hat is an inch high.
+  (wide, narrow) = ("[{"k".repeat(40)}] ", "[{"/".repeat(20)}]")
+  expect badges(open_one_size(Chart.of(body: wide), 7, 1)) == ["Too tight"]
+  no_body = Chart.of(brim: wide.repeat(9) + narrow)
+  expect badges(open_one_size(no_body, 5, 1)) == ["Good"]
+}
+
+test "the body is measured at its narrowest round, and is told of between around and height" {
+  // The 33 stitches of its middle round are 4.125 inches.
+  waist = "[{"k".repeat(40)}] [{"/".repeat(7)}{"k".repeat(26)}] [{"v".repeat(7)}{"k".repeat(26)}]"
+  tab = open_one_size(Chart.of(brim: "[{"k".repeat(40)}] ".repeat(9), body: waist), 7, 1)
+  expect badges(tab) == ["Too tight", "Body too tight", "Too tall"]
+  expect cautions(tab) == [
+    "Take care: this hat comes out too tight for that head.",
+    "Take care: this hat's body is only 4.13 in around, too tight for that head.",
+    "Take care: this hat comes out too tall for that head.",
+  ]
+}
+
 // What a hat is to be told of, from knitting it and measuring it: each badge, and its line.
 fn faults(design: Design, size: HeadSize) -> List<(Text, Text)> {
   repeats = (design.fit(size) else panic("nothing to cast on")).repeats
