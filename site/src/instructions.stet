@@ -4,7 +4,7 @@ import ./design { Design }
 import ./pattern { Pattern, Step, expand }
 import ./reading { asks_for, names_rounds }
 import ./sizing { Fit, HeadSize, Inches }
-import ./warnings { Warning }
+import ./warnings { Warning, is_body_too_tight }
 import ./writing { Style, wording_text }
 
 // `rounds` is a label such as "Rounds 1–6", and is empty for a sentence that stands alone.
@@ -14,7 +14,16 @@ pub data Passage { title: Text, lines: List<Line> }
 // What a knitter needs to know before she starts.
 pub fn summary(design: Design, size: HeadSize, fit: Fit) -> List<Text> {
   // A printout goes out without the page's warnings, so it has its own.
-  claim result.size >= 3 and result[3..] == around_caution(size, fit) + height_caution(size, fit)
+  spec first = around_caution(size, fit)
+  spec last = height_caution(size, fit)
+  claim every width: Inches {
+    if is_body_too_tight(design, size, fit, width) {
+      body: Text = "Take care: this hat's body is only {short(width)} in around, too tight for that head."
+      result[3..] == first + [body] + last
+    }
+  }
+
+  claim result[3..] == first + last or any width: Inches { is_body_too_tight(design, size, fit, width) }
 
   (stitches_per_inch, rounds_per_inch) = (short(design.gauge.stitches), short(design.gauge.rounds))
   facts: List<Text> = [

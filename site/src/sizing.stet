@@ -1,7 +1,7 @@
 // Picks how many times to work the repeat and the body, so that one chart fits each head.
 import ./chart { Chart, Repeats, Times }
 import ./count { Count }
-import ./round { counts_are_exact, loops_used }
+import ./round { counts_are_exact, loops_made, loops_used }
 
 pub type Inches = Decimal(2)
 pub type Length = Inches where 1 <= it <= 30
@@ -114,9 +114,10 @@ fn nearest(count: Count, aim: Int) -> Times {
   max(1, (aim - count.extra * million + step / 2).floor_div(step))
 }
 
-// Whether `length` is the count divided by the gauge, to the nearest hundredth of an inch.
+// Whether `length` is the count divided by the gauge, to the nearest hundredth of an inch, with
+// halves going up.
 spec fn measures(length: Inches, count: Int, per_inch: PerInch) -> Bool {
-  2 * (length.units * per_inch.units - count * 10_000).abs() <= per_inch.units
+  -per_inch.units < 2 * (length.units * per_inch.units - count * 10_000) <= per_inch.units
 }
 
 fn measure(count: Int, per_inch: PerInch) -> Inches {
@@ -143,6 +144,17 @@ pub spec fn is_too_tight(circumference: Inches, head: Length) -> Bool {
 
 pub spec fn is_too_loose(circumference: Inches, head: Length) -> Bool {
   20 * (circumference.units - head.units) > head.units
+}
+
+// Whether the body narrows from the cast-on, and is `width` around where it's narrowest.
+pub spec fn narrows_to(chart: Chart, gauge: Gauge, fit: Fit, width: Inches) -> Bool {
+  (body, around) = (chart.rounds[chart.body_start..chart.body_end], fit.repeats.around)
+  any round in body {
+    made = loops_made(round.worked(around))
+    made < fit.stitches
+      and measures(width, made, gauge.stitches)
+      and every other in body { made <= loops_made(other.worked(around)) }
+  }
 }
 
 pub spec fn is_too_tall(height: Inches, wanted: Length) -> Bool {

@@ -1,7 +1,13 @@
 // What's wrong with the hat that a size gets. The table, the picture and the pattern all ask here.
-import ./sizing { Fit, HeadSize }
+import ./design { Design }
+import ./sizing { Fit, HeadSize, Inches }
 
 pub type Warning = too_tight | too_loose | too_tall | too_short
+
+pub spec fn is_body_too_tight(design: Design, size: HeadSize, fit: Fit, width: Inches) -> Bool {
+  sizing.narrows_to(design.chart, design.gauge, fit, width)
+    and sizing.is_too_tight(width, size.head)
+}
 
 // A size is good when it has none. They're in the order that they're shown.
 pub fn for_size(size: HeadSize, fit: Fit) -> List<Warning> {

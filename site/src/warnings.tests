@@ -113,6 +113,15 @@ fn faults(design: Design, size: HeadSize) -> List<(Text, Text)> {
   var found = List<(Text, Text)>()
   if around * 100 < head * 80 { found.push(("Too tight", "hat comes out too tight")) }
   if around * 100 > head * 105 { found.push(("Too loose", "hat comes out too loose")) }
+  body = hat[design.chart.body_start..design.chart.body_end]
+  if body.map(round => round.sum(stitch => Int(stitch.makes))).min() is some(fewest) {
+    width = hundredths(fewest, design.gauge.stitches)
+    if fewest < cast_on and width * 100 < head * 80 {
+      shown = "{Inches.units(width)}".without_trailing_zeros()
+      found.push(("Body too tight", "hat's body is only {shown} in around, too tight"))
+    }
+  }
+
   if high * 100 > size.height.units * 110 { found.push(("Too tall", "hat comes out too tall")) }
   if high * 100 < size.height.units * 85 { found.push(("Too short", "hat comes out too short")) }
   found.map(((badge, words)) => (badge, "Take care: this {words} for that head."))
