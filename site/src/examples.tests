@@ -6,7 +6,7 @@ test "every example knits up, and fits each of its heads" {
     expect check.flags(design.chart).is_empty()
     for size in design.sizes {
       hat = design.fit(size) else panic("nothing to cast on")
-      expect warnings.for_size(size, hat).is_empty()
+      expect warnings.for_size(design, size, hat).is_empty()
     }
   }
 }

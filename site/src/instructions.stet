@@ -18,12 +18,14 @@ pub fn summary(design: Design, size: HeadSize, fit: Fit) -> List<Text> {
   spec last = height_caution(size, fit)
   claim every width: Inches {
     if is_body_too_tight(design, size, fit, width) {
-      body: Text = "Take care: this hat's body is only {short(width)} in around, too tight for that head."
+      body: Text =
+        "Take care: this hat's body is only {short(width)} in around, too tight for that head."
       result[3..] == first + [body] + last
     }
   }
 
-  claim result[3..] == first + last or any width: Inches { is_body_too_tight(design, size, fit, width) }
+  claim result[3..] == first + last
+    or any width: Inches { is_body_too_tight(design, size, fit, width) }
 
   (stitches_per_inch, rounds_per_inch) = (short(design.gauge.stitches), short(design.gauge.rounds))
   facts: List<Text> = [
@@ -32,13 +34,15 @@ pub fn summary(design: Design, size: HeadSize, fit: Fit) -> List<Text> {
     "Gauge: {stitches_per_inch} stitches and {rounds_per_inch} rounds per inch.",
   ]
 
-  facts + warnings.for_size(size, fit).map(caution)
+  facts + warnings.for_size(design, size, fit).map(caution)
 }
 
 fn caution(warning: Warning) -> Text {
   match warning {
     :too_tight => "Take care: this hat comes out too tight for that head."
     :too_loose => "Take care: this hat comes out too loose for that head."
+    :body_too_tight(width) =>
+      "Take care: this hat's body is only {short(width)} in around, too tight for that head."
     :too_tall => "Take care: this hat comes out too tall for that head."
     :too_short => "Take care: this hat comes out too short for that head."
   }

@@ -69,7 +69,7 @@ view Figures(fit: Fit) {
     </div>
   </dl>
 
-  for warning in warnings.for_size(studio.size, fit) key warning.label() {
+  for warning in warnings.for_size(studio.design, studio.size, fit) key warning.label() {
     <p class="alert warning"><span><b>{warning.label()}</b> ". {warning.note()}"</span></p>
   }
 }

@@ -196,7 +196,7 @@ view Outcome(fit: Fit, size: HeadSize, field: Str) {
         <small>"{fit.rounds} rounds in all"</small>
       }
       "height" => <Measurement inches={fit.height}/>
-      else => <Badges found={warnings.for_size(size, fit)}/>
+      else => <Badges found={warnings.for_size(studio.design, size, fit)}/>
     }
   </div>
 }

@@ -80,7 +80,15 @@ test "a repeat that's too wide for a head is pointed out" {
   tab.click(cell(1, 1))
   type_keys(tab, "k".repeat(36))
   tab.click("Sizes")
-  expect outcomes(tab, "fit") == ["Too loose", "Good", "Too tight", "Too loose", "Good"]
+
+  // Only the first round is wider, so the body is left with two or three repeats of eight.
+  expect outcomes(tab, "fit") == [
+    "Too loose Body too tight",
+    "Body too tight",
+    "Too tight Body too tight",
+    "Too loose Body too tight",
+    "Body too tight",
+  ]
   expect tab.has_text(css("aside"), "too tight for this head")
   tab.click("36 weeks")
   expect tab.has_text(css("aside"), "too loose for this head")

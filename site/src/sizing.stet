@@ -126,6 +126,30 @@ fn measure(count: Int, per_inch: PerInch) -> Inches {
   Inches.units((count * 20_000 + per_inch.units).floor_div(2 * per_inch.units))
 }
 
+// Whether the body narrows from the cast-on, and is `width` around where it's narrowest.
+pub spec fn narrows_to(chart: Chart, gauge: Gauge, hat: Fit, width: Inches) -> Bool {
+  (body, around) = (chart.rounds[chart.body_start..chart.body_end], hat.repeats.around)
+  any round in body {
+    made = loops_made(round.worked(around))
+    made < hat.stitches
+      and measures(width, made, gauge.stitches)
+      and every other in body { made <= loops_made(other.worked(around)) }
+  }
+}
+
+// Returns none if there's no body, or none of its rounds makes fewer stitches than were cast on.
+pub fn narrowed_body(chart: Chart, gauge: Gauge, hat: Fit) -> Inches? {
+  claim every width: Inches { (result == width) == narrows_to(chart, gauge, hat, width) }
+
+  (body, around) = (chart.rounds[chart.body_start..chart.body_end], hat.repeats.around)
+  prove every round in body { round.makes().at(around) == loops_made(round.worked(around)) } by {
+    counts_are_exact(round, around)
+  }
+
+  fewest = try body.map(round => round.makes().at(around)).min()
+  if fewest < hat.stitches { measure(fewest, gauge.stitches) } else { none }
+}
+
 pub type Centimeters = Decimal(1)
 
 pub fn centimeters(length: Inches) -> Centimeters {
@@ -144,17 +168,6 @@ pub spec fn is_too_tight(circumference: Inches, head: Length) -> Bool {
 
 pub spec fn is_too_loose(circumference: Inches, head: Length) -> Bool {
   20 * (circumference.units - head.units) > head.units
-}
-
-// Whether the body narrows from the cast-on, and is `width` around where it's narrowest.
-pub spec fn narrows_to(chart: Chart, gauge: Gauge, fit: Fit, width: Inches) -> Bool {
-  (body, around) = (chart.rounds[chart.body_start..chart.body_end], fit.repeats.around)
-  any round in body {
-    made = loops_made(round.worked(around))
-    made < fit.stitches
-      and measures(width, made, gauge.stitches)
-      and every other in body { made <= loops_made(other.worked(around)) }
-  }
 }
 
 pub spec fn is_too_tall(height: Inches, wanted: Length) -> Bool {

@@ -2,7 +2,7 @@
 import ./design { Design }
 import ./sizing { Fit, HeadSize, Inches }
 
-pub type Warning = too_tight | too_loose | too_tall | too_short
+pub type Warning = too_tight | too_loose | body_too_tight(width: Inches) | too_tall | too_short
 
 pub spec fn is_body_too_tight(design: Design, size: HeadSize, fit: Fit, width: Inches) -> Bool {
   sizing.narrows_to(design.chart, design.gauge, fit, width)
@@ -10,17 +10,24 @@ pub spec fn is_body_too_tight(design: Design, size: HeadSize, fit: Fit, width: I
 }
 
 // A size is good when it has none. They're in the order that they're shown.
-pub fn for_size(size: HeadSize, fit: Fit) -> List<Warning> {
+pub fn for_size(design: Design, size: HeadSize, fit: Fit) -> List<Warning> {
   claim result.has(:too_tight) == sizing.is_too_tight(fit.circumference, size.head)
   claim result.has(:too_loose) == sizing.is_too_loose(fit.circumference, size.head)
   claim result.has(:too_tall) == sizing.is_too_tall(fit.height, size.height)
   claim result.has(:too_short) == sizing.is_too_short(fit.height, size.height)
+  claim every width: Inches {
+    result.has(:body_too_tight(width)) == is_body_too_tight(design, size, fit, width)
+  }
 
   var found = List<Warning>()
   match sizing.snugness(fit.circumference, size.head) {
     :tight => found.push(:too_tight)
     :loose => found.push(:too_loose)
     :good => {}
+  }
+
+  if sizing.narrowed_body(design.chart, design.gauge, fit) is some(width) {
+    if sizing.snugness(width, size.head) == :tight { found.push(:body_too_tight(width)) }
   }
 
   if fit.height.units * 100 > size.height.units * 110 {
@@ -36,19 +43,22 @@ pub fn Warning.label(self) -> Str {
   match self {
     :too_tight => "Too tight"
     :too_loose => "Too loose"
+    :body_too_tight(_) => "Body too tight"
     :too_tall => "Too tall"
     :too_short => "Too short"
   }
 }
 
 // Whether the hat could hurt a baby, and not just fall off.
-pub fn Warning.is_dangerous(self) -> Bool { self is :too_tight | :too_tall }
+pub fn Warning.is_dangerous(self) -> Bool { self is :too_tight | :body_too_tight(_) | :too_tall }
 
 // The advice on a badge in the table of sizes.
 pub fn Warning.tip(self) -> Str {
   match self {
     :too_tight => "Over 20% smaller than the head. Try a narrower repeat, or less stretch."
     :too_loose => "Over 5% larger than the head. Try a narrower repeat, or more stretch."
+    :body_too_tight(_) =>
+      "The body is over 20% smaller than the head. Try fewer decreases below the crown."
     :too_tall => "Over 10% taller than was wanted. Try fewer rounds in the brim, body or crown."
     :too_short => "Over 15% shorter than was wanted. Try more rounds, or a body of just a few."
   }
@@ -61,6 +71,7 @@ pub fn Warning.note(self) -> Str {
       "The nearest whole repeat is too tight for this head. A narrower repeat would fit better."
     :too_loose =>
       "The nearest whole repeat is too loose for this head. A narrower repeat would fit better."
+    :body_too_tight(_) => "This hat narrows too much to go on. Try fewer decreases below the crown."
     :too_tall =>
       "This hat could slip over a baby's face. Try fewer rounds in the brim, body or crown."
     :too_short => "This hat may not stay on. Add rounds, or use a body of just a few, which repeats to the height."
