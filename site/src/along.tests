@@ -1,8 +1,8 @@
-import test_tabs { BrowserTab, css, open_tab }
+import test_tabs { BrowserTab, TabStorageArea, css, open_tab }
 import ./chart { Chart }
 import ./design { Design }
 import ./examples
-import ./helpers { cell, enter, open_design, type_keys }
+import ./helpers { cell, drawn_round, enter, open_design, type_keys }
 import ./knitter
 import ./samples { Idea }
 import ./sizing { Gauge, HeadSize }
@@ -365,5 +365,129 @@ test "no edit hides how many rounds a knitter last marked" (edits: List<Edit>) {
     }
 
     expect latest_count(tab) == marked
+  }
+}
+
+fn is_warned(tab: BrowserTab) -> Bool {
+  tab.click("Knit along")
+  tab.is_visible(
+    "Rounds that you've already knitted have changed, so check your work against the pattern before you go on."
+  )
+}
+
+fn tally(tab: BrowserTab) -> Text { tab.texts(css(".tally"))[0].cut_text(" rounds").0 }
+
+fn type_in_round(tab: BrowserTab, round: Int, keys: Str) {
+  tab.click("Chart")
+  tab.click(cell(round, 1))
+  type_keys(tab, keys)
+}
+
+fn eight_rounds_in() -> BrowserTab {
+  tab = open_tab("/")
+  knit_in(tab, "32 weeks", 8)
+  tab
+}
+
+test "copying a round that's been knitted is warned of in that size, until she goes on" {
+  tab = eight_rounds_in()
+  type_in_round(tab, 2, "d")
+  expect is_warned(tab) and tally(tab) == "8 of 52"
+  tab.reload()
+  expect is_warned(tab)
+  tab.click("24 weeks")
+  expect not is_warned(tab)
+  tab.click("32 weeks")
+  expect is_warned(tab)
+  tab.click("Round done")
+  expect not is_warned(tab) and tally(tab) == "9 of 52"
+}
+
+test "a changed stitch is warned of until it's put back, by Undo or by hand" {
+  tab = eight_rounds_in()
+  type_in_round(tab, 1, "p")
+  expect is_warned(tab) and tally(tab) == "8 of 51"
+  tab.click("Undo")
+  expect not is_warned(tab)
+  tab.click("Redo")
+  expect is_warned(tab)
+  type_in_round(tab, 1, "k")
+  expect not is_warned(tab) and tally(tab) == "8 of 51"
+}
+
+test "a change to a round that's still to come isn't warned of" {
+  tab = eight_rounds_in()
+  for round in [13, 9] {
+    type_in_round(tab, round, "p")
+    expect not is_warned(tab) and tally(tab) == "8 of 51"
+  }
+
+  type_in_round(tab, 8, "p")
+  expect is_warned(tab)
+}
+
+test "Back and Start over each end the warning, in their own size alone" {
+  tab = eight_rounds_in()
+  knit_in(tab, "24 weeks", 3)
+  type_in_round(tab, 1, "p")
+  expect is_warned(tab)
+  tab.click("Back")
+  expect not is_warned(tab) and tally(tab) == "2 of 39"
+  tab.click("32 weeks")
+  expect is_warned(tab)
+  tab.click("Start over")
+  tab.click("Yes, start over")
+  expect not is_warned(tab) and tally(tab) == "0 of 51"
+}
+
+test "undoing an edit that she has knitted since is warned of, in another tab too" {
+  (tab, other) = (open_tab("/"), open_tab("/"))
+  type_in_round(tab, 1, "p")
+  knit_in(other, "32 weeks", 1)
+  expect not is_warned(other)
+  tab.click("Undo")
+  expect is_warned(tab) and is_warned(other)
+}
+
+test "rounds that are charted differently but knitted alike aren't warned of" {
+  tab = open_design(Design { name: "Band", chart: Chart.of(brim: "[kp]k [kp]k [kp]k") })
+  knit_in(tab, "32 weeks", 2)
+  type_in_round(tab, 1, "k[pk]")
+  expect drawn_round(tab, 1) == "k[pk]" and not is_warned(tab) and tally(tab) == "2 of 3"
+  type_in_round(tab, 2, "d")
+  expect not is_warned(tab) and tally(tab) == "2 of 4"
+}
+
+test "taking away the last round that was knitted is warned of" {
+  tab = open_design(Design { name: "Band", chart: Chart.of(brim: "[kp] [kp] [kp]") })
+  knit_in(tab, "32 weeks", 3)
+  tab.click("Chart")
+  tab.click("Remove this round")
+  expect is_warned(tab) and tally(tab) == "2 of 2"
+}
+
+test "a place that an earlier release saved matches the chart that it was saved with" {
+  // The first release saved in `:local`, with no size's id.
+  for (area, size_id) in [(TabStorageArea.local, ""), (:unsent, `,"size_id":0`)] {
+    tab = open_tab("/", browser: area.name)
+    tab.store(
+      area,
+      "hats",
+      """
+        \{"projects":[\{"id":7,"design":\{"name":"Old",
+        "chart":\{"rounds":["[kpkpkpkpkpkp]","[kkkkkkkkkkkk]"],"body_start":1,"body_end":2},
+        "gauge":\{"stitches":5.00,"rounds":7.00},"ease":10,"sizes":[
+        \{"name":"Ann","head":10.00,"height":4.00}],"main":"cream","contrast":"berry"},
+        "size":0,"bookmarks":[\{"repeats":\{"around":4,"up":27},"rounds_done":9{size_id}}]}],
+        "next_id":8,"last_opened":7,"style":"abbreviated"}
+        """,
+    )
+    tab.reload()
+    expect not is_warned(tab) and tally(tab) == "9 of 28"
+    type_in_round(tab, 2, "p")
+    tab.reload()
+    expect is_warned(tab) and tally(tab) == "9 of 28"
+    type_in_round(tab, 2, "k")
+    expect not is_warned(tab)
   }
 }
