@@ -1,10 +1,12 @@
+import json
 import test_tabs { BrowserTab, TabStorageArea, css, open_tab }
-import ./chart { Chart }
+import ./chart { Chart, Repeats }
 import ./design { Design }
 import ./examples
 import ./helpers { cell, drawn_round, enter, open_design, type_keys }
 import ./knitter
-import ./samples { Idea }
+import ./samples { Few, Idea }
+import ./shelf { Shelf }
 import ./sizing { Gauge, HeadSize }
 import ./stitch { Stitch }
 import ./writing { Style }
@@ -490,4 +492,73 @@ test "a place that an earlier release saved matches the chart that it was saved 
     type_in_round(tab, 2, "k")
     expect not is_warned(tab)
   }
+}
+
+type Act =
+  | knit
+  | back
+  | other_size
+  | retype(Bool)
+  | copy_round
+  | remove_round
+  | to_brim
+  | undo
+  | reload
+
+// Where a knitter last left a size, and the rounds that she had knitted by then.
+data Needles { done: Size = 0, rounds: List<List<Stitch>> = [] }
+
+test "whatever is done to a chart, she's warned just when it isn't what's on her needles" (
+  acts: List<(Act, Few)>,
+) {
+  set_time_limit(5m)
+  tab = open_design(Design {
+    name: "Small",
+    chart: Chart.of(brim: "[k] [p]", body: "[k] [p]", crown: "[k]"),
+    gauge: Gauge { stitches: 2, rounds: 7 },
+    sizes: ["A", "B"].map(name => HeadSize { name, head: 1, height: 1 }),
+  })
+
+  knit_in(tab, "A", 4)
+  (start, first_hat) = hat_in_hand(tab)
+  var left = Map<(Size, Repeats), Needles>()
+  left[start] = Needles { done: 4, rounds: first_hat[..4] }
+  for (act, number) in acts.first_items(5) {
+    if act is :retype(_) | :copy_round | :remove_round | :to_brim {
+      tab.click("Chart")
+      tab.click(cell(min(number, tab.count(css(".round-number"))), 1))
+    }
+
+    button = if act == :knit { "Round done" } else { "Back" }
+    is_moved = act is :knit | :back and tab.is_enabled(button)
+    match act {
+      :knit | :back => if is_moved { tab.click(button) }
+      :other_size => tab.click(css("aside .sizes [aria-pressed='false']"))
+      :retype(is_purl) => tab.press(if is_purl { "p" } else { "k" })
+      :copy_round => tab.press("d")
+      :remove_round => if tab.count(css(".round-number")) > 1 { tab.click("Remove this round") }
+      :to_brim => tab.click("Brim")
+      :undo => tab.press("ctrl+z")
+      :reload => tab.reload()
+    }
+
+    (work, hat) = hat_in_hand(tab)
+    if is_moved {
+      done = tally(tab).cut(' ').0.to_int() else panic("no count")
+      left[work] = Needles { done, rounds: hat[..done] }
+    }
+
+    needles = left.get(work) else Needles {}
+    expect is_warned(tab) == (hat.first_items(needles.done) != needles.rounds)
+    expect tally(tab) == "{min(needles.done, hat.size)} of {hat.size}"
+  }
+}
+
+// The chosen size with its counts, and every stitch of its hat.
+fn hat_in_hand(tab: BrowserTab) -> ((Size, Repeats), List<List<Stitch>>) {
+  shelf = json.decode<Shelf>(tab.stored(:unsent, "hats") else panic("nothing is saved"))
+  project = shelf.find(shelf.last_opened)
+  (design, index) = (project.design, project.size_index())
+  repeats = (design.fit(design.sizes[index]) else panic("nothing to cast on")).repeats
+  ((index, repeats), samples.knitted(design.chart, repeats.around, repeats.up))
 }
