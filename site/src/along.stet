@@ -13,6 +13,7 @@ import ./studio
 pub view KnitAlong(fit: Fit) {
   live done = studio.rounds_done
   live prompt = route.prompt(studio.chart, fit.repeats, @done, studio.style)
+  live has_changed_rounds = studio.project.has_changed_rounds(studio.size_index, fit.repeats)
 
   <div class="along">
     <div class="guide">
@@ -25,6 +26,7 @@ pub view KnitAlong(fit: Fit) {
       <progress aria-label="Rounds done" value={@done} max={fit.rounds}></progress>
       <p class="tally">"{@done} of {fit.rounds} rounds done, in size {studio.size.name}"</p>
       <div class="now" aria-live="polite">
+        if @has_changed_rounds { <ChangedRounds/> }
         match @prompt {
           :work(cue) => <NextRound cue={cue} body_times={fit.repeats.up}/>
           :finish(left_at_top) => <Finished left_at_top={left_at_top}/>
@@ -64,6 +66,13 @@ fn start_over() {
   } else {
     toasts.show("Another tab has changed the hat or its size, so nothing was started over.")
   }
+}
+
+view ChangedRounds() {
+  <p class="alert warning">
+    "Rounds that you've already knitted have changed, so check your work against the pattern before "
+    "you go on."
+  </p>
 }
 
 view EarlierPlace(mark: Bookmark) {

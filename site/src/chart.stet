@@ -48,6 +48,20 @@ proof fn repeats_alike(body: [Round], around: Size, times: Size) {
   if times > 0 { repeats_alike(body, around, times - 1) }
 }
 
+// Whether two charts' hats are the same, stitch for stitch, for their first `count` rounds.
+pub fn Chart.starts_like(self, other: Chart, repeats: Repeats, count: Size) -> Bool {
+  claim result == (@worked(repeats).first_items(count) == other.worked(repeats).first_items(count))
+
+  (ours, theirs) = (@in_order(repeats.up), other.in_order(repeats.up))
+  compared = min(count, ours.size)
+  if compared != min(count, theirs.size) { return false }
+  for at in 0..compared {
+    if not ours[at].is_worked_like(theirs[at], repeats.around) { return false }
+  }
+
+  true
+}
+
 pub fn Chart.has_body(self) -> Bool { @body_start < @body_end }
 
 pub fn Chart.has_crown(self) -> Bool { @body_end < @rounds.size }

@@ -1,12 +1,20 @@
 // One saved hat: its design, the size that's chosen, and the knitter's place in each size.
 import json { Json }
-import ./chart { Repeats }
+import ./chart { Chart, Repeats }
 import ./design { Design, max_sizes }
 import ./sizing { HeadSize }
+import ./stitch { Stitch }
 
 // A place belongs to one size, and to the counts that it had, since a size that's given other
 // counts is a different hat. The first release saved no `size_id`. The latest is listed first.
-pub data Bookmark { repeats: Repeats, rounds_done: Size, size_id: Int? = none }
+// `chart` is the one that she was following. It's none until the design's chart is changed, which
+// is also how earlier releases saved every place.
+pub data Bookmark {
+  repeats: Repeats,
+  rounds_done: Size,
+  size_id: Int? = none,
+  chart: Chart? = none,
+}
 
 // `size` is the position of the size that was last chosen. Two sizes can be alike in every way, so
 // each has an id. That's its position, until one is added or removed and `size_ids` lists them.
@@ -38,15 +46,44 @@ pub fn Project.size_id(self, index: Size) -> Int { @size_ids.get(index) else ind
 fn Project.ids(self) -> List<Int> { List.filled_by(@design.sizes.size, index => @size_id(index)) }
 
 pub fn Project.rounds_done(self, index: Size, repeats: Repeats) -> Size {
-  id = @size_id(index)
-  if @marked(id, repeats) is some(count) { return count }
-
-  // A bookmark with no id was shown in every size that had its counts, so they all start from it.
-  if id < max_sizes { @marked(none, repeats) else 0 } else { 0 }
+  @bookmark(index, repeats)?.rounds_done else 0
 }
 
-fn Project.marked(self, size_id: Int?, repeats: Repeats) -> Size? {
-  @bookmarks.first_where(mark => mark.size_id == size_id and mark.repeats == repeats)?.rounds_done
+fn Project.bookmark(self, index: Size, repeats: Repeats) -> Bookmark? {
+  id = @size_id(index)
+  if @marked(id, repeats) is some(mark) { return mark }
+
+  // A bookmark with no id was shown in every size that had its counts, so they all start from it.
+  if id < max_sizes { @marked(none, repeats) } else { none }
+}
+
+fn Project.marked(self, size_id: Int?, repeats: Repeats) -> Bookmark? {
+  @bookmarks.first_where(mark => mark.size_id == size_id and mark.repeats == repeats)
+}
+
+// The rounds that she had done in a size, as they were when she last moved her place.
+spec fn Project.knitted(self, index: Size, repeats: Repeats) -> [[Stitch]] {
+  mark = @bookmark(index, repeats) else return []
+  (mark.chart else @design.chart).worked(repeats).first_items(mark.rounds_done)
+}
+
+pub fn Project.has_changed_rounds(self, index: Size, repeats: Repeats) -> Bool {
+  spec charted = @design.chart.worked(repeats).first_items(@rounds_done(index, repeats))
+  claim result == (charted != @knitted(index, repeats))
+
+  mark = @bookmark(index, repeats) else return false
+  followed = mark.chart else return false
+  not followed.starts_like(@design.chart, repeats, mark.rounds_done)
+}
+
+// The bookmarks, each of which names the chart that she was following.
+fn Project.pinned_bookmarks(self) -> List<Bookmark> {
+  @bookmarks.map(mark => Bookmark { ..mark, chart: mark.chart else @design.chart })
+}
+
+// The bookmarks to keep when the design is replaced by this one.
+fn Project.bookmarks_under(self, design: Design) -> List<Bookmark> {
+  if design.chart == @design.chart { @bookmarks } else { @pinned_bookmarks() }
 }
 
 // Where she last was in a size, if that was under other counts than it has now.
@@ -62,6 +99,19 @@ pub fn Project.with_rounds_done(self, repeats: Repeats, count: Size) -> Project 
       is_moved = index == @size_index() and counts == repeats
       result.rounds_done(index, counts)
         == if is_moved { count } else { @rounds_done(index, counts) }
+    }
+  }
+
+  // She has now knitted that much of this chart, and every other place has the rounds that it had.
+  claim every index in 0..@design.sizes.size {
+    every counts: Repeats {
+      is_moved = index == @size_index() and counts == repeats
+      result.knitted(index, counts)
+        == if is_moved {
+          @design.chart.worked(repeats).first_items(count)
+        } else {
+          @knitted(index, counts)
+        }
     }
   }
 
@@ -82,6 +132,7 @@ pub fn Project.with_rounds_done(self, repeats: Repeats, count: Size) -> Project 
 spec fn has_same_place(one: Project, index: Size, other: Project, other_index: Size) -> Bool {
   every counts: Repeats {
     one.rounds_done(index, counts) == other.rounds_done(other_index, counts)
+      and one.knitted(index, counts) == other.knitted(other_index, counts)
   }
 }
 
@@ -110,7 +161,7 @@ pub fn Project.with_design(self, design: Design) -> Project {
   claim result.id == @id and result.design == design and result.size_index() == @size_index()
   claim every index in 0..design.sizes.size { has_same_place(result, index, self, index) }
 
-  Project { ..self, design }
+  Project { ..self, design, bookmarks: @bookmarks_under(design) }
 }
 
 pub fn Project.with_size(self, added: HeadSize) -> Project {
@@ -142,7 +193,8 @@ pub fn Project.without_size(self, removed: Size) -> Project {
 
 // For Undo, which brings a design back, and never takes back a round that has been knitted.
 pub fn Project.with_design_of(self, earlier: Project) -> Project {
-  claim result.id == @id and result.design == earlier.design and result.bookmarks == @bookmarks
+  claim result.id == @id and result.design == earlier.design
+  claim result.pinned_bookmarks() == @pinned_bookmarks()
   claim every index in 0..earlier.design.sizes.size {
     result.size_id(index) == earlier.size_id(index)
   }
@@ -154,7 +206,8 @@ pub fn Project.with_design_of(self, earlier: Project) -> Project {
   }
 
   (size_ids, next_size_id) = (earlier.ids(), max(@next_size_id, earlier.next_size_id))
-  Project { ..self, design: earlier.design, size: @chosen_among(size_ids), size_ids, next_size_id }
+  (design, size) = (earlier.design, @chosen_among(size_ids))
+  Project { ..self, design, size, bookmarks: @bookmarks_under(design), size_ids, next_size_id }
 }
 
 // The chosen size stays chosen when others come and go around it.

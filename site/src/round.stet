@@ -11,6 +11,15 @@ pub spec fn Round.worked(self, repeats: Size) -> [Stitch] {
   @before + @repeat.repeat(repeats) + @after
 }
 
+// Two rounds can have their brackets in different places, and still be knitted alike.
+pub fn Round.is_worked_like(self, other: Round, repeats: Size) -> Bool {
+  claim result == (@worked(repeats) == other.worked(repeats))
+
+  self == other
+    or @before + @repeat.repeat(repeats) + @after
+      == other.before + other.repeat.repeat(repeats) + other.after
+}
+
 // The round's cells in the chart, where the repeat is drawn once.
 pub fn Round.cells(self) -> List<Stitch> { @before + @repeat + @after }
 
