@@ -1,4 +1,4 @@
-import test_tabs { BrowserTab, css, open_tab }
+import test_tabs { BrowserTab, css, open_blank_tab, open_tab }
 import ./chart { Chart }
 import ./design { Design }
 import ./helpers { cell, enter, open_design, type_keys }
@@ -161,5 +161,55 @@ test "a stretch that's out of range is turned down with the range" {
     tab = open_sizes()
     enter(tab, "Stretch to fit, in percent", text)
     expect tab.has_text(css("body"), "from 0 to 15") and tab.is_disabled("Undo")
+  }
+}
+
+test "a typed gauge or measurement is rounded to a hundredth, and its field shows that" {
+  tab = open_sizes()
+  enter(tab, "Stitches per inch", "5.625")
+  expect tab.value("Stitches per inch") == "5.63"
+  expect outcomes(tab, "repeats")[2] == "7 56 sts"
+  expect outcomes(tab, "circumference")[2].starts_with("9.95 in")
+
+  // The first of these leaves the gauge as it was, and the others have more digits than a float.
+  for (text, shown) in [
+    ("5.634", "5.63"), ("7.3333333333333333333333", "7.33"), ("5.6249999999999999999999", "5.62"),
+  ] {
+    enter(tab, "Stitches per inch", text)
+    expect tab.value("Stitches per inch") == shown
+  }
+
+  enter(tab, "Head for 24 weeks", "8.125")
+  expect tab.value("Head for 24 weeks") == "8.13"
+}
+
+test "a figure is rounded before its range is checked" {
+  tab = open_sizes()
+  enter(tab, "Stitches per inch", "1.995")
+  expect tab.value("Stitches per inch") == "2.00" and not tab.has_text(css("body"), "from 2 to 20")
+  enter(tab, "Rounds per inch", "1.994")
+  expect tab.value("Rounds per inch") == "11.00"
+  expect tab.has_text(css(".toasts"), "A gauge is from 2 to 20 per inch.")
+}
+
+test "a figure can be typed with the decimal mark and the digits of a knitter's language" {
+  typed = [("de", "5,5", "5,625"), ("ar-EG", "٥٫٥", "٥٫٦٢٥"), ("ja", "５．５", "５．６２５")]
+  for (language, short, long) in typed {
+    tab = open_blank_tab(browser: language)
+    tab.set_language(language)
+    tab.visit("/")
+    tab.click("Sizes")
+    enter(tab, "Head for 32 weeks", short)
+    expect tab.texts(css(".figures dd")).last() == "for a head of 5.50 in"
+    enter(tab, "Head for 32 weeks", long)
+    expect tab.value("Head for 32 weeks") == "5.63"
+  }
+}
+
+test "text that isn't a number is refused, however late it goes wrong" {
+  for text in ["eight", "5.625x", "5.6251 in", "5.6.2", "22.5/4"] {
+    tab = open_sizes()
+    enter(tab, "Stitches per inch", text)
+    expect tab.has_text(css("body"), "This isn't valid.") and tab.is_disabled("Undo")
   }
 }
