@@ -2,7 +2,7 @@ import test_tabs { BrowserTab, css, open_blank_tab, open_tab }
 import ./chart { Chart }
 import ./design { Design }
 import ./helpers { cell, enter, open_design, type_keys }
-import ./sizing { Gauge, HeadSize }
+import ./sizing { Gauge, HeadSize, Inches }
 
 with test_tabs
 
@@ -212,4 +212,31 @@ test "text that isn't a number is refused, however late it goes wrong" {
     enter(tab, "Stitches per inch", text)
     expect tab.has_text(css("body"), "This isn't valid.") and tab.is_disabled("Undo")
   }
+}
+
+table Field | label: Str          | first: Int | low: Int | high: Int {
+  stitches  | "Stitches per inch" | 800        | 200      | 2000
+  rounds    | "Rounds per inch"   | 1100       | 200      | 2000
+  head      | "Head for Doll"     | 500        | 100      | 3000
+  height    | "Height for Doll"   | 100        | 100      | 3000
+}
+
+type Digit = Int where 0 <= it <= 9
+type Hundredths = Int where 0 <= it <= 3100
+
+test "every field takes the nearest hundredth to any number, if that's in its range" (
+  field: Field,
+  hundredths: Hundredths,
+  more: List<Digit>,
+) {
+  set_time_limit(5m)
+  sizes: List<HeadSize> = [HeadSize { name: "Doll", head: 5, height: 1 }]
+  tab = open_design(Design { name: "Small", chart: Chart.of(body: "[k]"), sizes })
+  tab.click("Sizes")
+  enter(tab, field.label, "{Inches.units(hundredths)}{more.map(digit => "{digit}").join("")}")
+
+  nearest = if (more.first() else 0) >= 5 { hundredths + 1 } else { Int(hundredths) }
+  is_taken = field.low <= nearest <= field.high
+  expect tab.value(field.label) == "{Inches.units(if is_taken { nearest } else { field.first })}"
+  expect tab.has_text(css("body"), "is from {field.low / 100} to {field.high / 100}") != is_taken
 }
