@@ -4,6 +4,7 @@ import icons { Icon }
 import extra/data_table { column }
 import widgets/toasts
 import ./design { Design, max_sizes }
+import ./figure { Figure }
 import ./hat { Hat }
 import ./sizing { Ease, Fit, Gauge, HeadSize, Inches, Length, PerInch }
 import ./studio
@@ -101,7 +102,12 @@ view GaugeFields() {
 }
 
 view Number(label: Str, number: Inches, on.enter: Inches) {
-  <input aria-label={label} inputmode="decimal" value={number} on.change={on.enter(value)}/>
+  <input
+    aria-label={label}
+    inputmode="decimal"
+    value={Figure(number)}
+    on.change={on.enter(value.rounded)}
+  />
 }
 
 data SizeRow { index: Size }
