@@ -1,7 +1,7 @@
 import test_tabs { BoundingBox, css, open_tab }
 import ./chart { Chart }
 import ./design { Design }
-import ./helpers { cell, open_design }
+import ./helpers { cell, drawn_round, open_design }
 import ./stitch { Stitch }
 
 with test_tabs
@@ -58,4 +58,17 @@ test "every symbol that isn't a letter can be typed with AltGr or Option" {
       expect tab.attribute(cell(6, number + 1), "aria-description") == stitch.words
     }
   }
+}
+
+test "a capital letter does what its small letter does, and Ctrl+Shift+Z is still Redo" {
+  tab = open_tab("/")
+  tab.click(cell(6, 1))
+  tab.press("shift+p")
+  expect drawn_round(tab, 6) == "[pkkkkkkk]"
+  tab.press("shift+d")
+  expect drawn_round(tab, 7) == "[pkkkkkkk]"
+  for key in ["ctrl+z", "ctrl+shift+z", "ctrl+shift+t", "meta+shift+t"] { tab.press(key) }
+  expect drawn_round(tab, 7) == "[pkkkkkkk]"
+  tab.click("Pattern")
+  expect tab.texts(css(".line"))[2] == "Rounds 6–7: [p1, k7] 10 times."
 }
