@@ -72,3 +72,24 @@ test "a capital letter does what its small letter does, and Ctrl+Shift+Z is stil
   tab.click("Pattern")
   expect tab.texts(css(".line"))[2] == "Rounds 6–7: [p1, k7] 10 times."
 }
+
+fn action_for(event: KeyEvent) -> Action? {
+  var listener = shortcuts.Listener()
+  listener.press(as_typed(event), stitch_keys() + editing_keys)
+}
+
+test "every letter does the same with Shift, Caps Lock or both, and nothing with Ctrl or Command" {
+  for letter in "abcdefghijklmnopqrstuvwxyz".chars {
+    small = "{letter}"
+    wanted = (stitch_keys() + editing_keys).first_where(command => command.keys == small)?.id
+    for key in [small, small.upper_ascii()] {
+      for shift in [false, true] {
+        expect action_for(KeyEvent { key, shift }) == wanted
+        expect action_for(KeyEvent { key, shift, ctrl: true }) is none
+        expect action_for(KeyEvent { key, shift, meta: true }) is none
+      }
+    }
+  }
+
+  expect action_for(KeyEvent { key: "Enter", shift: true }) is none
+}
