@@ -43,8 +43,12 @@ pub view Editor() {
   </div>
 }
 
-// Many keyboards need AltGr or Option for these symbols, which would hide them from the listener.
+// The listener would miss a key if it saw the modifiers that were only held to type it.
 fn as_typed(event: KeyEvent) -> KeyEvent {
+  is_letter = event.key.size == 1 and event.key[0] is 'a'..='z' | 'A'..='Z'
+  if is_letter and not (event.ctrl or event.meta) { return KeyEvent { ..event, shift: false } }
+
+  // Many keyboards need AltGr or Option for these symbols.
   needs_alt = event.alt and event.key is "[" | "]" | "/" | "\\"
   if needs_alt { KeyEvent { ..event, alt: false, ctrl: false } } else { event }
 }
