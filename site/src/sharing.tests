@@ -1,10 +1,11 @@
 import codec
 import json
-import test_tabs { css, open_tab }
+import test_tabs { css, open_blank_tab, open_tab }
 import ./design { Design }
 import ./examples
-import ./helpers { cell, drawn_round, enter, type_keys }
-import ./sizing { Gauge }
+import ./helpers { cell, drawn_round, enter, open_design, type_keys }
+import ./shelf { Shelf }
+import ./sizing { Gauge, HeadSize }
 
 with test_tabs
 
@@ -65,4 +66,34 @@ test "a link that's cut short or breaks a limit is refused" {
     expect tab.has_text(css(".toasts"), "That link is damaged")
     expect tab.value("Name of the hat") == "Little Hearts"
   }
+}
+
+fn named(hat: Str, size: Str) -> Design {
+  Design { ..examples.all()[0], name: hat, sizes: [HeadSize { name: size, head: 10, height: 4 }] }
+}
+
+test "a link's long names are cut, and opening it again makes no second copy" {
+  sent = named("ab".repeat(1500), "cd".repeat(1000))
+  tab = open_design(sent)
+  expect tab.value("Name of the hat") == "ab".repeat(30) and drawn_round(tab, 8) == "[kkccckkk]"
+  expect tab.texts(css("aside .sizes button")) == ["cd".repeat(15)]
+  expect tab.is_visible("“{"ab".repeat(30)}” is now among your hats.")
+  tab.visit("/#{link.fragment_for(sent)}")
+  tab.click("My hats")
+  expect tab.count(css(".gallery li")) == 5
+}
+
+test "a saved hat keeps its long names, and the link that it came by makes no second copy" {
+  sent = named("a".repeat(100), "b".repeat(50))
+  var shelf = Shelf.with_examples()
+  _ = shelf.add(sent)
+  tab = open_blank_tab()
+  tab.store(:local, "hats", json.encode(shelf))
+  tab.visit("/#{link.fragment_for(sent)}")
+  tab.click("Main color: Sky")
+  tab.reload()
+  expect tab.value("Name of the hat") == sent.name
+  expect tab.texts(css("aside .sizes button")) == ["b".repeat(50)]
+  tab.click("My hats")
+  expect tab.count(css(".gallery li")) == 5
 }
