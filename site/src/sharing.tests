@@ -1,6 +1,7 @@
 import codec
 import json
 import test_tabs { css, open_blank_tab, open_tab }
+import ./chart { Chart }
 import ./design { Design }
 import ./examples
 import ./helpers { cell, drawn_round, enter, open_design, type_keys }
@@ -96,4 +97,27 @@ test "a saved hat keeps its long names, and the link that it came by makes no se
   expect tab.texts(css("aside .sizes button")) == ["b".repeat(50)]
   tab.click("My hats")
   expect tab.count(css(".gallery li")) == 5
+}
+
+test "whatever names a link holds, only their first characters are saved, and only once" (
+  words: Text,
+  times: u8,
+) {
+  set_time_limit(5m)
+  text = "{words}é🧶".repeat(times)
+  sizes = List.filled_by(3, at => HeadSize { name: "{at}{text}", head: 1, height: 1 })
+  sent = Design { name: text, chart: Chart.of(body: "[k]"), sizes }
+  tab = open_design(sent)
+  tab.visit("/#{link.fragment_for(sent)}")
+
+  saved = json.decode<Shelf>(tab.stored(:unsent, "hats") else panic("nothing is saved"))
+  [_, _, _, _, added] = saved.projects else panic("there isn't just one more hat")
+  kept = added.design
+  expect kept.name.char_list() == text.char_list().first_items(60)
+  for at, size in sizes {
+    expect kept.sizes[at].name.char_list() == size.name.char_list().first_items(30)
+    expect HeadSize { ..kept.sizes[at], name: size.name } == size
+  }
+
+  expect Design { ..kept, name: text, sizes } == sent and kept.sizes.size == 3
 }
