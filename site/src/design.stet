@@ -37,6 +37,25 @@ pub fn is_within_limits(chart: Chart) -> Bool {
   chart.rounds.size <= max_rounds and chart.rounds.all(round => round.size() <= max_stitches)
 }
 
+// These limit a name that's typed or that comes by a link. One that's already saved may be longer.
+pub const max_hat_name = 60
+pub const max_size_name = 30
+
+pub fn Design.with_short_names(self) -> Design {
+  claim result == Design { ..self, name: result.name, sizes: result.sizes }
+  claim is_cut(result.name, @name, 60) and result.sizes.size == @sizes.size
+  claim every at, size in result.sizes {
+    size == HeadSize { ..@sizes[at], name: size.name } and is_cut(size.name, @sizes[at].name, 30)
+  }
+
+  sizes = @sizes.map(size => HeadSize { ..size, name: size.name.first_chars(max_size_name) })
+  Design { ..self, name: @name.first_chars(max_hat_name), sizes }
+}
+
+spec fn is_cut(short: Str, whole: Str, limit: Int) -> Bool {
+  whole.starts_with(short) and short.char_count() == min(whole.char_count(), limit)
+}
+
 // Roughly the middle head for a baby who's born at each age.
 const usual_sizes: List<HeadSize> = [
   HeadSize { name: "24 weeks", head: 8.5, height: 3.5 },

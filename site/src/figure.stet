@@ -19,7 +19,8 @@ type Thousandths = Decimal(3)
 // Halves go up, so the decimals after the third make no difference.
 fn rounded(number: Str) -> Inches? {
   kept = match number.cut('.') {
-    (whole, some(decimals)) if decimals.bytes.all(byte => byte.is_digit()) => "{whole}.{decimals.first_bytes(3)}"
+    (whole, some(decimals)) if decimals.bytes.all(byte => byte.is_digit()) =>
+      "{whole}.{decimals.first_bytes(3)}"
     else => Text(number)
   }
 

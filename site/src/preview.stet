@@ -1,5 +1,5 @@
 // The panel beside the work: the hat in the chosen size, its measurements and its yarns.
-import ./design { Design, Yarn }
+import ./design { Design, Yarn, max_hat_name }
 import ./hat { Hat }
 import ./sizing { Fit }
 import ./studio
@@ -13,7 +13,7 @@ pub view Preview(rounds_done: Size?) {
         class="name"
         aria-label="Name of the hat"
         data-tip="Rename"
-        maxlength="60"
+        maxlength={max_hat_name}
         key={studio.project.id}
         value={studio.design.name}
         on.change={

@@ -14,7 +14,7 @@ pub view ShareButton() {
     if not link.is_hat(fragment) { return }
     if link.design_in(fragment) is some(design) {
       studio.receive(design)
-      toasts.show("“{design.name}” is now among your hats.", kind: :success)
+      toasts.show("“{design.with_short_names().name}” is now among your hats.", kind: :success)
     } else {
       toasts.show(
         "That link is damaged. Ask for it again, with all of its letters.",

@@ -3,7 +3,7 @@ import fields
 import icons { Icon }
 import extra/data_table { column }
 import widgets/toasts
-import ./design { Design, max_sizes }
+import ./design { Design, max_size_name, max_sizes }
 import ./figure { Figure }
 import ./hat { Hat }
 import ./sizing { Ease, Fit, Gauge, HeadSize, Inches, Length, PerInch }
@@ -162,7 +162,7 @@ view SizeCell(index: Size, field: Str) {
     "name" => <input
       class="name"
       aria-label="Name of size {index + 1}"
-      maxlength="30"
+      maxlength={max_size_name}
       value={size.name}
       on.change={rename(value)}
     />

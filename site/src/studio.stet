@@ -149,13 +149,13 @@ pub fn open(id: Int) {
 
 pub fn add(added: Design) { open(@store.change(shelf => shelf.add(added))) }
 
-// Following the same link twice doesn't make a second copy.
+// Following the same link twice doesn't make a second copy, even of a hat whose names were saved
+// whole.
 pub fn receive(sent: Design) {
-  if @projects.first_where(kept => kept.design == sent) is some(kept) {
-    open(kept.id)
-  } else {
-    add(sent)
-  }
+  short = sent.with_short_names()
+  found = @projects.first_where(kept => kept.design == sent)
+    else @projects.first_where(kept => kept.design == short)
+  if found is some(kept) { open(kept.id) } else { add(short) }
 }
 
 pub fn remove(id: Int) {
