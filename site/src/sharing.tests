@@ -121,3 +121,20 @@ test "whatever names a link holds, only their first characters are saved, and on
 
   expect Design { ..kept, name: text, sizes } == sent and kept.sizes.size == 3
 }
+
+test "the longest names that a link can bring fit a phone, wherever they're shown" {
+  tab = open_design(named("W".repeat(3000), "W".repeat(2000)))
+  tab.resize(360, 740)
+  expect not tab.overflows_horizontally(css(".toasts"))
+  for step in ["Sizes", "Pattern", "Knit along", "Chart"] {
+    tab.click(step)
+    expect not tab.overflows_horizontally(css("html"))
+  }
+
+  // A flag lists its difference for each size by name.
+  tab.click("yarn over")
+  expect not tab.overflows_horizontally(css("html"))
+  tab.click("My hats")
+  tab.click("Delete {"W".repeat(60)}")
+  expect not tab.overflows_horizontally(css("dialog:not(.gallery)"))
+}
