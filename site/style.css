@@ -22,6 +22,9 @@
 
 html, body { background: light-dark(#faf4ec, #191514) }
 
+/* A name may have no spaces to wrap at. */
+h2, p, li, .toasts { overflow-wrap: anywhere }
+
 h1, h2, h3 { font-family: var(--font-heading); font-variant-numeric: lining-nums }
 
 @media print {

@@ -5,7 +5,7 @@
 .written { flex: 3 1 20rem }
 .charted { flex: 0 1 auto; min-width: 0 }
 
-h2 { margin: 0; font-size: 1.9rem; overflow-wrap: anywhere }
+h2 { margin: 0; font-size: 1.9rem }
 h3 { margin: 1rem 0 0.25rem; color: var(--primary-text); font-size: 1.1rem }
 ul { margin: 0.4rem 0 0; padding: 0; list-style: none }
 .summary { color: var(--muted-foreground) }

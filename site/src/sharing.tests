@@ -126,6 +126,7 @@ test "the longest names that a link can bring fit a phone, wherever they're show
   tab = open_design(named("W".repeat(3000), "W".repeat(2000)))
   tab.resize(360, 740)
   expect not tab.overflows_horizontally(css(".toasts"))
+  tab.click("Dismiss")
   for step in ["Sizes", "Pattern", "Knit along", "Chart"] {
     tab.click(step)
     expect not tab.overflows_horizontally(css("html"))
