@@ -26,6 +26,8 @@ aside { position: sticky; top: 1rem; display: grid; gap: 0.8rem }
 .figures dt, .figures dd { margin: 0; color: var(--muted-foreground); font-size: 0.78rem }
 .figures dt + dd { color: var(--foreground); font: 600 1.45rem/1.25 var(--font-heading); font-variant-numeric: lining-nums }
 
+.alert { margin: 0 }
+
 .yarns { display: flex; align-items: center; justify-content: space-between; padding-inline: 0.3rem }
 .yarns span { width: 3.4rem; color: var(--muted-foreground); font-size: 0.78rem }
 

@@ -26,4 +26,5 @@ figcaption { overflow: hidden; color: var(--foreground); font-size: 0.8rem; text
   .sizing :global(tbody tr) { display: grid; grid-template-columns: 1.25fr 1fr 1fr; padding-block: 0.5rem; border-bottom: 1px solid var(--border) }
   .sizing :global(td) { display: block; width: auto !important; max-width: none; height: auto; padding-block: 0.25rem; border: 0; text-align: start }
   .caption { display: block }
+  .badge { white-space: normal }
 }

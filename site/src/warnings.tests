@@ -102,6 +102,13 @@ test "the body is measured at its narrowest round, and is told of between around
   ]
 }
 
+test "the longest badge isn't cut off on a small phone" {
+  tab = open_one_size(Chart.of(brim: "[//]", body: "[kk]"), 10, 4)
+  tab.resize(320, 740)
+  expect badges(tab) == ["Body too tight"]
+  expect not tab.overflows_horizontally(css("td:has(.badge)"))
+}
+
 // What a hat is to be told of, from knitting it and measuring it: each badge, and its line.
 fn faults(design: Design, size: HeadSize) -> List<(Text, Text)> {
   repeats = (design.fit(size) else panic("nothing to cast on")).repeats
