@@ -1,5 +1,6 @@
 // What's wrong with the hat that a size gets. The table, the picture and the pattern all ask here.
 import ./design { Design }
+import ./round { counts_are_exact, loops_made }
 import ./sizing { Fit, HeadSize, Inches }
 
 pub type Warning = too_tight | too_loose | body_too_tight(width: Inches) | too_tall | too_short
@@ -37,6 +38,36 @@ pub fn for_size(design: Design, size: HeadSize, fit: Fit) -> List<Warning> {
   }
 
   found
+}
+
+// In a hat that's called good, no round of the body is under four fifths of the head, and the
+// rounds don't come to over eleven tenths of the wanted height, give or take half a hundredth of an
+// inch.
+pub proof fn good_hats_are_safe(design: Design, size: HeadSize, fit: Fit) {
+  require design.fit(size) == fit and for_size(design, size, fit).is_empty()
+
+  spec chart = design.chart
+  spec across = design.gauge.stitches.units
+  spec up = design.gauge.rounds.units
+  claim every round in chart.rounds[chart.body_start..chart.body_end] {
+    5 * (20_000 * loops_made(round.worked(fit.repeats.around)) + across)
+      >= 8 * size.head.units * across
+  }
+
+  claim 10 * (20_000 * chart.worked(fit.repeats).size - up) < 22 * size.height.units * up
+
+  spec narrowed = sizing.narrowed_body(chart, design.gauge, fit)
+  spec width = narrowed else fit.circumference
+  prove narrowed is none or sizing.narrows_to(chart, design.gauge, fit, width)
+  prove not sizing.is_too_tight(width, size.head)
+  prove 10 * width.units * across >= 8 * size.head.units * across
+  prove every round in chart.rounds[chart.body_start..chart.body_end] {
+    2 * width.units * across <= 20_000 * loops_made(round.worked(fit.repeats.around)) + across
+  } by {
+    counts_are_exact(round, fit.repeats.around)
+  }
+
+  prove 20 * fit.height.units * up <= 22 * size.height.units * up
 }
 
 pub fn Warning.label(self) -> Str {

@@ -109,6 +109,13 @@ test "the longest badge isn't cut off on a small phone" {
   expect not tab.overflows_horizontally(css("td:has(.badge)"))
 }
 
+test "a printed pattern has its warnings" {
+  tab = open_one_size(Chart.of(brim: plain.repeat(45)), 10, 4)
+  tab.click("Pattern")
+  tab.set_printing(true)
+  expect tab.is_visible("Take care: this hat comes out too tall for that head.")
+}
+
 // What a hat is to be told of, from knitting it and measuring it: each badge, and its line.
 fn faults(design: Design, size: HeadSize) -> List<(Text, Text)> {
   repeats = (design.fit(size) else panic("nothing to cast on")).repeats
