@@ -16,6 +16,7 @@ pub fn summary(design: Design, size: HeadSize, fit: Fit) -> List<Text> {
   // A printout goes out without the page's warnings, so it has its own.
   spec first = around_caution(size, fit)
   spec last = height_caution(size, fit)
+  claim result.size >= 3
   claim every width: Inches {
     if is_body_too_tight(design, size, fit, width) {
       body: Text =

@@ -56,6 +56,7 @@ pub proof fn good_hats_are_safe(design: Design, size: HeadSize, fit: Fit) {
 
   claim 10 * (20_000 * chart.worked(fit.repeats).size - up) < 22 * size.height.units * up
 
+  // No round of the body is narrower than this width, which isn't too tight.
   spec narrowed = sizing.narrowed_body(chart, design.gauge, fit)
   spec width = narrowed else fit.circumference
   prove narrowed is none or sizing.narrows_to(chart, design.gauge, fit, width)
