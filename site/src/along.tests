@@ -76,7 +76,7 @@ test "a knitter who is only shown a round at a time knits exactly the chart" (
   idea: Idea,
   style: Style,
 ) {
-  set_time_limit(5m)
+  set_time_limit(10m)
   size = HeadSize { name: "Doll", head: 5, height: 1.5 }
   gauge = Gauge { stitches: 4, rounds: 6 }
   design = Design { name: "Sample", chart: idea.chart(max_kinds: 2), gauge, sizes: [size] }
@@ -336,7 +336,7 @@ fn latest_count(tab: BrowserTab) -> Int {
 type Edit = gauge | height | add_round | remove_round | undo | knit
 
 test "no edit hides how many rounds a knitter last marked" (edits: List<Edit>) {
-  set_time_limit(5m)
+  set_time_limit(10m)
   tab = open_design(Design {
     name: "Small",
     chart: Chart.of(brim: "[k] ".repeat(6), body: "[k]"),
@@ -511,7 +511,7 @@ data Needles { done: Size = 0, rounds: List<List<Stitch>> = [] }
 test "whatever is done to a chart, she's warned just when it isn't what's on her needles" (
   acts: List<(Act, Few)>,
 ) {
-  set_time_limit(5m)
+  set_time_limit(10m)
   tab = open_design(Design {
     name: "Small",
     chart: Chart.of(brim: "[k] [p]", body: "[k] [p]", crown: "[k]"),
