@@ -4,7 +4,7 @@ import ./design { Design }
 import ./pattern { Pattern, Step, expand }
 import ./reading { asks_for, names_rounds }
 import ./sizing { Fit, HeadSize, Inches }
-import ./warnings { Warning, is_body_too_tight }
+import ./warnings { Warning }
 import ./writing { Style, wording_text }
 
 // `rounds` is a label such as "Rounds 1–6", and is empty for a sentence that stands alone.
@@ -14,19 +14,8 @@ pub data Passage { title: Text, lines: List<Line> }
 // What a knitter needs to know before she starts.
 pub fn summary(design: Design, size: HeadSize, fit: Fit) -> List<Text> {
   // A printout goes out without the page's warnings, so it has its own.
-  spec first = around_caution(size, fit)
-  spec last = height_caution(size, fit)
   claim result.size >= 3
-  claim every width: Inches {
-    if is_body_too_tight(design, size, fit, width) {
-      body: Text =
-        "Take care: this hat's body is only {short(width)} in around, too tight for that head."
-      result[3..] == first + [body] + last
-    }
-  }
-
-  claim result[3..] == first + last
-    or any width: Inches { is_body_too_tight(design, size, fit, width) }
+  claim result[3..] == faults(design, size, fit).map(fault => "Take care: {fault}")
 
   (stitches_per_inch, rounds_per_inch) = (short(design.gauge.stitches), short(design.gauge.rounds))
   facts: List<Text> = [
@@ -35,35 +24,53 @@ pub fn summary(design: Design, size: HeadSize, fit: Fit) -> List<Text> {
     "Gauge: {stitches_per_inch} stitches and {rounds_per_inch} rounds per inch.",
   ]
 
-  facts + warnings.for_size(design, size, fit).map(caution)
+  facts + warnings.for_size(design, size, fit).map(warning => "Take care: {caution(warning)}")
 }
 
 fn caution(warning: Warning) -> Text {
   match warning {
-    :too_tight => "Take care: this hat comes out too tight for that head."
-    :too_loose => "Take care: this hat comes out too loose for that head."
+    :too_tight => "this hat comes out too tight for that head."
+    :too_loose => "this hat comes out too loose for that head."
+    :brim_too_tight(width) =>
+      "this hat's brim is only {short(width)} in around, too tight for that head."
     :body_too_tight(width) =>
-      "Take care: this hat's body is only {short(width)} in around, too tight for that head."
-    :too_tall => "Take care: this hat comes out too tall for that head."
-    :too_short => "Take care: this hat comes out too short for that head."
+      "this hat's body is only {short(width)} in around, too tight for that head."
+    :too_tall => "this hat comes out too tall for that head."
+    :too_short => "this hat comes out too short for that head."
   }
 }
 
-spec fn around_caution(size: HeadSize, fit: Fit) -> [Text] {
+// All that a pattern has to say is wrong with one size, in order.
+spec fn faults(design: Design, size: HeadSize, fit: Fit) -> [Text] {
+  around_fault(size, fit)
+    + narrow_fault("brim", sizing.pinched_brim(design.chart, design.gauge, fit), size)
+    + narrow_fault("body", sizing.narrowed_body(design.chart, design.gauge, fit), size)
+    + height_fault(size, fit)
+}
+
+spec fn around_fault(size: HeadSize, fit: Fit) -> [Text] {
   if sizing.is_too_tight(fit.circumference, size.head) {
-    ["Take care: this hat comes out too tight for that head."]
+    ["this hat comes out too tight for that head."]
   } else if sizing.is_too_loose(fit.circumference, size.head) {
-    ["Take care: this hat comes out too loose for that head."]
+    ["this hat comes out too loose for that head."]
   } else {
     []
   }
 }
 
-spec fn height_caution(size: HeadSize, fit: Fit) -> [Text] {
+spec fn narrow_fault(part: Str, narrowest: Inches?, size: HeadSize) -> [Text] {
+  if narrowest is some(width) and sizing.is_too_tight(width, size.head) {
+    ["this hat's {part} is only {short(width)} in around, too tight for that head."]
+  } else {
+    []
+  }
+}
+
+spec fn height_fault(size: HeadSize, fit: Fit) -> [Text] {
   if sizing.is_too_tall(fit.height, size.height) {
-    ["Take care: this hat comes out too tall for that head."]
+    ["this hat comes out too tall for that head."]
   } else if sizing.is_too_short(fit.height, size.height) {
-    ["Take care: this hat comes out too short for that head."]
+    ["this hat comes out too short for that head."]
   } else {
     []
   }

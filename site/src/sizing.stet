@@ -1,7 +1,7 @@
 // Picks how many times to work the repeat and the body, so that one chart fits each head.
 import ./chart { Chart, Repeats, Times }
 import ./count { Count }
-import ./round { counts_are_exact, loops_made, loops_used }
+import ./round { Round, counts_are_exact, loops_made, loops_used }
 
 pub type Inches = Decimal(2)
 pub type Length = Inches where 1 <= it <= 30
@@ -141,13 +141,45 @@ pub spec fn narrows_to(chart: Chart, gauge: Gauge, hat: Fit, width: Inches) -> B
 pub fn narrowed_body(chart: Chart, gauge: Gauge, hat: Fit) -> Inches? {
   claim every width: Inches { (result == width) == narrows_to(chart, gauge, hat, width) }
 
-  (body, around) = (chart.rounds[chart.body_start..chart.body_end], hat.repeats.around)
-  prove every round in body { round.makes().at(around) == loops_made(round.worked(around)) } by {
+  fewest = try fewest_made(chart.rounds[chart.body_start..chart.body_end], hat.repeats.around)
+  if fewest < hat.stitches { measure(fewest, gauge.stitches) } else { none }
+}
+
+// Whether the brim is narrower than the cast-on and all of a body, and is `width` around where it's
+// narrowest.
+pub spec fn pinches_to(chart: Chart, gauge: Gauge, hat: Fit, width: Inches) -> Bool {
+  (brim, around) = (chart.rounds[..chart.body_start], hat.repeats.around)
+  body = chart.rounds[chart.body_start..chart.body_end]
+  body.size > 0 and any round in brim {
+    made = loops_made(round.worked(around))
+    made < hat.stitches
+      and measures(width, made, gauge.stitches)
+      and (every other in brim { made <= loops_made(other.worked(around)) })
+      and every other in body { made < loops_made(other.worked(around)) }
+  }
+}
+
+// A hat with no body isn't measured, since its brim may be all there is, right up to the top.
+pub fn pinched_brim(chart: Chart, gauge: Gauge, hat: Fit) -> Inches? {
+  claim every width: Inches { (result == width) == pinches_to(chart, gauge, hat, width) }
+
+  brim = try fewest_made(chart.rounds[..chart.body_start], hat.repeats.around)
+  body = try fewest_made(chart.rounds[chart.body_start..chart.body_end], hat.repeats.around)
+  if brim < hat.stitches and brim < body { measure(brim, gauge.stitches) } else { none }
+}
+
+fn fewest_made(rounds: [Round], around: Size) -> Int? {
+  claim (result is none) == rounds.is_empty()
+  claim if result is some(fewest) {
+    (any round in rounds { fewest == loops_made(round.worked(around)) })
+      and every round in rounds { fewest <= loops_made(round.worked(around)) }
+  }
+
+  prove every round in rounds { round.makes().at(around) == loops_made(round.worked(around)) } by {
     counts_are_exact(round, around)
   }
 
-  fewest = try body.map(round => round.makes().at(around)).min()
-  if fewest < hat.stitches { measure(fewest, gauge.stitches) } else { none }
+  rounds.map(round => round.makes().at(around)).min()
 }
 
 pub type Centimeters = Decimal(1)

@@ -3,7 +3,18 @@ import ./design { Design }
 import ./round { counts_are_exact, loops_made }
 import ./sizing { Fit, HeadSize, Inches }
 
-pub type Warning = too_tight | too_loose | body_too_tight(width: Inches) | too_tall | too_short
+pub type Warning =
+  | too_tight
+  | too_loose
+  | brim_too_tight(width: Inches)
+  | body_too_tight(width: Inches)
+  | too_tall
+  | too_short
+
+pub spec fn is_brim_too_tight(design: Design, size: HeadSize, fit: Fit, width: Inches) -> Bool {
+  sizing.pinches_to(design.chart, design.gauge, fit, width)
+    and sizing.is_too_tight(width, size.head)
+}
 
 pub spec fn is_body_too_tight(design: Design, size: HeadSize, fit: Fit, width: Inches) -> Bool {
   sizing.narrows_to(design.chart, design.gauge, fit, width)
@@ -17,6 +28,10 @@ pub fn for_size(design: Design, size: HeadSize, fit: Fit) -> List<Warning> {
   claim result.has(:too_tall) == sizing.is_too_tall(fit.height, size.height)
   claim result.has(:too_short) == sizing.is_too_short(fit.height, size.height)
   claim every width: Inches {
+    result.has(:brim_too_tight(width)) == is_brim_too_tight(design, size, fit, width)
+  }
+
+  claim every width: Inches {
     result.has(:body_too_tight(width)) == is_body_too_tight(design, size, fit, width)
   }
 
@@ -25,6 +40,10 @@ pub fn for_size(design: Design, size: HeadSize, fit: Fit) -> List<Warning> {
     :tight => found.push(:too_tight)
     :loose => found.push(:too_loose)
     :good => {}
+  }
+
+  if sizing.pinched_brim(design.chart, design.gauge, fit) is some(width) {
+    if sizing.snugness(width, size.head) == :tight { found.push(:brim_too_tight(width)) }
   }
 
   if sizing.narrowed_body(design.chart, design.gauge, fit) is some(width) {
@@ -75,6 +94,7 @@ pub fn Warning.label(self) -> Str {
   match self {
     :too_tight => "Too tight"
     :too_loose => "Too loose"
+    :brim_too_tight(_) => "Brim too tight"
     :body_too_tight(_) => "Body too tight"
     :too_tall => "Too tall"
     :too_short => "Too short"
@@ -82,13 +102,17 @@ pub fn Warning.label(self) -> Str {
 }
 
 // Whether the hat could hurt a baby, and not just fall off.
-pub fn Warning.is_dangerous(self) -> Bool { self is :too_tight | :body_too_tight(_) | :too_tall }
+pub fn Warning.is_dangerous(self) -> Bool {
+  self is :too_tight | :brim_too_tight(_) | :body_too_tight(_) | :too_tall
+}
 
 // The advice on a badge in the table of sizes.
 pub fn Warning.tip(self) -> Str {
   match self {
     :too_tight => "Over 20% smaller than the head. Try a narrower repeat, or less stretch."
     :too_loose => "Over 5% larger than the head. Try a narrower repeat, or more stretch."
+    :brim_too_tight(_) =>
+      "The brim pinches in to over 20% smaller than the head. Try fewer decreases in the brim."
     :body_too_tight(_) =>
       "The body is over 20% smaller than the head. Try fewer decreases below the crown."
     :too_tall => "Over 10% taller than was wanted. Try fewer rounds in the brim, body or crown."
@@ -103,6 +127,7 @@ pub fn Warning.note(self) -> Str {
       "The nearest whole repeat is too tight for this head. A narrower repeat would fit better."
     :too_loose =>
       "The nearest whole repeat is too loose for this head. A narrower repeat would fit better."
+    :brim_too_tight(_) => "This hat's brim pinches in too much to go on. Try fewer decreases in it."
     :body_too_tight(_) => "This hat narrows too much to go on. Try fewer decreases below the crown."
     :too_tall =>
       "This hat could slip over a baby's face. Try fewer rounds in the brim, body or crown."

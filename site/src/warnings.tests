@@ -102,6 +102,46 @@ test "the body is measured at its narrowest round, and is told of between around
   ]
 }
 
+test "a brim that pinches in and widens again is too tight, in every size" {
+  chart = Chart.of(brim: "[kkkkkkkk] [////] [kkkk] [vvvv]", body: plain)
+  tab = open_design(Design { name: "Pinched", chart })
+  tab.click("Sizes")
+  expect badges(tab) == List<Text>.filled(5, "Brim too tight")
+  expect tab.count(css(".badge.danger[data-tip*='decreases in the brim']")) == 5
+  tab.click("24 weeks")
+  expect tab.texts(css("aside .warning"))
+    == ["Brim too tight. This hat's brim pinches in too much to go on. Try fewer decreases in it."]
+  expect cautions(tab)
+    == ["Take care: this hat's brim is only 4 in around, too tight for that head."]
+}
+
+test "a brim may be 20% smaller than the head, and no more" {
+  chart = Chart.of(brim: "[kkkkkkk/] [kkkkkkkv]", body: "[kkkkkkkkk]")
+  expect badges(open_one_size(chart, 10, 4)) == ["Good"]
+  expect badges(open_one_size(chart, 10.01, 4)) == ["Brim too tight"]
+}
+
+test "a brim is only too tight if it's narrower than the cast-on, and than all of a body" {
+  // One repeat is 5 inches around, and the hat is an inch high.
+  (wide, halved, doubled) = ("[{"k".repeat(40)}] ", "[{"/".repeat(20)}] ", "[{"v".repeat(20)}] ")
+  no_body = Chart.of(brim: halved + doubled, crown: wide.repeat(8))
+  expect badges(open_one_size(no_body, 5, 1)) == ["Good"]
+  as_cast_on = Chart.of(brim: wide + "[{"v".repeat(40)}]", body: "[{"k".repeat(80)}]")
+  expect badges(open_one_size(as_cast_on, 7, 1)) == ["Too tight"]
+  as_the_body = Chart.of(brim: halved + doubled, body: halved + doubled)
+  expect badges(open_one_size(as_the_body, 5, 1)) == ["Body too tight"]
+}
+
+test "the brim is measured at its narrowest round, and is told of just before the body" {
+  brim = "[{"/".repeat(20)}] [{"/".repeat(10)}] [{"vm".repeat(10)}]"
+  tab = open_one_size(Chart.of(brim: brim, body: "[{"k".repeat(30)}] ".repeat(9)), 7, 1)
+  expect badges(tab) == ["Too tight", "Brim too tight", "Body too tight", "Too tall"]
+  expect cautions(tab)[1..3] == [
+    "Take care: this hat's brim is only 1.25 in around, too tight for that head.",
+    "Take care: this hat's body is only 3.75 in around, too tight for that head.",
+  ]
+}
+
 test "the longest badge isn't cut off on a small phone" {
   tab = open_one_size(Chart.of(brim: "[//]", body: "[kk]"), 10, 4)
   tab.resize(320, 740)
@@ -127,8 +167,17 @@ fn faults(design: Design, size: HeadSize) -> List<(Text, Text)> {
   var found = List<(Text, Text)>()
   if around * 100 < head * 80 { found.push(("Too tight", "hat comes out too tight")) }
   if around * 100 > head * 105 { found.push(("Too loose", "hat comes out too loose")) }
-  body = hat[design.chart.body_start..design.chart.body_end]
-  if body.map(round => round.sum(stitch => Int(stitch.makes))).min() is some(fewest) {
+  made = hat.map(round => round.sum(stitch => Int(stitch.makes)))
+  body = made[design.chart.body_start..design.chart.body_end]
+  if not body.is_empty() and made[..design.chart.body_start].min() is some(fewest) {
+    width = hundredths(fewest, design.gauge.stitches)
+    if fewest < cast_on and body.all(count => fewest < count) and width * 100 < head * 80 {
+      shown = "{Inches.units(width)}".without_trailing_zeros()
+      found.push(("Brim too tight", "hat's brim is only {shown} in around, too tight"))
+    }
+  }
+
+  if body.min() is some(fewest) {
     width = hundredths(fewest, design.gauge.stitches)
     if fewest < cast_on and width * 100 < head * 80 {
       shown = "{Inches.units(width)}".without_trailing_zeros()
