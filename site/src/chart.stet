@@ -68,6 +68,15 @@ pub fn Chart.has_crown(self) -> Bool { @body_end < @rounds.size }
 
 pub fn Chart.top(self) -> read Round { @rounds[@rounds.size - 1] }
 
+// The kinds of stitch that a key has to explain.
+pub fn Chart.stitches(self) -> List<Stitch> {
+  claim every stitch: Stitch {
+    result.has(stitch) == any round in @rounds { round.cells().has(stitch) }
+  }
+
+  Stitch.all.filter(stitch => @rounds.any(round => round.cells().has(stitch)))
+}
+
 pub fn Chart.section_of(self, round: Int) -> Section {
   if round < @body_start { :brim } else if round < @body_end { :body } else { :crown }
 }

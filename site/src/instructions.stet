@@ -1,5 +1,5 @@
 // Puts a pattern into sentences. Its rounds have the numbers that they have in the chart.
-import ./chart { Section }
+import ./chart { Chart, Section }
 import ./design { Design }
 import ./pattern { Pattern, Step, expand }
 import ./reading { asks_for, names_rounds }
@@ -114,6 +114,10 @@ pub fn stitches(count: Int) -> Text { count.with_noun("stitch", "stitches") }
 
 pub fn plain_text(passages: [Passage]) -> Text {
   passages.map(passage => "{passage.title}\n{passage.lines.map(line_text).join("\n")}").join("\n\n")
+}
+
+pub fn key_text(chart: Chart) -> Text {
+  "Key\n{chart.stitches().map(stitch => "{stitch.abbreviation}: {stitch.method()}").join("\n")}"
 }
 
 fn line_text(line: Line) -> Text {

@@ -5,7 +5,6 @@ import ./glyph { Glyph }
 import ./grid { ChartGrid }
 import ./instructions { Passage }
 import ./sizing { Fit }
-import ./stitch { Stitch }
 import ./studio
 import ./writing { Style }
 
@@ -13,7 +12,9 @@ pub view Leaflet(fit: Fit, passages: List<Passage>) {
   live summary = instructions.summary(studio.design, studio.size, fit)
 
   fn copy_text() {
-    text = "{studio.design.name}\n{@summary.join("\n")}\n\n{instructions.plain_text(passages)}\n"
+    var text =
+      "{studio.design.name}\n{@summary.join("\n")}\n\n{instructions.plain_text(passages)}\n"
+    if studio.style == :abbreviated { text.add("\n{instructions.key_text(studio.chart)}\n") }
     is_copied = await Clipboard.write(text)
     toasts.show(if is_copied { "Copied the pattern." } else { "This browser wouldn't copy it." })
   }
@@ -67,8 +68,7 @@ view Paragraphs(passage: Passage) {
 }
 
 view Key() {
-  live used =
-    Stitch.all.filter(stitch => studio.chart.rounds.any(round => round.cells().has(stitch)))
+  live used = studio.chart.stitches()
 
   <ul class="key" aria-label="Key">
     for stitch in @used {

@@ -83,6 +83,15 @@ test "the pattern is copied as it's worded" {
   expect copied.contains("\nRound 12: [knit 6, knit two together] 10 times. (70 stitches)\n")
 }
 
+test "abbreviated text is copied with its key" {
+  tab = open_tab("/")
+  tab.click("Pattern")
+  tab.click("Copy text")
+  expect (tab.copied() else "").ends_with(
+    "the ends.\n\nKey\nk: knit\np: purl\nk CC: knit in contrast color\nk2tog: knit two together\n"
+  )
+}
+
 test "the key explains every stitch in the chart, in the repeat or outside it" {
   tab = open_design(Design { name: "Sampler", chart: Chart.of(brim: `v[kpcto/\]ma`) })
   tab.click("Pattern")
@@ -99,6 +108,15 @@ test "the key explains every stitch in the chart, in the repeat or outside it" {
     "cdd center double decrease: slip two together knitwise, knit one, pass both over",
     "Repeats around the hat",
   ]
+
+  tab.click("Copy text")
+  copied = (tab.copied() else "").cut_text("\n\nKey\n").1 else ""
+  expect copied.lines()[5]
+    == "M1: make one: lift the bar between two stitches, and knit into its back"
+  expect copied.lines()
+      .map(line => line.cut_text(": "))
+      .map(((name, how)) => "{name} {how else ""}")
+    == tab.texts(css(".key li"))[..10]
 }
 
 test "a chart at its limits is written out, with counts in the thousands" {
