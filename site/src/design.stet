@@ -24,7 +24,10 @@ pub data Design {
   sizes: List<HeadSize> = usual_sizes,
   main: Yarn = :cream,
   contrast: Yarn = :berry,
-} where is_within_limits(chart) and 1 <= sizes.size <= max_sizes
+}
+  where is_within_limits(chart)
+    and 1 <= sizes.size <= max_sizes
+    and sizes.any(size => size.is_ticked)
 
 pub Design is Json
 
@@ -66,3 +69,34 @@ const usual_sizes: List<HeadSize> = [
 ]
 
 pub fn Design.fit(self, size: HeadSize) -> Fit? { sizing.fit(@chart, @gauge, @ease, size) }
+
+pub fn Design.ticked(self) -> List<HeadSize> {
+  claim result == @sizes.filter(size => size.is_ticked) and result.size >= 1
+
+  @sizes.filter(size => size.is_ticked)
+}
+
+pub fn Design.is_last_tick(self, index: Size) -> Bool {
+  claim result == every at, size in @sizes { size.is_ticked == (at == index) }
+
+  @sizes.find_where(size => size.is_ticked) == index
+    and @sizes.find_last_where(size => size.is_ticked) == index
+}
+
+// The last tick stays, so that there's always a pattern.
+pub fn Design.with_tick(self, index: Size, is_ticked: Bool) -> Design {
+  require index < @sizes.size
+  claim result == Design { ..self, sizes: result.sizes }
+  claim result.sizes == @sizes.with_item_at(index, HeadSize {
+    ..@sizes[index],
+    is_ticked: is_ticked or @is_last_tick(index),
+  })
+
+  // No tick changes the hat that any size gets.
+  claim every at, size in @sizes { result.fit(result.sizes[at]) == @fit(size) }
+
+  if @is_last_tick(index) { return self }
+  var sizes = @sizes
+  sizes[index].is_ticked = is_ticked
+  Design { ..self, sizes }
+}

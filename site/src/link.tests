@@ -18,7 +18,7 @@ test "a link from the first release opens as it was sent" {
     chart: Chart.of(brim: "p[kpct]", body: `k[om/\]`, crown: "[va]k"),
     gauge: Gauge { stitches: 6.5, rounds: 9.25 },
     ease: 5,
-    sizes: [HeadSize { name: "Doll", head: 6.75, height: 2.5 }],
+    sizes: [HeadSize { name: "Doll", head: 6.75, height: 2.5, is_ticked: true }],
     main: :mint,
     contrast: :navy,
   }

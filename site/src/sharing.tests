@@ -59,6 +59,7 @@ test "a link that's cut short or breaks a limit is refused" {
     good[..40],
     good.replace(`"body_end":5`, `"body_end":6`),
     good.replace(`"stitches":8.00`, `"stitches":0`),
+    good.replace(`"is_ticked":true`, `"is_ticked":false`),
     good.replace("[kkkkkkkk]", "[{"k".repeat(101)}]"),
   ]
 

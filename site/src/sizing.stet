@@ -13,7 +13,8 @@ pub type Ease = Int where 0 <= it <= 15
 pub data Gauge { stitches: PerInch, rounds: PerInch }
 
 // `head` is measured around, and `height` is the wanted length from the brim's edge to the top.
-pub data HeadSize { name: Text, head: Length, height: Length }
+// A pattern for several sizes has those that are ticked.
+pub data HeadSize { name: Text, head: Length, height: Length, is_ticked: Bool = true }
 
 // The hat that a size gets. Its circumference is that of the cast-on edge, which holds it on.
 pub data Fit { repeats: Repeats, stitches: Int, rounds: Int, circumference: Inches, height: Inches }
