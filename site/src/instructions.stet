@@ -2,6 +2,7 @@
 import ./chart { Chart, Section }
 import ./design { Design }
 import ./pattern { Pattern, Step, expand }
+import ./prose
 import ./reading { asks_for, names_rounds }
 import ./sizing { Fit, HeadSize, Inches }
 import ./warnings { Warning }
@@ -148,7 +149,7 @@ fn step_words(step: Step, style: Style) -> Text {
   claim asks_for(result, step.wording.expanded())
 
   new_count = if step.makes == step.uses { "" } else { " ({stitches(step.makes)})" }
-  "{wording_text(step.wording, style)}.{new_count}"
+  "{prose.for_size(wording_text([step.wording], style), 0)}.{new_count}"
 }
 
 fn round_count(steps: [Step]) -> Int { steps.sum(step => Int(step.rounds)) }

@@ -52,6 +52,26 @@ fn number(text: Str) -> Int {
   text.replace(",", "").to_int() else panic("{text} isn't a number")
 }
 
+// The text as she reads it for one size out of so many, taking its figure from each list. A list is
+// a figure with more of them after it in parentheses. She stops the test at one that's too short or
+// too long, or that needn't have been a list.
+pub fn in_size(text: Str, size: Int, sizes: Int) -> Text {
+  (start, some(rest)) = text.cut_text(" (") else return text
+  (inside, after) = rest.cut(')')
+  first = start.bytes.size - start.bytes.reversed().skip(0, figure_bytes)
+  if first == start.size or not inside.split_text(", ").list().all(part => is_figure(part)) {
+    return "{start} ({in_size(rest, size, sizes)}"
+  }
+
+  figures = [start[first..]] + inside.split_text(", ").list()
+  expect figures.size == sizes and figures.any(figure => figure != figures[0])
+  "{start[..first]}{figures[size]}{in_size(after else "", size, sizes)}"
+}
+
+const figure_bytes = ascii_set("0123456789.")
+
+fn is_figure(text: Str) -> Bool { text.size > 0 and text.bytes.skip(0, figure_bytes) == text.size }
+
 // The number that comes after some words.
 pub fn count_in(sentence: Str, words: Str) -> Int {
   number((sentence.cut_text(words).1 else panic("no {words} in {sentence}")).cut(' ').0)

@@ -163,14 +163,13 @@ pub proof fn clause_means(clause: [u8]) {
 
 pub proof fn bracket_means(opener: u8, inside: [u8], stitches: [Stitch], count: [u8]) {
   require opener == '[' or opener == '('
-  require inside.size <= Size.max_items()
   require means(inside, stitches) and not inside.has(closer(opener)) and is_plain(count)
 
   spec text = [opener] + inside + [closer(opener)] + count
   claim means(text, stitches.repeat(times_in(count)))
 
   prove every more: List<u8> {
-    if can_come_next(more) {
+    if can_extend(text, more) {
       follow(text + more) == stitches.repeat(times_in(count)) + follow(more)
     }
   } by {
@@ -180,7 +179,6 @@ pub proof fn bracket_means(opener: u8, inside: [u8], stitches: [Stitch], count: 
 
 pub proof fn list_means(first: [u8], firsts: [Stitch], second: [u8], seconds: [Stitch]) {
   require means(first, firsts) and means(second, seconds)
-  require first.size <= Size.max_items() and second.size <= Size.max_items()
   claim means(first + ", " + second, firsts + seconds)
   claim if first.size == 0 or second.size == 0 { means(first + second, firsts + seconds) }
 

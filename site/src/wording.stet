@@ -1,4 +1,4 @@
-// Shortens one round of one size, as in "k1, [k2, (yo, ssk) twice] 8 times, k1".
+// Shortens one round, as in "k1, [k2, (yo, ssk) twice] 8 times, k1".
 import ./round { Round }
 import ./runs { Group, Run, expand_groups, expand_runs, find_groups, find_runs, smallest_group }
 import ./stitch { Stitch }
@@ -21,24 +21,80 @@ pub spec fn Wording.expanded(self) -> [Stitch] {
   expand(@before) + expand(@repeat).repeat(@times) + expand(@after)
 }
 
+// A wording for each size, and they differ only in their figures. They're the sizes' own if those do.
+pub fn shorten_alike(round: Round, arounds: [Size]) -> List<Wording> {
+  claim result.size == arounds.size and are_alike(result)
+  claim every size, around in arounds { result[size].expanded() == round.worked(around) }
+
+  own = arounds.map(around => shorten(round, around))
+  if are_alike(own) { own } else { arounds.map(around => shorten_apart(round, around)) }
+}
+
+pub fn are_alike(wordings: [Wording]) -> Bool {
+  wordings.all(wording => {
+    are_like_phrases(wording.before, wordings[0].before)
+      and are_like_phrases(wording.repeat, wordings[0].repeat)
+      and are_like_phrases(wording.after, wordings[0].after)
+  })
+}
+
+pub fn are_like_phrases(ours: [Phrase], theirs: [Phrase]) -> Bool {
+  ours.size == theirs.size
+    and every at, phrase in ours { are_like_runs(phrase.items, theirs[at].items) }
+}
+
+pub fn are_like_runs(ours: [Run<Stitch>], theirs: [Run<Stitch>]) -> Bool {
+  ours.size == theirs.size and every at, run in ours { run.item == theirs[at].item }
+}
+
 pub fn shorten(round: Round, around: Size) -> Wording {
   claim result.expanded() == round.worked(around)
 
-  unit = smallest_group(round.repeat)
-  times = unit.times * around
-
   // It's "k64", and not "[k1] 64 times".
-  if unit.items.size <= 1 or times <= 1 {
-    return Wording { before: phrases(round.before + round.repeat.repeat(around) + round.after) }
+  if long_run(round, around) is some((before, run, after)) {
+    return Wording { before: find_groups(find_runs(before) + [run] + find_runs(after)) }
   }
 
+  apart = shorten_apart(round, around)
+  if apart.repeat.is_empty() or apart.times <= 1 {
+    Wording { before: phrases(round.before + round.repeat.repeat(around) + round.after) }
+  } else {
+    apart
+  }
+}
+
+// Keeps the repeat out of its edges' phrases, so that only one figure depends on the size.
+fn shorten_apart(round: Round, around: Size) -> Wording {
+  claim result.expanded() == round.worked(around)
+
+  if long_run(round, around) is some((before, run, after)) {
+    return Wording { before: phrases(before) + [Group { items: [run], times: 1 }] + phrases(after) }
+  }
+
+  unit = smallest_group(round.repeat)
   proof repeats_multiply(unit.items, unit.times, around)
   Wording {
     before: phrases(round.before),
     repeat: phrases(unit.items),
-    times,
+    times: unit.times * around,
     after: phrases(round.after),
   }
+}
+
+// A repeat that's all one stitch makes one run, with any of that stitch on either side of it.
+// Returns what's before that run, the run, and what's after it.
+fn long_run(round: Round, around: Size) -> ([Stitch], Run<Stitch>, [Stitch])? {
+  claim if result is some((before, run, after)) {
+    before + [run.item].repeat(run.count) + after == round.worked(around)
+  }
+
+  item = try round.repeat.first()
+  if around == 0 or round.repeat.any(stitch => stitch != item) { return none }
+
+  start = (round.before.find_last_where(stitch => stitch != item) else -1) + 1
+  end = round.after.find_where(stitch => stitch != item) else round.after.size
+  count = round.before.size - start + round.repeat.size * around + end
+  (round.before[..start], Run { item, count }, round.after[end..])
 }
 
 proof fn repeats_multiply(stitches: [Stitch], inner: Size, outer: Size) {
