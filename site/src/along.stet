@@ -6,6 +6,7 @@ import ./grid { ChartGrid }
 import ./instructions
 import ./leaflet { StyleSwitch }
 import ./project { Bookmark }
+import ./prose
 import ./route { Cue }
 import ./sizing { Fit }
 import ./studio
@@ -87,7 +88,9 @@ view EarlierPlace(mark: Bookmark) {
 view NextRound(cue: Cue, body_times: Size) {
   section = studio.chart.section_of(cue.place.round)
 
-  if cue.cast_on is some(count) { <p class="first">{instructions.casting_on(count)}</p> }
+  if cue.cast_on is some(count) {
+    <p class="first">{prose.text(instructions.casting_on([count]))}</p>
+  }
   <h2>
     "Round {cue.place.round + 1} "
     <small>
@@ -96,11 +99,11 @@ view NextRound(cue: Cue, body_times: Size) {
     </small>
   </h2>
   <p class="words">{cue.words}</p>
-  <p class="muted">"You'll end with {instructions.stitches(cue.ends_with)}."</p>
+  <p class="muted">"You'll end with {prose.text(instructions.stitches([cue.ends_with]))}."</p>
 }
 
 view Finished(left_at_top: Int) {
   <h2>"That's the last round!"</h2>
-  <p class="words">{instructions.finishing(left_at_top)}</p>
+  <p class="words">{prose.text(instructions.finishing([left_at_top]))}</p>
   <p class="muted">"Someone very small is going to be warmer."</p>
 }

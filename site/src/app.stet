@@ -113,7 +113,8 @@ view Work() {
           <NotYet/>
         }
         :pattern => {
-          if studio.fit is some(fit) and pattern.write(studio.chart, fit.repeats) is some(written) {
+          if studio.fit is some(fit)
+              and pattern.write(studio.chart, [fit.repeats]) is some(written) {
             <Leaflet fit={fit} passages={instructions.passages(written, studio.style)}/>
           } else {
             <NotYet/>

@@ -2,14 +2,14 @@
 import ./chart { Chart, Section }
 import ./design { Design }
 import ./pattern { Pattern, Step, expand }
-import ./prose
-import ./reading { asks_for, names_rounds }
+import ./prose { Prose, as_read, is_shared, numerals, shared }
+import ./reading { asks_for, names_rounds, stitch_count }
 import ./sizing { Fit, HeadSize, Inches }
 import ./warnings { Warning }
 import ./writing { Style, wording_text }
 
 // `rounds` is a label such as "Rounds 1–6", and is empty for a sentence that stands alone.
-pub data Line { rounds: Text = "", words: Text }
+pub data Line { rounds: Text = "", words: Prose }
 pub data Passage { title: Text, lines: List<Line> }
 
 // What a knitter needs to know before she starts.
@@ -87,9 +87,11 @@ pub fn passages(pattern: Pattern, style: Style) -> List<Passage> {
   body_start = 1 + round_count(pattern.brim)
   crown_start = body_start + round_count(pattern.body)
   var body = lines(pattern.body, body_start, style)
-  if pattern.body_times > 1 and not body.is_empty() {
+  if pattern.body_times.any(times => times > 1) and not body.is_empty() {
     rounds = numbered(body_start, crown_start - body_start).lower_ascii()
-    body.push(Line { words: "Work {rounds} a total of {pattern.body_times} times." })
+    body.push(Line {
+      words: shared("Work {rounds} a total of ") + numerals(pattern.body_times) + shared(" times."),
+    })
   }
 
   sections: List<Passage> = [
@@ -103,15 +105,40 @@ pub fn passages(pattern: Pattern, style: Style) -> List<Passage> {
   sections.filter(passage => not passage.lines.is_empty())
 }
 
-pub fn casting_on(count: Int) -> Text {
-  "Cast on {stitches(count)} loosely. Join in the round without twisting, and place a marker."
+pub fn casting_on(counts: [Int]) -> Prose {
+  require counts.size >= 1
+  claim every size in 0..counts.size {
+    as_read(result, size).starts_with("Cast on " + stitch_count(counts, size) + " ")
+  }
+
+  shared("Cast on ")
+    + stitches(counts)
+    + shared(" loosely. Join in the round without twisting, and place a marker.")
 }
 
-pub fn finishing(count: Int) -> Text {
-  "Cut the yarn, draw it through the remaining {stitches(count)}, and pull tight. Weave in the ends."
+pub fn finishing(counts: [Int]) -> Prose {
+  require counts.size >= 1
+  claim every size in 0..counts.size {
+    as_read(result, size).starts_with(
+      "Cut the yarn, draw it through the remaining " + stitch_count(counts, size) + ","
+    )
+  }
+
+  shared("Cut the yarn, draw it through the remaining ")
+    + stitches(counts)
+    + shared(", and pull tight. Weave in the ends.")
 }
 
-pub fn stitches(count: Int) -> Text { count.with_noun("stitch", "stitches") }
+pub fn stitches(counts: [Int]) -> Prose {
+  require counts.size >= 1
+  claim every size in 0..counts.size { as_read(result, size) == stitch_count(counts, size) }
+
+  if is_shared(counts) {
+    shared(counts[0].with_noun("stitch", "stitches"))
+  } else {
+    numerals(counts) + shared(" stitches")
+  }
+}
 
 pub fn plain_text(passages: [Passage]) -> Text {
   passages.map(passage => "{passage.title}\n{passage.lines.map(line_text).join("\n")}").join("\n\n")
@@ -122,21 +149,24 @@ pub fn key_text(chart: Chart) -> Text {
 }
 
 fn line_text(line: Line) -> Text {
-  if line.rounds.is_empty() { line.words } else { "{line.rounds}: {line.words}" }
+  words = prose.text(line.words)
+  if line.rounds.is_empty() { words } else { "{line.rounds}: {words}" }
 }
 
 fn lines(steps: [Step], first_round: Int, style: Style) -> List<Line> {
   claim result.size == steps.size
   claim every at, step in steps {
-    first = first_round + expand(steps[..at]).size
-    last = first_round + expand(steps[..at + 1]).size - 1
-    names_rounds(result[at].rounds, first, last)
-      and asks_for(result[at].words, step.wording.expanded())
+    every size in 0..step.wordings.size {
+      first = first_round + expand(steps[..at], size).size
+      last = first_round + expand(steps[..at + 1], size).size - 1
+      names_rounds(result[at].rounds, first, last)
+        and asks_for(as_read(result[at].words, size), step.expanded(), size)
+    }
   }
 
   var found = List<Line>(), round = first_round
   for at, step in steps {
-    invariant round == first_round + expand(steps[..at]).size
+    invariant every size: Int { round == first_round + expand(steps[..at], size).size }
 
     found.push(Line { rounds: numbered(round, step.rounds), words: step_words(step, style) })
     round += step.rounds
@@ -145,11 +175,20 @@ fn lines(steps: [Step], first_round: Int, style: Style) -> List<Line> {
   found
 }
 
-fn step_words(step: Step, style: Style) -> Text {
-  claim asks_for(result, step.wording.expanded())
+fn step_words(step: Step, style: Style) -> Prose {
+  claim every size in 0..step.wordings.size {
+    asks_for(as_read(result, size), step.expanded(), size)
+  }
 
-  new_count = if step.makes == step.uses { "" } else { " ({stitches(step.makes)})" }
-  "{prose.for_size(wording_text([step.wording], style), 0)}.{new_count}"
+  ending = if step.makes == step.uses {
+    shared(".")
+  } else if step.makes.size == 1 {
+    shared(". (") + stitches(step.makes) + shared(")")
+  } else {
+    shared(". You have ") + stitches(step.makes) + shared(".")
+  }
+
+  wording_text(step.wordings, style) + ending
 }
 
 fn round_count(steps: [Step]) -> Int { steps.sum(step => Int(step.rounds)) }

@@ -4,7 +4,12 @@ import ./pattern
 import ./samples { Few, Idea }
 
 fn written(chart: Chart, around: Size, up: Size, style: Style = :abbreviated) -> Text {
-  plain_text(passages(pattern.write(chart, Repeats { around, up }) else panic("flagged"), style))
+  for_sizes(chart, [(around, up)], style: style)
+}
+
+fn for_sizes(chart: Chart, sizes: [(Size, Size)], style: Style = :abbreviated) -> Text {
+  repeats = sizes.map(((around, up)) => Repeats { around, up })
+  plain_text(passages(pattern.write(chart, repeats) else panic("flagged"), style))
 }
 
 test "a hat is written out with like rounds together" {
@@ -38,7 +43,7 @@ test "a body that's missing or worked once isn't repeated" {
 }
 
 test "a flagged chart has no pattern" {
-  expect pattern.write(Chart.of(brim: "[kk] [k]"), Repeats { around: 8, up: 1 }) is none
+  expect pattern.write(Chart.of(brim: "[kk] [k]"), [Repeats { around: 8, up: 1 }]) is none
 }
 
 test "a round gives the new count only if it has changed in this size" {
@@ -63,6 +68,53 @@ test "a knitter who follows the instructions knits exactly the chart" (
   chart = idea.chart()
   expect knitter.follow_pattern(written(chart, around, up, style: style))
     == samples.knitted(chart, around, up)
+}
+
+test "several sizes share each line" {
+  chart = Chart.of(brim: "[kpkpkpkp]", body: "[kkkckkkk]", crown: "[kkkkkk/]")
+  expect for_sizes(chart, [(1, 1), (2, 1), (3, 4)]) == """
+    Cast on
+    Cast on 8 (16, 24) stitches loosely. Join in the round without twisting, and place a marker.
+
+    Brim
+    Round 1: [k1, p1] 4 (8, 12) times.
+
+    Body
+    Round 2: [k3, k1 CC, k4] 1 (2, 3) times.
+    Work round 2 a total of 1 (1, 4) times.
+
+    Crown
+    Round 3: [k6, k2tog] 1 (2, 3) times. You have 7 (14, 21) stitches.
+
+    Finish
+    Cut the yarn, draw it through the remaining 7 (14, 21) stitches, and pull tight. Weave in the ends.
+    """
+  expect not for_sizes(chart, [(1, 1), (2, 1)]).contains("Work")
+}
+
+test "a figure that the sizes share is written as it is for one, and a list is always plain" {
+  (doubled, halved) = (Chart.of(brim: "[v]"), Chart.of(brim: "[/]"))
+  expect for_sizes(doubled, [(600, 1), (600, 1)])
+    .contains("kfb 600 times. You have 1,200 stitches.")
+  expect for_sizes(doubled, [(2, 1), (2, 1)]).contains("kfb twice. You have 4 stitches.")
+  expect for_sizes(halved, [(1, 1), (1, 1)]).contains(": k2tog. You have 1 stitch.")
+  expect for_sizes(halved, [(1, 1), (2, 1), (1200, 1)])
+    .contains(": k2tog 1 (2, 1200) times. You have 1 (2, 1200) stitches.")
+}
+
+test "a knitter who takes her size's figure from every list knits exactly the chart in that size" (
+  idea: Idea,
+  first: (Few, Few),
+  second: (Few, Few),
+  more: List<(Few, Few)>,
+  style: Style,
+) {
+  chart = idea.chart()
+  sizes: List<(Size, Size)> =
+    ([first, second] + more.first_items(2)).map(((around, up)) => (Size(around), Size(up)))
+  text = for_sizes(chart, sizes, style: style)
+  expect knitter.follow_sizes(text, sizes.size)
+    == sizes.map(((around, up)) => samples.knitted(chart, around, up))
 }
 
 test "a measurement loses only the zeros that say nothing" {

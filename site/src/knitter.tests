@@ -70,7 +70,9 @@ pub fn in_size(text: Str, size: Int, sizes: Int) -> Text {
 
 const figure_bytes = ascii_set("0123456789.")
 
-fn is_figure(text: Str) -> Bool { text.size > 0 and text.bytes.skip(0, figure_bytes) == text.size }
+fn is_figure(text: Str) -> Bool {
+  text.size > 0 and text.bytes.skip(0, figure_bytes) == text.size
+}
 
 // The number that comes after some words.
 pub fn count_in(sentence: Str, words: Str) -> Int {
@@ -80,6 +82,26 @@ pub fn count_in(sentence: Str, words: Str) -> Int {
 // Every round of the hat that some instructions describe. She keeps count as she goes, and stops
 // the test if a number is wrong or missing, or a round doesn't use up what's on her needles.
 pub fn follow_pattern(text: Str) -> List<List<Stitch>> {
+  (hat, told, changed) = follow_lines(text, " (")
+  expect told == changed
+  hat
+}
+
+// The hat of each size in a pattern for several. They're all told the count just when it has
+// changed for any of them.
+pub fn follow_sizes(text: Str, sizes: Int) -> List<List<List<Stitch>>> {
+  knitted = List.filled_by(sizes, size => {
+    follow_lines(text.lines().map(line => in_size(line, size, sizes)).join("\n"), " You have ")
+  })
+
+  for at, is_told in knitted[0].1 { expect is_told == knitted.any(each => each.2[at]) }
+  knitted.map(each => each.0)
+}
+
+// Returns the hat, and for each round's line, whether it gave the count and whether that had
+// changed.
+fn follow_lines(text: Str, before_count: Str) -> (List<List<Stitch>>, List<Bool>, List<Bool>) {
+  var told = List<Bool>(), changed = List<Bool>()
   var hat = List<List<Stitch>>(), numbered = List<List<Stitch>>(), on_needles = 0
   for line in text.lines() {
     words = line.words().list()
@@ -95,10 +117,12 @@ pub fn follow_pattern(text: Str) -> List<List<Stitch>> {
         knit(edit hat, edit on_needles, follow_round(written))
       }
 
-      // She's told the count just when it has changed.
-      told = new_count?.strip_prefix(" (")?.cut(' ').0
-      expect told.map(count => number(count))
-        == if on_needles == had { none } else { some(on_needles) }
+      if new_count != "" {
+        expect count_in(new_count else "", before_count) == on_needles
+      }
+
+      told.push(new_count != "")
+      changed.push(on_needles != had)
     } else if line.starts_with("Work ") {
       (first, last) = read_range(words[2])
       for round in numbered[first - 1..last].repeat(number(words[6]) - 1) {
@@ -109,7 +133,7 @@ pub fn follow_pattern(text: Str) -> List<List<Stitch>> {
     }
   }
 
-  hat
+  (hat, told, changed)
 }
 
 pub fn knit(edit hat: List<List<Stitch>>, edit on_needles: Int, round: [Stitch]) {

@@ -4,6 +4,7 @@ import widgets/toasts
 import ./glyph { Glyph }
 import ./grid { ChartGrid }
 import ./instructions { Passage }
+import ./prose
 import ./sizing { Fit }
 import ./studio
 import ./writing { Style }
@@ -62,7 +63,7 @@ view Paragraphs(passage: Passage) {
   for at, line in passage.lines key at {
     <p class="line">
       if not line.rounds.is_empty() { <b>"{line.rounds}: "</b> }
-      {line.words}
+      {prose.text(line.words)}
     </p>
   }
 }

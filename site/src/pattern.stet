@@ -1,87 +1,132 @@
-// The instructions for a whole hat in one size.
+// The instructions for a whole hat, in one size or several. A list of figures or of wordings has
+// one for each size.
 import ./chart { Chart, Repeats }
 import ./check { fits_together, flags, unflagged_charts_knit_up }
 import ./round { Round, counts_are_exact, loops_made, loops_used }
 import ./runs { expand_runs, find_runs }
 import ./stitch { Stitch }
-import ./wording { Wording, shorten }
+import ./wording { Wording, are_alike, shorten_alike }
 
 // `rounds` rounds in a row that are all worked alike. Each `uses` and `makes` so many stitches.
 pub type Step {
-  pub readonly wording: Wording,
+  pub readonly wordings: List<Wording>,
   pub readonly rounds: Size,
-  pub readonly uses: Int,
-  pub readonly makes: Int,
+  pub readonly uses: List<Int>,
+  pub readonly makes: List<Int>,
 }
-  claim @rounds >= 1
-  claim @uses == loops_used(@wording.expanded()) and @makes == loops_made(@wording.expanded())
+  claim @rounds >= 1 and are_alike(@wordings)
+  claim @wordings.size >= 1 and @uses.size == @makes.size == @wordings.size
+  claim every size, wording in @wordings {
+    @uses[size] == loops_used(wording.expanded()) and @makes[size] == loops_made(wording.expanded())
+  }
 
 pub data Pattern {
-  cast_on: Int,
+  cast_on: List<Int>,
   brim: List<Step>,
   body: List<Step>,
-  body_times: Size,
+  body_times: List<Size>,
   crown: List<Step>,
-  left_at_top: Int,
+  left_at_top: List<Int>,
 }
 
-pub spec fn expand(steps: [Step]) -> [[Stitch]] {
-  steps.flat_map(step => [step.wording.expanded()].repeat(step.rounds))
+// The step's round in each size.
+pub spec fn Step.expanded(self) -> [[Stitch]] { @wordings.map(wording => wording.expanded()) }
+
+pub spec fn expand(steps: [Step], size: Int) -> [[Stitch]] {
+  steps.flat_map(step => [step.wordings[size].expanded()].repeat(step.rounds))
 }
 
-// The rounds that a knitter works by following the pattern.
-pub spec fn Pattern.expanded(self) -> [[Stitch]] {
-  expand(@brim) + expand(@body).repeat(@body_times) + expand(@crown)
+// The rounds that a knitter works by following the pattern in one of its sizes.
+pub spec fn Pattern.expanded(self, size: Int) -> [[Stitch]] {
+  expand(@brim, size) + expand(@body, size).repeat(@body_times[size]) + expand(@crown, size)
 }
 
 // Returns none for a chart that has a flag, since nobody could knit it.
-pub fn write(chart: Chart, repeats: Repeats) -> Pattern? {
+pub fn write(chart: Chart, sizes: [Repeats]) -> Pattern? {
+  require sizes.size >= 1
   claim (result is none) == not flags(chart).is_empty()
-  claim if result is some(pattern) { pattern.expanded() == chart.worked(repeats) }
-  claim if result is some(pattern) { fits_together(pattern.expanded()) }
   claim if result is some(pattern) {
-    pattern.cast_on == loops_used(chart.rounds[0].worked(repeats.around))
-      and pattern.left_at_top
-        == loops_made(chart.rounds[chart.rounds.size - 1].worked(repeats.around))
+    every size, repeats in sizes { pattern.expanded(size) == chart.worked(repeats) }
+  }
+
+  claim if result is some(pattern) {
+    every size in 0..sizes.size { fits_together(pattern.expanded(size)) }
+  }
+
+  claim if result is some(pattern) {
+    (first, last) = (chart.rounds[0], chart.rounds[chart.rounds.size - 1])
+    pattern.cast_on == sizes.map(repeats => loops_used(first.worked(repeats.around)))
+      and pattern.left_at_top == sizes.map(repeats => loops_made(last.worked(repeats.around)))
+      and pattern.body_times == sizes.map(repeats => repeats.up)
   }
 
   // Each section has the chart's own rounds, so they can be given the chart's numbers.
   claim if result is some(pattern) {
-    charted = chart.rounds.map(round => round.worked(repeats.around))
-    expand(pattern.brim) == charted[..chart.body_start]
-      and expand(pattern.body) == charted[chart.body_start..chart.body_end]
-      and expand(pattern.crown) == charted[chart.body_end..]
-      and pattern.body_times == repeats.up
+    every size, repeats in sizes {
+      charted = chart.rounds.map(round => round.worked(repeats.around))
+      expand(pattern.brim, size) == charted[..chart.body_start]
+        and expand(pattern.body, size) == charted[chart.body_start..chart.body_end]
+        and expand(pattern.crown, size) == charted[chart.body_end..]
+    }
   }
 
   if not flags(chart).is_empty() { return none }
 
-  (rounds, around) = (chart.rounds, repeats.around)
-  proof unflagged_charts_knit_up(chart, repeats)
-  proof counts_are_exact(rounds[0], around)
-  proof counts_are_exact(rounds[rounds.size - 1], around)
+  rounds = chart.rounds
+  arounds: List<Size> = sizes.map(repeats => repeats.around)
+  prove every repeats in sizes { fits_together(chart.worked(repeats)) } by {
+    unflagged_charts_knit_up(chart, repeats)
+  }
+
   Pattern {
-    cast_on: rounds[0].uses().at(around),
-    brim: steps(rounds[..chart.body_start], around),
-    body: steps(rounds[chart.body_start..chart.body_end], around),
-    body_times: repeats.up,
-    crown: steps(rounds[chart.body_end..], around),
-    left_at_top: rounds[rounds.size - 1].makes().at(around),
+    cast_on: used(rounds[0], arounds),
+    brim: steps(rounds[..chart.body_start], arounds),
+    body: steps(rounds[chart.body_start..chart.body_end], arounds),
+    body_times: sizes.map(repeats => repeats.up),
+    crown: steps(rounds[chart.body_end..], arounds),
+    left_at_top: made(rounds[rounds.size - 1], arounds),
   }
 }
 
-fn steps(rounds: [Round], around: Size) -> List<Step> {
-  claim expand(result) == rounds.map(round => round.worked(around))
+fn steps(rounds: [Round], arounds: [Size]) -> List<Step> {
+  require arounds.size >= 1
+  claim every step in result { step.wordings.size == arounds.size }
+  claim every size, around in arounds {
+    expand(result, size) == rounds.map(round => round.worked(around))
+  }
 
   runs = find_runs(rounds)
   var found = List<Step>()
   for at, run in runs {
-    invariant expand(found) == expand_runs(runs[..at]).map(round => round.worked(around))
+    invariant every size, around in arounds {
+      expand(found, size) == expand_runs(runs[..at]).map(round => round.worked(around))
+    }
 
-    proof counts_are_exact(run.item, around)
-    (uses, makes) = (run.item.uses().at(around), run.item.makes().at(around))
-    found.push(Step { wording: shorten(run.item, around), rounds: run.count, uses, makes })
+    (uses, makes) = (used(run.item, arounds), made(run.item, arounds))
+    found.push(Step { wordings: shorten_alike(run.item, arounds), rounds: run.count, uses, makes })
   }
 
   found
+}
+
+fn used(round: Round, arounds: [Size]) -> List<Int> {
+  claim result == arounds.map(around => loops_used(round.worked(around)))
+
+  prove every around in arounds { round.uses().at(around) == loops_used(round.worked(around)) } by {
+    counts_are_exact(round, around)
+  }
+
+  arounds.map(around => round.uses().at(around))
+}
+
+fn made(round: Round, arounds: [Size]) -> List<Int> {
+  claim result == arounds.map(around => loops_made(round.worked(around)))
+
+  prove every around in arounds {
+    round.makes().at(around) == loops_made(round.worked(around))
+  } by {
+    counts_are_exact(round, around)
+  }
+
+  arounds.map(around => round.makes().at(around))
 }

@@ -61,8 +61,10 @@ pub fn for_size(words: [Piece], size: Size) -> Text {
 }
 
 pub fn text(words: [Piece]) -> Text {
-  words.map(piece => match piece {
-    :shared(part) => part
-    :list(figures) => "{figures[0]} ({figures[1..].join(", ")})"
-  }).join("")
+  words
+    .map(piece => match piece {
+      :shared(part) => part
+      :list(figures) => "{figures[0]} ({figures[1..].join(", ")})"
+    })
+    .join("")
 }

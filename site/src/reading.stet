@@ -74,18 +74,26 @@ pub spec fn times_in(text: [u8]) -> Int {
 
 pub spec fn number(text: [u8]) -> Int { max(0, parsed_int(text) else 0) }
 
-// Whether a sentence asks for this round, and then says how many stitches there are if, and only
-// if, that number has changed.
-pub spec fn asks_for(sentence: [u8], round: [Stitch]) -> Bool {
-  count = decimal_with_commas(loops_made(round))
-  noun = if loops_made(round) == 1 { "stitch" } else { "stitches" }
-  ending = if loops_made(round) == loops_used(round) {
+// Whether a sentence asks for one size's round, out of those of all the sizes, and then says how
+// many stitches there are if, and only if, that number has changed in any of them.
+pub spec fn asks_for(sentence: [u8], rounds: [[Stitch]], size: Int) -> Bool {
+  count = stitch_count(rounds.map(round => loops_made(round)), size)
+  ending = if every round in rounds { loops_made(round) == loops_used(round) } {
     ".".bytes
+  } else if rounds.size == 1 {
+    ". (" + count + ")"
   } else {
-    ". (" + count + " " + noun + ")"
+    ". You have " + count + "."
   }
 
-  sentence.ends_with(ending) and follow(sentence[..sentence.size - ending.size]) == round
+  sentence.ends_with(ending) and means(sentence[..sentence.size - ending.size], rounds[size])
+}
+
+// One size's count, as it's read in a list, or alone if all the sizes share it.
+pub spec fn stitch_count(counts: [Int], size: Int) -> [u8] {
+  count = counts[size]
+  if any other in counts { other != count } { return signed_decimal(count) + " stitches" }
+  decimal_with_commas(count) + if count == 1 { " stitch".bytes } else { " stitches".bytes }
 }
 
 pub spec fn names_rounds(label: [u8], first: Int, last: Int) -> Bool {

@@ -21,7 +21,8 @@ pub spec fn Wording.expanded(self) -> [Stitch] {
   expand(@before) + expand(@repeat).repeat(@times) + expand(@after)
 }
 
-// A wording for each size, and they differ only in their figures. They're the sizes' own if those do.
+// A wording for each size, and they differ only in their figures. They're the sizes' own if those
+// do.
 pub fn shorten_alike(round: Round, arounds: [Size]) -> List<Wording> {
   claim result.size == arounds.size and are_alike(result)
   claim every size, around in arounds { result[size].expanded() == round.worked(around) }
