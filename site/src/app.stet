@@ -13,7 +13,6 @@ import ./gallery { Gallery }
 import ./hat { Lighting }
 import ./instructions
 import ./leaflet { Leaflet }
-import ./pattern
 import ./preview { Preview }
 import ./project { Project }
 import ./sharing { ShareButton }
@@ -112,13 +111,11 @@ view Work() {
         } else {
           <NotYet/>
         }
-        :pattern => {
-          if studio.fit is some(fit)
-              and pattern.write(studio.chart, [fit.repeats]) is some(written) {
-            <Leaflet fit={fit} passages={instructions.passages(written, studio.style)}/>
-          } else {
-            <NotYet/>
-          }
+        :pattern => if instructions.sheet(studio.design, [studio.size], studio.style)
+            is some(sheet) {
+          <Leaflet sheet={sheet}/>
+        } else {
+          <NotYet/>
         }
       }
     </tabs.Panel>

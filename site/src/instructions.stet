@@ -12,20 +12,74 @@ import ./writing { Style, wording_text }
 pub data Line { rounds: Text = "", words: Prose }
 pub data Passage { title: Text, lines: List<Line> }
 
+pub data Sheet { summary: List<Prose>, passages: List<Passage> }
+
+// Returns none if the hat can't be knitted.
+pub fn sheet(design: Design, sizes: [HeadSize], style: Style) -> Sheet? {
+  require sizes.size >= 1
+
+  var hats = List<Sized>()
+  for size in sizes { hats.push(Sized { size, fit: try design.fit(size) }) }
+  written = try pattern.write(design.chart, hats.map(hat => hat.fit.repeats))
+  Sheet { summary: summary(design, hats), passages: passages(written, style) }
+}
+
+// A size, and the hat that it gets.
+data Sized { size: HeadSize, fit: Fit }
+
 // What a knitter needs to know before she starts.
-pub fn summary(design: Design, size: HeadSize, fit: Fit) -> List<Text> {
-  // A printout goes out without the page's warnings, so it has its own.
-  claim result.size >= 3
-  claim result[3..] == faults(design, size, fit).map(fault => "Take care: {fault}")
+fn summary(design: Design, hats: [Sized]) -> List<Prose> {
+  require hats.size >= 1
 
+  spec fact_count = if hats.size == 1 { 3 } else { 4 }
+  claim result.size >= fact_count
+  claim every at, hat in hats {
+    (name, head) = (hat.size.name, short(hat.size.head))
+    (around, high) = (short(hat.fit.circumference), short(hat.fit.height))
+    as_read(result[fact_count - 2], at) == "Finished hat: {around} in around, and {high} in high."
+      and if hats.size == 1 {
+        as_read(result[0], at) == "Size: {name}, for a head of {head} in."
+      } else {
+        as_read(result[0], at) == "Sizes: {name}."
+          and as_read(result[1], at) == "For a head of {head} in."
+      }
+  }
+
+  // A printout goes out without the page's warnings, so it has its own, whichever size is read.
+  claim every at in 0..hats.size {
+    result[fact_count..].map(line => as_read(line, at))
+      == due_cautions(design, hats).map(line => line.bytes)
+  }
+
+  facts(design, hats) + cautions(design, hats).map(line => shared(line))
+}
+
+fn facts(design: Design, hats: [Sized]) -> List<Prose> {
+  heads = prose.figure(hats.map(hat => short(hat.size.head)))
+  sizes: List<Prose> = if hats.size == 1 {
+    [shared("Size: {hats[0].size.name}, for a head of ") + heads + shared(" in.")]
+  } else {
+    // Even names that are all alike are listed, so that she can see how many sizes there are.
+    names = prose.list(hats.map(hat => hat.size.name))
+    [shared("Sizes: ") + names + shared("."), shared("For a head of ") + heads + shared(" in.")]
+  }
+
+  around = prose.figure(hats.map(hat => short(hat.fit.circumference)))
+  high = prose.figure(hats.map(hat => short(hat.fit.height)))
   (stitches_per_inch, rounds_per_inch) = (short(design.gauge.stitches), short(design.gauge.rounds))
-  facts: List<Text> = [
-    "Size: {size.name}, for a head of {short(size.head)} in.",
-    "Finished hat: {short(fit.circumference)} in around, and {short(fit.height)} in high.",
-    "Gauge: {stitches_per_inch} stitches and {rounds_per_inch} rounds per inch.",
+  sizes + [
+    shared("Finished hat: ") + around + shared(" in around, and ") + high + shared(" in high."),
+    shared("Gauge: {stitches_per_inch} stitches and {rounds_per_inch} rounds per inch."),
   ]
+}
 
-  facts + warnings.for_size(design, size, fit).map(warning => "Take care: {caution(warning)}")
+fn cautions(design: Design, hats: [Sized]) -> List<Text> {
+  claim result == due_cautions(design, hats)
+
+  hats.flat_map(hat => {
+    opening = if hats.size == 1 { "Take care" } else { "Take care, {hat.size.name}" }
+    warnings.for_size(design, hat.size, hat.fit).map(warning => "{opening}: {caution(warning)}")
+  })
 }
 
 fn caution(warning: Warning) -> Text {
@@ -39,6 +93,12 @@ fn caution(warning: Warning) -> Text {
     :too_tall => "this hat comes out too tall for that head."
     :too_short => "this hat comes out too short for that head."
   }
+}
+
+spec fn due_cautions(design: Design, hats: [Sized]) -> [Text] {
+  hats.flat_map(hat => faults(design, hat.size, hat.fit).map(fault => {
+    if hats.size == 1 { "Take care: {fault}" } else { "Take care, {hat.size.name}: {fault}" }
+  }))
 }
 
 // All that a pattern has to say is wrong with one size, in order.
@@ -83,7 +143,7 @@ fn short(number: Inches) -> Text {
   text.strip_suffix(".00") else text.strip_suffix("0") else text
 }
 
-pub fn passages(pattern: Pattern, style: Style) -> List<Passage> {
+fn passages(pattern: Pattern, style: Style) -> List<Passage> {
   body_start = 1 + round_count(pattern.brim)
   crown_start = body_start + round_count(pattern.body)
   var body = lines(pattern.body, body_start, style)

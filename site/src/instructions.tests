@@ -1,4 +1,5 @@
 import ./chart { Chart, Repeats }
+import ./examples
 import ./knitter
 import ./pattern
 import ./samples { Few, Idea }
@@ -115,6 +116,37 @@ test "a knitter who takes her size's figure from every list knits exactly the ch
   text = for_sizes(chart, sizes, style: style)
   expect knitter.follow_sizes(text, sizes.size)
     == sizes.map(((around, up)) => samples.knitted(chart, around, up))
+}
+
+fn summary_of(design: Design, sizes: [HeadSize]) -> List<Text> {
+  (sheet(design, sizes, :abbreviated) else panic("flagged")).summary.map(line => prose.text(line))
+}
+
+test "a summary lists its sizes' names even if they're alike, and the figures that differ" {
+  (hearts, doll) = (examples.all()[0], HeadSize { name: "Doll", head: 10, height: 4 })
+  expect summary_of(hearts, [doll, HeadSize { ..doll, height: 4.5 }]) == [
+    "Sizes: Doll (Doll).",
+    "For a head of 10 in.",
+    "Finished hat: 9 in around, and 4.09 (4.64) in high.",
+    "Gauge: 8 stitches and 11 rounds per inch.",
+  ]
+}
+
+test "a summary ends with each size's own warnings, under its name" (
+  idea: Idea,
+  heads: (Few, Few, Few),
+  height: Few,
+) {
+  sizes = [("A", heads.0), ("B", heads.1), ("A", heads.2)].map(((name, head)) => HeadSize {
+    name,
+    head: Inches(head),
+    height: Inches(height),
+  })
+
+  design = Design { name: "Sample", chart: idea.chart(max_kinds: 2), sizes }
+  expect summary_of(design, sizes)[4..] == sizes.flat_map(size => {
+    summary_of(design, [size])[3..].map(line => line.replace("care:", "care, {size.name}:"))
+  })
 }
 
 test "a measurement loses only the zeros that say nothing" {

@@ -3,18 +3,15 @@ import icons { Icon }
 import widgets/toasts
 import ./glyph { Glyph }
 import ./grid { ChartGrid }
-import ./instructions { Passage }
+import ./instructions { Passage, Sheet }
 import ./prose
-import ./sizing { Fit }
 import ./studio
 import ./writing { Style }
 
-pub view Leaflet(fit: Fit, passages: List<Passage>) {
-  live summary = instructions.summary(studio.design, studio.size, fit)
-
+pub view Leaflet(sheet: Sheet) {
   fn copy_text() {
-    var text =
-      "{studio.design.name}\n{@summary.join("\n")}\n\n{instructions.plain_text(passages)}\n"
+    summary = sheet.summary.map(line => prose.text(line)).join("\n")
+    var text = "{studio.design.name}\n{summary}\n\n{instructions.plain_text(sheet.passages)}\n"
     if studio.style == :abbreviated { text.add("\n{instructions.key_text(studio.chart)}\n") }
     is_copied = await Clipboard.write(text)
     toasts.show(if is_copied { "Copied the pattern." } else { "This browser wouldn't copy it." })
@@ -33,9 +30,9 @@ pub view Leaflet(fit: Fit, passages: List<Passage>) {
     <div class="written">
       <h2>{studio.design.name}</h2>
       <ul class="summary">
-        for at, line in @summary key at { <li>{line}</li> }
+        for at, line in sheet.summary key at { <li>{prose.text(line)}</li> }
       </ul>
-      for passage in passages key passage.title { <Paragraphs passage={passage}/> }
+      for passage in sheet.passages key passage.title { <Paragraphs passage={passage}/> }
     </div>
     <div class="charted">
       <ChartGrid chart={studio.chart} class="printed"/>
