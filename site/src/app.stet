@@ -111,7 +111,7 @@ view Work() {
         } else {
           <NotYet/>
         }
-        :pattern => if instructions.sheet(studio.design, [studio.size], studio.style)
+        :pattern => if instructions.sheet(studio.design, studio.pattern_sizes, studio.style)
             is some(sheet) {
           <Leaflet sheet={sheet}/>
         } else {

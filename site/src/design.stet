@@ -70,10 +70,20 @@ const usual_sizes: List<HeadSize> = [
 
 pub fn Design.fit(self, size: HeadSize) -> Fit? { sizing.fit(@chart, @gauge, @ease, size) }
 
-pub fn Design.ticked(self) -> List<HeadSize> {
-  claim result == @sizes.filter(size => size.is_ticked) and result.size >= 1
+// Which sizes a pattern is written for.
+pub table Coverage | label: Str {
+  this_size        | "This size"
+  several_sizes    | "Several sizes"
+}
 
-  @sizes.filter(size => size.is_ticked)
+pub fn Design.covered(self, coverage: Coverage, chosen: Size) -> List<HeadSize> {
+  require chosen < @sizes.size
+  claim result.size >= 1
+
+  match coverage {
+    :this_size => [@sizes[chosen]]
+    :several_sizes => @sizes.filter(size => size.is_ticked)
+  }
 }
 
 pub fn Design.is_last_tick(self, index: Size) -> Bool {

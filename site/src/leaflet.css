@@ -1,5 +1,8 @@
 .bar { display: flex; flex-wrap: wrap; align-items: center; gap: 0.4rem; padding-block: 0.8rem }
-.bar .segmented { margin-right: auto }
+.bar .segmented + .segmented { margin-right: auto }
+
+.ticks { display: flex; flex-wrap: wrap; gap: 0.4rem 1.1rem; padding: 0 0.3rem 0.8rem }
+.ticks label { margin: 0; overflow-wrap: anywhere }
 
 .leaflet { --cell: 19px; display: flex; flex-wrap: wrap; gap: 1.5rem 2.2rem; padding: 0.4rem 0.3rem }
 .written { flex: 3 1 20rem }
@@ -17,7 +20,7 @@ ul { margin: 0.4rem 0 0; padding: 0; list-style: none }
 .sample.repeat { width: calc(var(--cell) + 2px); aspect-ratio: 1; border: 2px solid var(--repeat) }
 
 @media print {
-  .bar { display: none }
+  .bar, .ticks { display: none }
 
   /* A wide chart shrinks to the paper, since it can't scroll there. */
   .charted .printed { --cell: min(19px, 36rem / (var(--columns) + 2)) }

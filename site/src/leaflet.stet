@@ -1,6 +1,7 @@
-// The written pattern for the chosen size, to read, copy or print.
+// The written pattern for the chosen size or the ticked ones, to read, copy or print.
 import icons { Icon }
 import widgets/toasts
+import ./design { Coverage }
 import ./glyph { Glyph }
 import ./grid { ChartGrid }
 import ./instructions { Passage, Sheet }
@@ -18,6 +19,7 @@ pub view Leaflet(sheet: Sheet) {
   }
 
   <div class="bar">
+    <CoverageSwitch/>
     <StyleSwitch/>
     <button class="small" on.click={await copy_text()}>
       <Icon name={icons.clipboard}/>"Copy text"
@@ -26,6 +28,7 @@ pub view Leaflet(sheet: Sheet) {
       <Icon name={icons.printer}/>"Print"
     </button>
   </div>
+  if studio.coverage == :several_sizes { <Ticks/> }
   <article class="leaflet">
     <div class="written">
       <h2>{studio.design.name}</h2>
@@ -39,6 +42,37 @@ pub view Leaflet(sheet: Sheet) {
       <Key/>
     </div>
   </article>
+}
+
+view CoverageSwitch() {
+  <div class="segmented" role="group" aria-label="Pattern for">
+    for coverage in Coverage.all {
+      <button
+        class="small"
+        aria-pressed={coverage == studio.coverage}
+        on.click={studio.choose_coverage(coverage)}
+      >
+        {coverage.label}
+      </button>
+    }
+  </div>
+}
+
+view Ticks() {
+  <div class="ticks" role="group" aria-label="Sizes in the pattern">
+    for index, size in studio.design.sizes key index {
+      <label>
+        <input
+          type="checkbox"
+          aria-label="Include {size.name}"
+          checked={size.is_ticked}
+          disabled={studio.design.is_last_tick(index)}
+          on.change={studio.change(studio.design.with_tick(index, checked))}
+        />
+        <span>{size.name}</span>
+      </label>
+    }
+  </div>
 }
 
 pub view StyleSwitch() {

@@ -1,6 +1,6 @@
 // The hats that are kept in this browser.
 import json { Json }
-import ./design { Design }
+import ./design { Coverage, Design }
 import ./examples
 import ./project { Project }
 import ./writing { Style }
@@ -10,6 +10,7 @@ pub data Shelf {
   next_id: Int,
   last_opened: Int,
   style: Style = :abbreviated,
+  coverage: Coverage = :this_size,
 } where projects.size >= 1
 
 pub Shelf is Json

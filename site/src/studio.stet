@@ -4,7 +4,7 @@ import extra/undo
 import widgets/toasts
 import ./check
 import ./commands { Action }
-import ./design { Design, is_within_limits, max_rounds, max_stitches }
+import ./design { Coverage, Design, is_within_limits, max_rounds, max_stitches }
 import ./editing { Cursor, Draft }
 import ./project { Project }
 import ./shelf { Shelf }
@@ -32,12 +32,14 @@ var cursor = Cursor { round: @held.design.chart.body_start }
 
 pub live projects = @store.value.projects
 pub live style = @store.value.style
+pub live coverage = @store.value.coverage
 pub live project = @store.value.find(@held.id).with_choice_of(@held)
 pub live design = @project.design
 pub live chart = @design.chart
 pub live draft = Draft(@chart, @cursor)
 pub live size_index = @project.size_index()
 pub live size = @design.sizes[@size_index]
+pub live pattern_sizes = @design.covered(@coverage, @size_index)
 pub live fit = @design.fit(@size)
 pub live flags = check.flags(@chart)
 pub live is_sound = @flags.is_empty() and @fit is not none
@@ -83,6 +85,8 @@ fn save(changed: Project) {
 pub fn choose_size(index: Size) { save(@project.with_choice(index)) }
 
 pub fn choose_style(chosen: Style) { @store.change(shelf => shelf.style = chosen) }
+
+pub fn choose_coverage(chosen: Coverage) { @store.change(shelf => shelf.coverage = chosen) }
 
 pub fn finish_round() { set_rounds_done(@rounds_done + 1) }
 
