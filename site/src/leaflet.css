@@ -13,6 +13,7 @@ h3 { margin: 1rem 0 0.25rem; color: var(--primary-text); font-size: 1.1rem }
 ul { margin: 0.4rem 0 0; padding: 0; list-style: none }
 .summary { color: var(--muted-foreground) }
 .line { margin: 0; line-height: 1.6; break-inside: avoid }
+mark { padding: 0 0.15em; border-radius: 4px; background: light-dark(#ffe98f, #6b5514); color: var(--foreground); font-weight: 600 }
 
 .key { display: grid; max-width: 17rem; gap: 0.4rem; margin: 0.9rem 0 0 4px; font-size: 0.82rem }
 .key li { display: flex; align-items: start; gap: 0.6rem; margin: 0 }
@@ -21,6 +22,7 @@ ul { margin: 0.4rem 0 0; padding: 0; list-style: none }
 
 @media print {
   .bar, .ticks { display: none }
+  mark { all: unset }
 
   /* A wide chart shrinks to the paper, since it can't scroll there. */
   .charted .printed { --cell: min(19px, 36rem / (var(--columns) + 2)) }

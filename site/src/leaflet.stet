@@ -5,7 +5,7 @@ import ./design { Coverage }
 import ./glyph { Glyph }
 import ./grid { ChartGrid }
 import ./instructions { Passage, Sheet }
-import ./prose
+import ./prose { Prose }
 import ./studio
 import ./writing { Style }
 
@@ -33,7 +33,7 @@ pub view Leaflet(sheet: Sheet) {
     <div class="written">
       <h2>{studio.design.name}</h2>
       <ul class="summary">
-        for at, line in sheet.summary key at { <li>{prose.text(line)}</li> }
+        for at, line in sheet.summary key at { <li><Words words={line}/></li> }
       </ul>
       for passage in sheet.passages key passage.title { <Paragraphs passage={passage}/> }
     </div>
@@ -94,8 +94,17 @@ view Paragraphs(passage: Passage) {
   for at, line in passage.lines key at {
     <p class="line">
       if not line.rounds.is_empty() { <b>"{line.rounds}: "</b> }
-      {prose.text(line.words)}
+      <Words words={line.words}/>
     </p>
+  }
+}
+
+// A pattern for one size has no lists, and so nothing to mark.
+view Words(words: Prose) {
+  live chosen = studio.design.place_among_ticked(studio.size_index)
+
+  for at, span in prose.spans(words, @chosen) key at {
+    if span.is_marked { <mark>{span.text}</mark> } else { {span.text} }
   }
 }
 

@@ -60,11 +60,43 @@ pub fn for_size(words: [Piece], size: Size) -> Text {
   text
 }
 
-pub fn text(words: [Piece]) -> Text {
-  words
-    .map(piece => match piece {
-      :shared(part) => part
-      :list(figures) => "{figures[0]} ({figures[1..].join(", ")})"
-    })
-    .join("")
+pub fn text(words: [Piece]) -> Text { spans(words, none).map(span => span.text).join("") }
+
+pub data Span { text: Text, is_marked: Bool = false }
+
+// The printed words, cut where one size's figure starts and ends in each list.
+pub fn spans(words: [Piece], marked: Size?) -> List<Span> {
+  var found = List<Span>(), plain = ""
+  for piece in words {
+    match piece {
+      :shared(part) => plain.add(part)
+      :list(figures) => {
+        for size, own in figures {
+          plain.add(match size {
+            0 => ""
+            1 => " ("
+            else => ", "
+          })
+
+          if size == marked {
+            found.push(Span { text: replace(edit plain, "") })
+            found.push(Span { text: own, is_marked: true })
+          } else {
+            plain.add(own)
+          }
+        }
+
+        plain.add(")")
+      }
+    }
+  }
+
+  found + [Span { text: plain }]
+}
+
+test "a figure is marked by its place in the list, even if another is just like it" {
+  words = shared("k") + numerals([8, 8, 9]) + shared(", p") + numerals([1, 1, 1])
+  expect text(words) == "k8 (8, 9), p1"
+  expect spans(words, 1)
+    == [Span { text: "k8 (" }, Span { text: "8", is_marked: true }, Span { text: ", 9), p1" }]
 }

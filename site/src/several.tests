@@ -96,6 +96,7 @@ test "the switch starts at this size, and is remembered for every hat" {
 test "a round's edges are written once, in both wordings" {
   tab = show_several(open_design(examples.all()[3]))
   toggle(tab, ["32 weeks", "36 weeks", "Full term"])
+  expect marks(tab).is_empty()
   expect lines(tab).has("Rounds 8–9: p1, k54 (60) CC, p1.")
   expect lines(tab).has("Round 17: k2tog 9 (10) times, k1. You have 10 (11) stitches.")
   tab.click("Spelled out")
@@ -263,4 +264,26 @@ test "hats from an earlier release have every size ticked" {
   tab.reload()
   expect tab.value("Name of the hat") == "Older"
   expect ticked(show_several(tab)).size == 5 and tab.count(css(".unreadable")) == 0
+}
+
+fn marks(tab: BrowserTab) -> List<Text> { tab.texts(css(".leaflet mark")) }
+
+test "the chosen size's figure is highlighted in every list, if that size is ticked" {
+  tab = show_several(open_tab("/"))
+  expect marks(tab)[..7] == ["32 weeks", "11.5", "10", "4.64", "80", "40", "80"]
+  text = (summary(tab) + lines(tab)).join("\n")
+  expect marks(tab).size == text.split_text(" (").list().size - 1
+  expect marks(tab)[marks(tab).size - 3..] == ["10", "10", "10"]
+
+  toggle(tab, ["28 weeks"])
+  expect marks(tab)[..5] == ["32 weeks", "11.5", "10", "4.64", "80"]
+  tab.click("24 weeks")
+  expect marks(tab)[..5] == ["24 weeks", "8.5", "8", "3.55", "64"]
+  tab.click("Full term")
+  expect marks(tab)[..5] == ["Full term", "14", "13", "5.73", "104"]
+  tab.click("28 weeks")
+  expect marks(tab).is_empty()
+  tab.click("32 weeks")
+  tab.click("This size")
+  expect marks(tab).is_empty()
 }
