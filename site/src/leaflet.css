@@ -1,5 +1,6 @@
 .bar { display: flex; flex-wrap: wrap; align-items: center; gap: 0.4rem; padding-block: 0.8rem }
 .bar .segmented + .segmented { margin-right: auto }
+.sending { display: flex; gap: 0.4rem }
 
 .ticks { display: flex; flex-wrap: wrap; gap: 0.4rem 1.1rem; padding: 0 0.3rem 0.8rem }
 .ticks label { margin: 0; overflow-wrap: anywhere }

@@ -21,12 +21,14 @@ pub view Leaflet(sheet: Sheet) {
   <div class="bar">
     <CoverageSwitch/>
     <StyleSwitch/>
-    <button class="small" on.click={await copy_text()}>
-      <Icon name={icons.clipboard}/>"Copy text"
-    </button>
-    <button class="small primary" on.click={Window.print()}>
-      <Icon name={icons.printer}/>"Print"
-    </button>
+    <div class="sending">
+      <button class="small" on.click={await copy_text()}>
+        <Icon name={icons.clipboard}/>"Copy text"
+      </button>
+      <button class="small primary" on.click={Window.print()}>
+        <Icon name={icons.printer}/>"Print"
+      </button>
+    </div>
   </div>
   if studio.coverage == :several_sizes { <Ticks/> }
   <article class="leaflet">

@@ -8,7 +8,7 @@ import ./helpers { cell, enter, open_design, type_keys }
 import ./knitter
 import ./samples
 import ./shelf { Shelf }
-import ./sizing { Gauge, HeadSize, Length }
+import ./sizing { Gauge, HeadSize, Inches, Length }
 import ./writing { Style }
 
 with test_tabs
@@ -286,4 +286,51 @@ test "the chosen size's figure is highlighted in every list, if that size is tic
   tab.click("32 weeks")
   tab.click("This size")
   expect marks(tab).is_empty()
+}
+
+// Twelve sizes with the longest names, whose counts are in the thousands.
+fn twelve_sizes() -> Design {
+  Design {
+    name: "Twelve",
+    chart: Chart.of(
+      brim: "[k{"m".repeat(99)}]",
+      body: "[{"kp".repeat(50)}]",
+      crown: "[{"/".repeat(50)}]",
+    ),
+    gauge: Gauge { stitches: 19.75, rounds: 3.25 },
+    sizes: List.filled_by(12, at => sized("{at}".pad_end(30, fill: 'W'), Inches(19 + at))),
+  }
+}
+
+test "twelve sizes fit a phone and paper, where there are no ticks, switches or highlight" {
+  set_time_limit(2m)
+  tab = show_several(open_design(twelve_sizes()))
+  tab.resize(320, 740)
+  for part in ["html", ".ticks", ".written"] { expect not tab.overflows_horizontally(css(part)) }
+  controls = [css(".ticks"), "Several sizes", "Abbreviated"]
+  expect controls.all(control => tab.is_visible(control))
+
+  // The highlight pads a figure, so one that has lost it is narrower.
+  tab.resize(700, 1000)
+  first_mark = css(".summary li:nth-child(2) mark")
+  (shown, highlighted) = (copy lines(tab), tab.bounding_box(first_mark).width)
+  tab.set_printing(true)
+  for part in ["html", ".written"] { expect not tab.overflows_horizontally(css(part)) }
+  expect not controls.any(control => tab.is_visible(control))
+  expect lines(tab) == shown and tab.bounding_box(first_mark).width < highlighted
+}
+
+test "a chart at its limits is written out for twelve sizes" {
+  set_time_limit(2m)
+  chart = Chart.of(
+    brim: "[k{"m".repeat(99)}]",
+    body: "[{"kp".repeat(50)}] [{"k".repeat(100)}] ".repeat(74),
+    crown: "[{"/".repeat(50)}]",
+  )
+
+  gauge = Gauge { stitches: 20, rounds: 20 }
+  shown = lines(show_several(open_design(Design { ..twelve_sizes(), chart, gauge, ease: 0 })))
+  rest = "40000, 42000, 44000, 46000, 48000, 50000, 52000, 54000, 56000, 58000, 60000"
+  expect shown.size == 152 and shown[3] == "Round 3: k38000 ({rest})."
+  expect shown[1].ends_with(" 580, 600) times. You have 38000 ({rest}) stitches.")
 }
