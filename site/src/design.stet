@@ -79,6 +79,7 @@ pub table Coverage | label: Str {
 pub fn Design.covered(self, coverage: Coverage, chosen: Size) -> List<HeadSize> {
   require chosen < @sizes.size
   claim result.size >= 1
+  claim if coverage == :several_sizes { result == @sizes.filter(size => size.is_ticked) }
 
   match coverage {
     :this_size => [@sizes[chosen]]

@@ -4,6 +4,7 @@ import ./design { Design }
 import ./pattern { Pattern, Step, expand }
 import ./prose { Prose, as_read, is_shared, numerals, shared }
 import ./reading { asks_for, names_rounds, stitch_count }
+import ./round { loops_made, loops_used }
 import ./sizing { Fit, HeadSize, Inches }
 import ./warnings { Warning }
 import ./writing { Style, wording_text }
@@ -33,17 +34,7 @@ fn summary(design: Design, hats: [Sized]) -> List<Prose> {
 
   spec fact_count = if hats.size == 1 { 3 } else { 4 }
   claim result.size >= fact_count
-  claim every at, hat in hats {
-    (name, head) = (hat.size.name, short(hat.size.head))
-    (around, high) = (short(hat.fit.circumference), short(hat.fit.height))
-    as_read(result[fact_count - 2], at) == "Finished hat: {around} in around, and {high} in high."
-      and if hats.size == 1 {
-        as_read(result[0], at) == "Size: {name}, for a head of {head} in."
-      } else {
-        as_read(result[0], at) == "Sizes: {name}."
-          and as_read(result[1], at) == "For a head of {head} in."
-      }
-  }
+  claim result[..fact_count - 1] == wearers(hats) + [measurements(hats)]
 
   // A printout goes out without the page's warnings, so it has its own, whichever size is read.
   claim every at in 0..hats.size {
@@ -51,35 +42,59 @@ fn summary(design: Design, hats: [Sized]) -> List<Prose> {
       == due_cautions(design, hats).map(line => line.bytes)
   }
 
-  facts(design, hats) + cautions(design, hats).map(line => shared(line))
+  (stitches_per_inch, rounds_per_inch) = (short(design.gauge.stitches), short(design.gauge.rounds))
+  gauge = shared("Gauge: {stitches_per_inch} stitches and {rounds_per_inch} rounds per inch.")
+  wearers(hats) + [measurements(hats), gauge] + cautions(design, hats).map(line => shared(line))
 }
 
-fn facts(design: Design, hats: [Sized]) -> List<Prose> {
+// The lines that say whom the hat is for.
+fn wearers(hats: [Sized]) -> List<Prose> {
+  require hats.size >= 1
+  claim result.size == min(hats.size, 2)
+  claim every at, hat in hats {
+    (name, head) = (hat.size.name, short(hat.size.head))
+    if hats.size == 1 {
+      as_read(result[0], at) == "Size: {name}, for a head of {head} in."
+    } else {
+      as_read(result[0], at) == "Sizes: {name}."
+        and as_read(result[1], at) == "For a head of {head} in."
+    }
+  }
+
   heads = prose.figure(hats.map(hat => short(hat.size.head)))
-  sizes: List<Prose> = if hats.size == 1 {
-    [shared("Size: {hats[0].size.name}, for a head of ") + heads + shared(" in.")]
-  } else {
-    // Even names that are all alike are listed, so that she can see how many sizes there are.
-    names = prose.list(hats.map(hat => hat.size.name))
-    [shared("Sizes: ") + names + shared("."), shared("For a head of ") + heads + shared(" in.")]
+  if hats.size == 1 {
+    return [shared("Size: {hats[0].size.name}, for a head of ") + heads + shared(" in.")]
+  }
+
+  // Even names that are all alike are listed, so that she can see how many sizes there are.
+  names = prose.list(hats.map(hat => hat.size.name))
+  [shared("Sizes: ") + names + shared("."), shared("For a head of ") + heads + shared(" in.")]
+}
+
+fn measurements(hats: [Sized]) -> Prose {
+  require hats.size >= 1
+  claim every at, hat in hats {
+    (around, high) = (short(hat.fit.circumference), short(hat.fit.height))
+    as_read(result, at) == "Finished hat: {around} in around, and {high} in high."
   }
 
   around = prose.figure(hats.map(hat => short(hat.fit.circumference)))
   high = prose.figure(hats.map(hat => short(hat.fit.height)))
-  (stitches_per_inch, rounds_per_inch) = (short(design.gauge.stitches), short(design.gauge.rounds))
-  sizes + [
-    shared("Finished hat: ") + around + shared(" in around, and ") + high + shared(" in high."),
-    shared("Gauge: {stitches_per_inch} stitches and {rounds_per_inch} rounds per inch."),
-  ]
+  shared("Finished hat: ") + around + shared(" in around, and ") + high + shared(" in high.")
 }
 
 fn cautions(design: Design, hats: [Sized]) -> List<Text> {
   claim result == due_cautions(design, hats)
 
-  hats.flat_map(hat => {
-    opening = if hats.size == 1 { "Take care" } else { "Take care, {hat.size.name}" }
-    warnings.for_size(design, hat.size, hat.fit).map(warning => "{opening}: {caution(warning)}")
-  })
+  hats.flat_map(hat => own_cautions(design, hat).map(words => {
+    if hats.size == 1 { "Take care: {words}" } else { "Take care, {hat.size.name}: {words}" }
+  }))
+}
+
+fn own_cautions(design: Design, hat: Sized) -> List<Text> {
+  claim result == faults(design, hat.size, hat.fit)
+
+  warnings.for_size(design, hat.size, hat.fit).map(caution)
 }
 
 fn caution(warning: Warning) -> Text {
@@ -216,17 +231,17 @@ fn line_text(line: Line) -> Text {
 fn lines(steps: [Step], first_round: Int, style: Style) -> List<Line> {
   claim result.size == steps.size
   claim every at, step in steps {
-    every size in 0..step.wordings.size {
-      first = first_round + expand(steps[..at], size).size
-      last = first_round + expand(steps[..at + 1], size).size - 1
-      names_rounds(result[at].rounds, first, last)
-        and asks_for(as_read(result[at].words, size), step.expanded(), size)
+    // A step stands for as many rounds in one size as in any other.
+    first = first_round + expand(steps[..at], 0).size
+    last = first_round + expand(steps[..at + 1], 0).size - 1
+    names_rounds(result[at].rounds, first, last) and every size in 0..step.wordings.size {
+      asks_for(as_read(result[at].words, size), step.expanded(), size)
     }
   }
 
   var found = List<Line>(), round = first_round
   for at, step in steps {
-    invariant every size: Int { round == first_round + expand(steps[..at], size).size }
+    invariant round == first_round + expand(steps[..at], 0).size
 
     found.push(Line { rounds: numbered(round, step.rounds), words: step_words(step, style) })
     round += step.rounds
@@ -240,6 +255,8 @@ fn step_words(step: Step, style: Style) -> Prose {
     asks_for(as_read(result, size), step.expanded(), size)
   }
 
+  prove step.expanded().map(round => loops_made(round)) == step.makes
+  prove step.expanded().map(round => loops_used(round)) == step.uses
   ending = if step.makes == step.uses {
     shared(".")
   } else if step.makes.size == 1 {

@@ -12,7 +12,7 @@ pub spec fn as_read(words: [Piece], size: Int) -> [u8] {
 spec fn piece_as_read(piece: Piece, size: Int) -> [u8] {
   match piece {
     :shared(text) => text.bytes
-    :list(figures) => figures[size].bytes
+    :list(figures) => (figures.get(size) else "").bytes
   }
 }
 

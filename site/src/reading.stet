@@ -124,6 +124,39 @@ pub spec fn is_plain(text: [u8]) -> Bool {
   }
 }
 
+pub proof fn counted_reads(count: Size) {
+  claim follow_clause("k{count}") == [Stitch.knit].repeat(count)
+  claim follow_clause("knit {count}") == [Stitch.knit].repeat(count)
+  claim follow_clause("p{count}") == [Stitch.purl].repeat(count)
+  claim follow_clause("purl {count}") == [Stitch.purl].repeat(count)
+  claim follow_clause("k{count} CC") == [Stitch.contrast].repeat(count)
+  claim follow_clause("knit {count} in contrast color") == [Stitch.contrast].repeat(count)
+  claim follow_clause("k{count} tbl") == [Stitch.twisted].repeat(count)
+  claim follow_clause("knit {count} through the back loop") == [Stitch.twisted].repeat(count)
+
+  cut_join(signed_decimal(count), ' ', "CC")
+  cut_join(signed_decimal(count), ' ', "in contrast color")
+  cut_join(signed_decimal(count), ' ', "tbl")
+  cut_join(signed_decimal(count), ' ', "through the back loop")
+  prove follow_clause("k{count} tbl") == knits("{count} tbl")
+  prove follow_clause("knit {count} through the back loop")
+    == knits("{count} through the back loop")
+}
+
+pub proof fn named_reads(stitch: Stitch, count: [u8]) {
+  claim if stitch is not :knit | :purl | :contrast | :twisted {
+    follow_clause(stitch.abbreviation.bytes + count) == [stitch].repeat(times_in(count))
+      and follow_clause(stitch.words.bytes + count) == [stitch].repeat(times_in(count))
+  }
+
+  prove follow_clause("yarn over" + count) == named(:over, count)
+  prove follow_clause("make one" + count) == named(:make_one, count)
+  prove follow_clause("knit front and back" + count) == named(:kfb, count)
+  prove follow_clause("knit two together" + count) == named(:k2tog, count)
+  prove follow_clause("slip slip knit" + count) == named(:ssk, count)
+  prove follow_clause("center double decrease" + count) == named(:cdd, count)
+}
+
 proof fn clause_reads(clause: [u8], more: [u8]) {
   require clause.size > 0 and is_plain(clause) and can_come_next(more)
   claim follow(clause + more) == follow_clause(clause) + follow(more)

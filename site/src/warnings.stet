@@ -90,6 +90,34 @@ pub proof fn good_hats_are_safe(design: Design, size: HeadSize, fit: Fit) {
   prove 20 * fit.height.units * up <= 22 * size.height.units * up
 }
 
+// Nor is any round of its brim, if a body comes after that.
+pub proof fn good_brims_go_on(design: Design, size: HeadSize, fit: Fit) {
+  require design.fit(size) == fit and for_size(design, size, fit).is_empty()
+  require design.chart.has_body()
+
+  spec chart = design.chart
+  spec across = design.gauge.stitches.units
+  claim every round in chart.rounds[..chart.body_start] {
+    5 * (20_000 * loops_made(round.worked(fit.repeats.around)) + across)
+      >= 8 * size.head.units * across
+  }
+
+  // A round of the brim is as wide as the cast-on, as a round of the body, or as the brim's pinch.
+  good_hats_are_safe(design, size, fit)
+  spec pinched = sizing.pinched_brim(chart, design.gauge, fit)
+  spec width = pinched else fit.circumference
+  prove pinched is none or sizing.pinches_to(chart, design.gauge, fit, width)
+  prove not sizing.is_too_tight(width, size.head)
+  prove 10 * width.units * across >= 8 * size.head.units * across
+  prove every round in chart.rounds[..chart.body_start] {
+    made = loops_made(round.worked(fit.repeats.around))
+    2 * width.units * across <= 20_000 * made + across
+      or any other in chart.rounds[chart.body_start..chart.body_end] {
+        loops_made(other.worked(fit.repeats.around)) <= made
+      }
+  }
+}
+
 pub fn Warning.label(self) -> Str {
   match self {
     :too_tight => "Too tight"

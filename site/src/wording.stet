@@ -90,7 +90,7 @@ fn long_run(round: Round, around: Size) -> ([Stitch], Run<Stitch>, [Stitch])? {
   }
 
   item = try round.repeat.first()
-  if around == 0 or round.repeat.any(stitch => stitch != item) { return none }
+  if round.repeat.any(stitch => stitch != item) { return none }
 
   start = (round.before.find_last_where(stitch => stitch != item) else -1) + 1
   end = round.after.find_where(stitch => stitch != item) else round.after.size

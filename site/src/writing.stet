@@ -186,17 +186,34 @@ fn run_text(stitch: Stitch, counts: [Size], style: Style) -> Prose {
     :spelled_out => ("knit ", "purl ", " in contrast color", " through the back loop", stitch.words)
   }
 
-  match stitch {
-    :knit => shared(knit) + numerals(counts)
-    :purl => shared(purl) + numerals(counts)
-    :contrast => shared(knit) + numerals(counts) + shared(in_contrast)
-    :twisted => shared(knit) + numerals(counts) + shared(twisted)
+  text = match stitch {
+    :knit => counted(knit, counts, "")
+    :purl => counted(purl, counts, "")
+    :contrast => counted(knit, counts, in_contrast)
+    :twisted => counted(knit, counts, twisted)
     else => if counts.all(count => count == 1) {
       shared(name)
     } else {
       shared(name) + times_text(counts)
     }
   }
+
+  prove every size, count in counts {
+    follow_clause(as_read(text, size)) == [stitch].repeat(count)
+  } by {
+    reading.counted_reads(count)
+    reading.named_reads(stitch, as_read(times_text(counts), size))
+    reading.named_reads(stitch, "")
+  }
+
+  text
+}
+
+fn counted(verb: Str, counts: [Size], manner: Str) -> Prose {
+  proved require counts.size >= 1
+  claim every size, count in counts { as_read(result, size) == "{verb}{count}{manner}" }
+
+  shared(verb) + numerals(counts) + shared(manner)
 }
 
 // What follows a stitch or a bracket, from the space before it.
