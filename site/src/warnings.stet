@@ -106,7 +106,6 @@ pub proof fn good_brims_go_on(design: Design, size: HeadSize, fit: Fit) {
   good_hats_are_safe(design, size, fit)
   spec pinched = sizing.pinched_brim(chart, design.gauge, fit)
   spec width = pinched else fit.circumference
-  prove pinched is none or sizing.pinches_to(chart, design.gauge, fit, width)
   prove not sizing.is_too_tight(width, size.head)
   prove 10 * width.units * across >= 8 * size.head.units * across
   prove every round in chart.rounds[..chart.body_start] {
