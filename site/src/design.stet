@@ -70,6 +70,16 @@ const usual_sizes: List<HeadSize> = [
 
 pub fn Design.fit(self, size: HeadSize) -> Fit? { sizing.fit(@chart, @gauge, @ease, size) }
 
+// The sizes' positions, from the smallest size to the largest.
+pub fn Design.smallest_first(self) -> List<Size> {
+  positions: List<Size> = List.filled_by(@sizes.size, at => at)
+  positions.sorted_by(at => sort_key(@sizes[at]))
+}
+
+pub fn Design.is_smallest_first(self) -> Bool { @sizes.map(sort_key).is_sorted() }
+
+fn sort_key(size: HeadSize) -> (Int, Int) { (size.head.units, size.height.units) }
+
 // Which sizes a pattern is written for.
 pub table Coverage | label: Str {
   this_size        | "This size"

@@ -17,7 +17,8 @@ pub data Bookmark {
 }
 
 // `size` is the position of the size that was last chosen. Two sizes can be alike in every way, so
-// each has an id. That's its position, until one is added or removed and `size_ids` lists them.
+// each has an id. That's its position, until one is added, removed or moved, and then `size_ids`
+// lists them.
 pub type Project {
   pub readonly key id: Int,
   pub readonly design: Design,
@@ -155,7 +156,7 @@ pub fn Project.with_choice_of(self, earlier: Project) -> Project {
   Project { ..self, size: chosen else @size }
 }
 
-// Sizes come and go by the functions below, which keep track of which is which.
+// Sizes come, go and move by the functions below, which keep track of which is which.
 pub fn Project.with_design(self, design: Design) -> Project {
   require design.sizes.size == @design.sizes.size
   claim result.id == @id and result.design == design and result.size_index() == @size_index()
@@ -202,6 +203,13 @@ pub fn Project.without_size(self, removed: Size) -> Project {
   Project { ..self, design: Design { ..@design, sizes }, size: @chosen_among(size_ids), size_ids }
 }
 
+// Each size takes its id along, and so its bookmarks.
+pub fn Project.with_sizes_sorted(self) -> Project {
+  order = @design.smallest_first()
+  (sizes, size_ids) = (order.map(at => @design.sizes[at]), order.map(at => @size_id(at)))
+  Project { ..self, design: Design { ..@design, sizes }, size: @chosen_among(size_ids), size_ids }
+}
+
 // For Undo, which brings a design back, and never takes back a round that has been knitted.
 pub fn Project.with_design_of(self, earlier: Project) -> Project {
   claim result.id == @id and result.design == earlier.design
@@ -221,7 +229,7 @@ pub fn Project.with_design_of(self, earlier: Project) -> Project {
   Project { ..self, design, size, bookmarks: @bookmarks_under(design), size_ids, next_size_id }
 }
 
-// The chosen size stays chosen when others come and go around it.
+// The chosen size stays chosen when it moves, or others come and go around it.
 fn Project.chosen_among(self, size_ids: [Int]) -> Size {
   size_ids.find(@size_id(@size_index())) else @size_index()
 }
