@@ -24,6 +24,14 @@ pub view Sizes() {
         <Icon name={icons.plus}/>
         "Add a size"
       </button>
+      <button
+        class="small"
+        disabled={studio.design.is_smallest_first()}
+        on.click={studio.sort_sizes()}
+      >
+        <Icon name={icons.arrow_down_narrow_wide}/>
+        "Sort smallest first"
+      </button>
       <small class="muted">
         "These heads are only typical, so ask your hospital which sizes it needs."
       </small>

@@ -109,6 +109,8 @@ pub fn add_size() {
 
 pub fn remove_size(index: Size) { save_step(@project.without_size(index)) }
 
+pub fn sort_sizes() { save_step(@project.with_sizes_sorted()) }
+
 // Makes a change as one step for Undo.
 fn save_step(changed: Project) {
   @history.record(Snapshot { project: @project, cursor: @cursor })
