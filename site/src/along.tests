@@ -175,6 +175,43 @@ test "a place stays with its size when that's renamed, or removed and brought ba
   expect places(tab) == "0 6 0 0"
 }
 
+test "a place goes with its size when the sizes are sorted, and when that's undone" {
+  set_time_limit(2m)
+  tab = open_chunky_hat()
+  knit_in(tab, "28 weeks", 2)
+  knit_in(tab, "32 weeks", 5)
+
+  // The copy has the counts of both, and is just like the size that it lands beside.
+  tab.click("Sizes")
+  tab.click("Add a size")
+  enter(tab, "Name of size 6", "32 weeks")
+  tab.click(css("aside .sizes button:nth-child(6)"))
+  tab.click("Sort smallest first")
+  tab.click("Knit along")
+  tab.click("Round done")
+  expect places(tab) == "0 2 5 1 0 0"
+  tab.click("Undo")
+  expect places(tab) == "0 2 5 0 0 1"
+  tab.click("Redo")
+  tab.reload()
+  expect places(tab) == "0 2 5 1 0 0"
+}
+
+test "a knitter stays in her size when another tab sorts them, even while she's starting over" {
+  set_time_limit(2m)
+  first = open_chunky_hat()
+  knit_in(first, "36 weeks", 1)
+  knit_in(first, "32 weeks", 3)
+  second = open_tab("/")
+  second.click("Sizes")
+  enter(second, "Head for 24 weeks", "15")
+  first.click("Start over")
+  second.click("Sort smallest first")
+  expect first.texts(css(".tally")) == ["3 of 25 rounds done, in size 32 weeks"]
+  first.click("Yes, start over")
+  expect places(first) == "0 0 1 0 0"
+}
+
 test "an added size starts at its cast-on, even if it's just like another" {
   tab = open_chunky_hat()
   knit_in(tab, "Full term", 1)
