@@ -70,13 +70,48 @@ const usual_sizes: List<HeadSize> = [
 
 pub fn Design.fit(self, size: HeadSize) -> Fit? { sizing.fit(@chart, @gauge, @ease, size) }
 
+pub fn Design.with_sizes_sorted(self) -> Design {
+  claim result == Design { ..self, sizes: result.sizes }
+  claim every at, source in @smallest_first() { result.sizes[at] == @sizes[source] }
+
+  // No size is lost or doubled, and a second sort would have nothing to do.
+  claim is_permutation(result.sizes, @sizes)
+  claim result.is_smallest_first()
+
+  order = @smallest_first()
+  spec positions = range_list(0, @sizes.size)
+  proof permutation_map<Int, HeadSize>(order, positions, at => @sizes[at])
+  prove positions.map(at => @sizes[at]) == @sizes
+  Design { ..self, sizes: order.map(at => @sizes[at]) }
+}
+
 // The sizes' positions, from the smallest size to the largest.
 pub fn Design.smallest_first(self) -> List<Size> {
+  claim result.size == @sizes.size and result.all(at => at < @sizes.size)
+  claim every at in 0..@sizes.size { result.has(at) }
+  claim is_permutation<Int>(result, range_list(0, @sizes.size))
+  claim every later in 0..result.size {
+    every earlier in 0..later { @goes_before(result[earlier], result[later]) }
+  }
+
   positions: List<Size> = List.filled_by(@sizes.size, at => at)
   positions.sorted_by(at => sort_key(@sizes[at]))
 }
 
-pub fn Design.is_smallest_first(self) -> Bool { @sizes.map(sort_key).is_sorted() }
+pub fn Design.is_smallest_first(self) -> Bool {
+  claim result == every later in 0..@sizes.size {
+    every earlier in 0..later { @goes_before(earlier, later) }
+  }
+
+  @sizes.map(sort_key).is_sorted()
+}
+
+// Whether the size at one position belongs before the size at another.
+pub spec fn Design.goes_before(self, one: Int, other: Int) -> Bool {
+  (first, second) = (@sizes[one], @sizes[other])
+  if first.head != second.head { return first.head < second.head }
+  if first.height != second.height { first.height < second.height } else { one < other }
+}
 
 fn sort_key(size: HeadSize) -> (Int, Int) { (size.head.units, size.height.units) }
 

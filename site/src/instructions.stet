@@ -25,6 +25,20 @@ pub fn sheet(design: Design, sizes: [HeadSize], style: Style) -> Sheet? {
   Sheet { summary: summary(design, hats), passages: passages(written, style) }
 }
 
+// A size's counts, warnings and own pattern don't depend on the list of sizes, so no sort changes
+// them.
+pub proof fn sizes_stand_alone(one: Design, other: Design, size: HeadSize, style: Style) {
+  require other == Design { ..one, sizes: other.sizes }
+  claim if one.fit(size) returns fit { other.fit(size) == fit }
+  claim every fit: Fit {
+    if warnings.for_size(one, size, fit) returns found {
+      warnings.for_size(other, size, fit) == found
+    }
+  }
+
+  claim if sheet(one, [size], style) returns own { sheet(other, [size], style) == own }
+}
+
 // A size, and the hat that it gets.
 data Sized { size: HeadSize, fit: Fit }
 

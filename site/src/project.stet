@@ -205,9 +205,15 @@ pub fn Project.without_size(self, removed: Size) -> Project {
 
 // Each size takes its id along, and so its bookmarks.
 pub fn Project.with_sizes_sorted(self) -> Project {
-  order = @design.smallest_first()
-  (sizes, size_ids) = (order.map(at => @design.sizes[at]), order.map(at => @size_id(at)))
-  Project { ..self, design: Design { ..@design, sizes }, size: @chosen_among(size_ids), size_ids }
+  spec sources = @design.smallest_first()
+  claim result.id == @id and result.design == @design.with_sizes_sorted()
+  claim sources[result.size_index()] == @size_index()
+  claim every index, source in sources {
+    result.size_id(index) == @size_id(source) and has_same_place(result, index, self, source)
+  }
+
+  size_ids = @design.smallest_first().map(at => @size_id(at))
+  Project { ..self, design: @design.with_sizes_sorted(), size: @chosen_among(size_ids), size_ids }
 }
 
 // For Undo, which brings a design back, and never takes back a round that has been knitted.
