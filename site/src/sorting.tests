@@ -4,7 +4,7 @@ import ./chart { Chart }
 import ./design { Design }
 import ./examples
 import ./helpers { cell, enter, open_design, type_keys }
-import ./sizing { HeadSize }
+import ./sizing { HeadSize, Inches }
 
 with test_tabs
 
@@ -174,4 +174,12 @@ test "the button fits a phone, and its sort is undone from the keyboard" {
   expect tab.value("Name of size 1") == "22 weeks"
   tab.press("ctrl+z")
   expect tab.value("Name of size 6") == "22 weeks"
+}
+
+test "twelve sizes of a chart at its limits are sorted" {
+  set_time_limit(3m)
+  chart = Chart.of(body: "[{"kp".repeat(50)}] ".repeat(150))
+  sizes = List.filled_by(12, at => HeadSize { name: "{at}", head: Inches(19 + at), height: 5 })
+  tab = sort(open_design(Design { name: "Large", chart, sizes: sizes.reversed() }))
+  expect order(tab) == sizes.map(size => size.name) and chosen(tab) == ["9"]
 }
