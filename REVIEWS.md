@@ -57,3 +57,61 @@ and sizes.
   to manage that.
 - **A rollback to the first release hides newer hats, and a hat made there is missing once the
   rollback ends.** Going back to before there were ticks, and saving, ticks every size again.
+
+## 2027-01-09, a second look, at ef8b8d1
+
+The code is the same as above, so I looked elsewhere, again in Chromium with real keys, clicks and
+taps. I tried Ctrl+Z inside fields, double clicks, a click straight after typing, the browser's Back
+and Forward, a frozen tab, blocked storage, saved text that's cut short, 100 hats, odd links, a link
+that arrives during a question, a two-page printout, phones held either way, and high contrast. A
+separate model read the copied patterns of 120 random charts, in 478 sizes and both wordings, and
+agreed with every stitch, cast-on and measurement. I didn't retry the two bugs above.
+
+### Bugs
+
+**1. Ctrl+Z in a field can garble another size's name, even in another hat, and that's saved.**
+
+It needs a field that was cleared by selecting its text and pressing Backspace. Typing straight over
+the selection didn't show it.
+
+- Input: in Little Hearts, under Sizes, add a size and give it a head of 7.5. Select its name, press
+  Backspace, type "22 weeks", and press Enter. Press "Sort smallest first". Click the first size's
+  name, press Ctrl+Z once, and go to Pattern, "Several sizes".
+- Right answer: the sort or the typing is taken back, or nothing happens. She never touched Full
+  term, and the ticket says that each size keeps its name.
+- What it did: "Sizes: 22 weeks (24 weeks, 28 weeks, 32 weeks, 36 weeks, Full termNew size).", after
+  a reload too.
+- In another hat: rename 24 weeks to "Micro" in that way, open Pumpkin Seed from My hats, click
+  "Stitches per inch", press Ctrl+Z, and go to Pattern. Pumpkin Seed now has "24 weeks24 weeks".
+- After a removal: rename it so, remove it, click another name, and press Ctrl+Z. The size doesn't
+  come back, and the next is saved as "28 weeks24 weeks". The Undo button takes that back.
+- A head of 8.50 that's cleared so and entered as 9 shows "9.008.50" at Ctrl+Z. That's refused, and I
+  saw no wrong figure saved.
+
+**2. On a phone held sideways, the round that's being typed is hidden under the buttons.**
+
+- Input: in a window of 667 by 375, start a new hat, tap "Add a round", and tap "purl".
+- Right answer: the cursor and its round are in sight, as they are with the phone upright. There's
+  room for six rounds under the buttons.
+- What it did: the new round was wholly behind the buttons, so she types blind. Scrolling by hand
+  shows it, and it's hidden again two rounds later.
+- It did the same at 667 by 320, 740 by 300 and 844 by 340. So did the up arrow at 683 by 330, which
+  is about a small laptop at 200% zoom.
+
+### For the owner to decide
+
+- **A link that's opened again can look as if her place was lost.** Open a link, knit 7 rounds, choose
+  another yarn color, and open the same link. It shows "0 of 50 rounds done", in a second hat with the
+  same name. Her place is still in the first, but nothing says so.
+- **Another tab can move a knitter to another size or hat, with no notice.** She was 7 rounds into 24
+  weeks when another tab removed that size, and her tab went to the cast-on of 28 weeks. Deleting her
+  hat there put her in Little Hearts.
+- **A change of height alone sends her back to the cast-on.** After 8 rounds of 32 weeks, a height of
+  5 gives "0 of 57 rounds done", though those 8 are the same. The note of how far she had got goes at
+  the first Round done, while she's still pressing it to catch up.
+- **Undo in Knit along takes back a chart edit, with no notice.** Change a stitch in round 9, knit 3
+  rounds, and press Undo, as if to take back a round. The place stays, and the stitch is undone.
+- **A double click can remove two sizes.** With 28 weeks removed, one on "Remove 36 weeks" took Full
+  term too. One on "Round done" counts two rounds.
+- **In dark high-contrast mode, the chart has no grid lines or repeat box.** They're white on white,
+  so plain knits can't be counted. The yarn buttons are blank, apart from the chosen ones.
