@@ -1,6 +1,10 @@
 // What's typed in a field goes to the size and the hat that it was typed for, or nowhere.
 import test_tabs { BrowserTab, css, open_tab }
+import ./chart { Chart }
+import ./design { Design }
 import ./helpers { enter }
+import ./link
+import ./sizing { HeadSize, Inches }
 
 with test_tabs
 
@@ -13,8 +17,8 @@ const usual: List<Text> = [
 ]
 
 // Only Chromium has an undo of its own, and measuring the page moves a test there.
-fn open_in_chromium() -> BrowserTab {
-  tab = open_tab("/")
+fn open_in_chromium(address: Str = "/") -> BrowserTab {
+  tab = open_tab(address)
   _ = tab.bounding_box(css("main"))
   tab.click("Sizes")
   tab
@@ -30,12 +34,17 @@ fn retype(tab: BrowserTab, field: Str, text: Str) {
   tab.press("enter")
 }
 
-// Each size's name, head and height, as the table shows them.
+// The columns are a size's name, its head and its height.
+fn size_field(row: Int, column: Int) -> Text {
+  css("tbody tr:nth-child({row + 1}) > :nth-child({column + 1}) input")
+}
+
 fn rows(tab: BrowserTab) -> List<Text> {
-  List.filled_by(tab.count(css("tbody tr")), row => {
-    cells = [1, 2, 3].map(at => css("tbody tr:nth-child({row + 1}) > :nth-child({at}) input"))
-    cells.map(field => tab.value(field)).join(" ")
-  })
+  List.filled_by(tab.count(css("tbody tr")), row => row_text(tab, row))
+}
+
+fn row_text(tab: BrowserTab, row: Int) -> Text {
+  [0, 1, 2].map(column => tab.value(size_field(row, column))).join(" ")
 }
 
 fn saved_rows(tab: BrowserTab) -> List<Text> {
@@ -82,4 +91,49 @@ test "Ctrl+Z in a name after a removal leaves the next size alone" {
   tab.click("Name of size 3")
   tab.press("ctrl+z")
   expect saved_rows(tab) == usual[1..]
+}
+
+// It's quick to draw, and its sizes are out of order.
+fn small_hat(name: Str) -> Design {
+  sizes = List.filled_by(3, at => HeadSize { name: "S{at}", head: Inches(4 - at), height: 1 })
+  Design { name, chart: Chart.of(body: "[k]"), sizes }
+}
+
+// Every field that Sizes shows, whatever its label.
+fn all_fields(tab: BrowserTab) -> List<Text> {
+  gauge = List.filled_by(3, at => css(".gauge label:nth-child({at + 1}) input"))
+  cells = List.filled_by(3 * tab.count(css("tbody tr")), at => size_field(at / 3, at % 3))
+  fields = ["Name of the hat"] + gauge + cells
+  expect fields.size == tab.count(css("input"))
+  fields
+}
+
+// The clicks that come between the typing and the undoing.
+const errands: List<List<Text>> = [
+  [],
+  ["Undo", "Undo"],
+  ["Sort smallest first"],
+  ["Remove 10"],
+  ["My hats", "Open Pumpkin Seed"],
+  ["My hats"],
+]
+
+test "whatever has been typed and done since, the keys for undo and redo change no other field" {
+  set_time_limit(3m)
+  for errand in errands {
+    tab = open_in_chromium(address: "/#{link.fragment_for(small_hat("Small"))}")
+    for at, field in all_fields(tab) { retype(tab, field, "{14 - at}") }
+    for label in errand { tab.click(label) }
+
+    fields = all_fields(tab)
+    if not tab.is_visible(css(".gallery")) { tab.focus("Rounds per inch") }
+    others = fields.filter(field => not tab.is_focused(field))
+    shown = others.map(field => tab.value(field))
+    for key in ["ctrl+z", "ctrl+shift+z", "ctrl+y"] {
+      for _ in 0..8 { tab.press(key) }
+      expect others.map(field => tab.value(field)) == shown
+    }
+
+    tab.close()
+  }
 }
