@@ -42,6 +42,12 @@ const history_keys: List<Command<Direction>> = [
   Command { id: :redo, label: "Redo", keys: "mod+y" },
 ]
 
+// The browser has one undo list for all of a page's fields, and would replay it in those that have
+// since been given other text. Its keys and its menus both come by way of this event.
+fn is_from_history(event: EventHandle) -> Bool {
+  browser.event_of(event)?.as<InputEvent>()?.input_type is some("historyUndo" | "historyRedo")
+}
+
 view Page() {
   var listener = shortcuts.Listener()
 
@@ -53,6 +59,7 @@ view Page() {
       some(:redo) => studio.redo()
       none => {}
     }}
+    on.beforeinput={if is_from_history(event.handle) { event.prevent_default() }}
   >
     <Header/>
     if studio.unreadable is some(text) { <Unreadable text={text}/> }

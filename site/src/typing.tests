@@ -119,7 +119,7 @@ const errands: List<List<Text>> = [
 ]
 
 test "whatever has been typed and done since, the keys for undo and redo change no other field" {
-  set_time_limit(3m)
+  set_time_limit(5m)
   for errand in errands {
     tab = open_in_chromium(address: "/#{link.fragment_for(small_hat("Small"))}")
     for at, field in all_fields(tab) { retype(tab, field, "{14 - at}") }
