@@ -137,3 +137,29 @@ test "whatever has been typed and done since, the keys for undo and redo change 
     tab.close()
   }
 }
+
+fn open_sizes() -> BrowserTab {
+  tab = open_tab("/")
+  tab.click("Sizes")
+  tab
+}
+
+test "what's typed for a size doesn't go to the one that another tab sorts into its row" {
+  first = open_sizes()
+  first.click("Add a size")
+  enter(first, "Name of size 6", "22 weeks")
+  enter(first, "Head for 22 weeks", "7.5")
+  second = open_sizes()
+  second.type(each("Head for 24 weeks", "Height for 24 weeks", "Name of size 1"), "9")
+  first.click("Sort smallest first")
+  second.press("enter")
+  expect saved_rows(second) == ["22 weeks 7.50 4.50"] + usual
+}
+
+test "what's typed for a size doesn't go to the next, when another tab removes an earlier one" {
+  (first, second) = (open_sizes(), open_sizes())
+  second.type(each("Head for 28 weeks", "Height for 28 weeks", "Name of size 2"), "9")
+  first.click("Remove 24 weeks")
+  second.press("enter")
+  expect saved_rows(second) == usual[1..]
+}
