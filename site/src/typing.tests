@@ -1,9 +1,12 @@
 // What's typed in a field goes to the size and the hat that it was typed for, or nowhere.
-import test_tabs { BrowserTab, css, open_tab }
+import json
+import test_tabs { BrowserTab, css, open_blank_tab, open_tab }
 import ./chart { Chart }
 import ./design { Design }
-import ./helpers { enter }
+import ./helpers { cell, enter, type_keys }
 import ./link
+import ./project { Project }
+import ./shelf { Shelf }
 import ./sizing { HeadSize, Inches }
 
 with test_tabs
@@ -162,4 +165,77 @@ test "what's typed for a size doesn't go to the next, when another tab removes a
   first.click("Remove 24 weeks")
   second.press("enter")
   expect saved_rows(second) == usual[1..]
+}
+
+// Two tabs on the first of two hats, which are alike but for their names.
+fn open_twice() -> (BrowserTab, BrowserTab) {
+  projects = [Project(0, small_hat("Mine")), Project(1, small_hat("Other"))]
+  blank = open_blank_tab()
+  blank.store(:local, "hats", json.encode(Shelf { projects, next_id: 2, last_opened: 0 }))
+  (open_sizes(), open_sizes())
+}
+
+fn saved_designs(tab: BrowserTab) -> List<Design> {
+  shelf = json.decode<Shelf>(tab.stored(:unsent, "hats") else panic("nothing is saved"))
+  shelf.projects.map(project => project.design)
+}
+
+table Entry | label: Str {
+  hat_name  | "Name of the hat"
+  stitches  | "Stitches per inch"
+  rounds    | "Rounds per inch"
+  stretch   | "Stretch to fit, in percent"
+  size_name | "Name of size 1"
+  head      | "Head for S0"
+  height    | "Height for S0"
+}
+
+// A design as it should be once 9 is entered for Mine, or for its size S0.
+fn with_nine(take design: Design, entry: Entry) -> Design {
+  if design.name != "Mine" { return design }
+  for edit size in design.sizes {
+    if size.name != "S0" { continue }
+    if entry == :size_name { size.name = "9" }
+    if entry == :head { size.head = 9 }
+    if entry == :height { size.height = 9 }
+  }
+
+  if entry == :hat_name { design.name = "9" }
+  if entry == :stitches { design.gauge.stitches = 9 }
+  if entry == :rounds { design.gauge.rounds = 9 }
+  if entry == :stretch { design.ease = 9 }
+  design
+}
+
+// Another tab's clicks, and whether they leave S0 of Mine where it was.
+const interruptions: List<(List<Text>, Bool)> = [
+  (["Add a size", "Remove S1", "Main color: Sky"], true),
+  (["My hats", "Open Other", "Sort smallest first"], true),
+  (["Sort smallest first"], false),
+  (["Sort smallest first", "Undo"], false),
+  (["Remove S0"], false),
+  (["My hats", "Delete Mine", "Delete"], false),
+]
+
+test "whatever another tab does meanwhile, an entry goes where it was typed, or is dropped" {
+  set_time_limit(5m)
+  entry = Entry.all[each(0..Entry.all.size)]
+  (clicks, leaves_it) = interruptions[each(0..interruptions.size)]
+  (typing, other) = open_twice()
+  typing.type(entry.label, "9")
+  for label in clicks { other.click(label) }
+  before = saved_designs(other)
+  typing.press("enter")
+  after = saved_designs(other)
+  expect after == before.map(design => with_nine(design, entry))
+    or (after == before and not leaves_it)
+}
+
+test "stitches that are typed for a hat that another tab deletes don't go to the next hat" {
+  (typing, other) = open_twice()
+  typing.click("Chart")
+  typing.click(cell(1, 1))
+  for label in ["My hats", "Delete Mine", "Delete"] { other.click(label) }
+  type_keys(typing, "pp")
+  expect saved_designs(other) == [small_hat("Other")]
 }
