@@ -63,7 +63,8 @@ view Page() {
   >
     <Header/>
     if studio.unreadable is some(text) { <Unreadable text={text}/> }
-    <main>
+    // What's being typed is dropped if another hat takes this one's place.
+    <main key={studio.project.id}>
       <Work/>
       <Preview
         rounds_done={if @step == :knit and studio.is_sound { studio.rounds_done } else { none }}

@@ -14,7 +14,6 @@ pub view Preview(rounds_done: Size?) {
         aria-label="Name of the hat"
         data-tip="Rename"
         maxlength={max_hat_name}
-        key={studio.project.id}
         value={studio.design.name}
         on.change={
           if not value.is_blank() {

@@ -166,8 +166,12 @@ view SizeCell(index: Size, field: Str) {
 
   size = studio.design.sizes.get(index) else return
 
+  // What's being typed is dropped if another size takes this row.
+  id = studio.project.size_id(index)
+
   match field {
     "name" => <input
+      key={id}
       class="name"
       aria-label="Name of size {index + 1}"
       maxlength={max_size_name}
@@ -175,11 +179,13 @@ view SizeCell(index: Size, field: Str) {
       on.change={rename(value)}
     />
     "head" => <Number
+      key={id}
       label="Head for {size.name}"
       number={size.head}
       on.enter={measure(value, size.height)}
     />
     "wanted" => <Number
+      key={id}
       label="Height for {size.name}"
       number={size.height}
       on.enter={measure(size.head, value)}
