@@ -2,6 +2,7 @@
 """Starts the page after a crash, which takes the browser's latest writes and gives them back late."""
 import base64
 import json
+import random
 import sys
 import time
 from concurrent.futures import ThreadPoolExecutor
@@ -52,10 +53,78 @@ def a_link_is_kept_with_the_work_before(browser, site):
     browser.expect(".tally", ["2 of 51 rounds done, in size 32 weeks"])
 
 
-def run(case):
+# Holds up each opening of IndexedDB, from which the browser gets back what a crash took.
+SLOW_DISK = """{
+  const open = IDBFactory.prototype.open
+  IDBFactory.prototype.open = function (...given) {
+    const request = open.apply(this, given)
+    request.addEventListener('success', event => {
+      event.stopImmediatePropagation()
+      setTimeout(() => request.dispatchEvent(new Event('success')), %d)
+    }, {once: true})
+    return request
+  }
+}"""
+
+ERRANDS = [
+    ["Knit along", "Round done"],
+    ["24 weeks", "Knit along", "Round done"],
+    ["Full term"],
+    ["Main color: Sky"],
+    ["My hats", "New hat"],
+    ["My hats", "Open Pumpkin Seed"],
+]
+
+
+def saved_hats(browser):
+    text = browser.evaluate("Object.entries(localStorage).find(([key]) => key.endsWith('/hats'))[1]")
+    return json.loads(text)["projects"]
+
+
+def do_errands(browser, draw, count):
+    for errand in draw.choices(ERRANDS, k=count):
+        for label in errand:
+            browser.click(label)
+
+
+def lose_drawn_work(browser, site, draw):
+    """Does some work, and takes the end of it from localStorage, as a crash would. Gives the hats."""
+    browser.visit(site)
+    do_errands(browser, draw, draw.randint(0, 2))
+    on_disk = browser.evaluate("({...localStorage})")
+    do_errands(browser, draw, draw.randint(1, 3))
+    hats = saved_hats(browser)
+    time.sleep(2)
+    browser.call("Page.navigate", url=site + "icon.svg")
+    browser.wait_for("location.pathname === '/icon.svg'")
+    browser.evaluate(f"localStorage.clear(); Object.assign(localStorage, {json.dumps(on_disk)}); 0")
+    browser.call("Page.enable")
+    browser.call("Page.addScriptToEvaluateOnNewDocument", source=SLOW_DISK % draw.choice([0, 1500]))
+    return hats
+
+
+def a_hat_that_is_said_to_be_kept_is_kept(browser, site, seed):
+    """However much was lost, however late it comes back, and even through another crash at once."""
+    hats = lose_drawn_work(browser, site, random.Random(seed))
+    browser.visit(site + LINK)
+    expect_told_of_sent(browser)
+    browser.kill()
+    browser.start()
+    browser.visit(site)
+    expect_hats(browser, [hat["design"]["name"] for hat in hats] + ["Sent"])
+    assert saved_hats(browser)[:-1] == hats
+
+
+def run(case, *given):
     with served_site() as site, Browser() as browser:
-        case(browser, site)
+        try:
+            case(browser, site, *given)
+        except AssertionError as error:
+            return f"{case.__name__}{given}: {error}"
 
 
-with ThreadPoolExecutor() as pool:
-    list(pool.map(run, [a_link_is_kept_with_the_work_before]))
+cases = [(a_link_is_kept_with_the_work_before,)]
+cases += [(a_hat_that_is_said_to_be_kept_is_kept, seed) for seed in range(4)]
+with ThreadPoolExecutor(3) as pool:
+    failures = [failure for failure in pool.map(lambda case: run(*case), cases) if failure]
+sys.exit("\n".join(failures) or 0)

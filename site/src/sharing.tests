@@ -28,6 +28,31 @@ test "a link brings a hat to a friend, once, and leaves her own alone" {
   expect drawn_round(friend, 6) == "[kkkkkkkk]"
 }
 
+test "a link's hat is only said to be kept if it is, and until then the link stays" {
+  is_full = each(false, true)
+  tab = open_tab("/")
+  tab.click("24 weeks")
+  tab.set_storage_full(is_full)
+  tab.visit("/#{link.fragment_for(named("Sent", "Doll"))}")
+  is_kept = (tab.stored(:unsent, "hats") else "").contains("Sent")
+  expect is_kept != is_full and tab.value("Name of the hat") == "Sent"
+  expect tab.has_text(css("body"), "is now among your hats") == is_kept
+  expect tab.address().contains("hat/") != is_kept
+
+  tab.set_storage_full(false)
+  tab.reload()
+  tab.click("My hats")
+  expect tab.texts(css(".gallery .name"))[4..] == ["Sent"]
+}
+
+test "a link brings back a hat that another tab has deleted, even if this one didn't hear of that" {
+  sent = named("Sent", "Doll")
+  tab = open_design(sent)
+  tab.store(:unsent, "hats", json.encode(Shelf.with_examples()), is_heard: false)
+  tab.visit("/#{link.fragment_for(sent)}")
+  expect (tab.stored(:unsent, "hats") else "").contains("Sent")
+}
+
 test "the Share button's link has the gauge, the sizes and the yarns too" {
   tab = open_tab("/")
   tab.click("Sizes")
