@@ -13,8 +13,12 @@ pub view ShareButton() {
     fragment = router.fragment()
     if not link.is_hat(fragment) { return }
     if link.design_in(fragment) is some(design) {
-      studio.receive(design)
-      toasts.show("“{design.with_short_names().name}” is now among your hats.", kind: :success)
+      name = design.with_short_names().name
+      if not await studio.receive(design) {
+        return toasts.show("“{name}” couldn't be saved, so keep its link.", kind: :error)
+      }
+
+      toasts.show("“{name}” is now among your hats.", kind: :success)
     } else {
       toasts.show(
         "That link is damaged. Ask for it again, with all of its letters.",

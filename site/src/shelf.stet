@@ -39,6 +39,21 @@ pub fn Shelf.add(edit self, design: Design) -> Int {
   id
 }
 
+// Returns the id of the hat that a link holds. Following the same link twice doesn't make a second
+// copy, even of a hat whose names were saved whole.
+pub fn Shelf.receive(edit self, sent: Design) -> Int {
+  claim @projects.any(
+    kept => kept.id == result and (kept.design == sent or kept.design == sent.with_short_names())
+  )
+  claim @projects == old @projects
+    or @projects == old @projects + [Project(result, sent.with_short_names())]
+
+  short = sent.with_short_names()
+  found = @projects.first_where(kept => kept.design == sent)
+    else @projects.first_where(kept => kept.design == short)
+  if found is some(kept) { kept.id } else { @add(short) }
+}
+
 // Saves a change that was made to `seen`, unless another tab has changed that hat since. One that
 // another tab has just deleted comes back, so that the change isn't lost.
 pub fn Shelf.put(edit self, project: Project, seen: Project) -> Bool {

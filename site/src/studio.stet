@@ -56,6 +56,10 @@ pub live work_in_hand = (@project.id, @project.size_id(@size_index), @fit?.repea
 pub live can_undo = @history.can_undo()
 pub live can_redo = @history.can_redo()
 
+// Ends when what a crash took has been put back, and what's been saved would outlast another.
+// There's no such file, but Storage does its jobs in order. test/crash.py checks that this is so.
+fn wait_for_disk() { _ = await Storage.get_file("hats") }
+
 fn unreadable_text() -> Text? {
   if @store.is_unreadable { return Storage.get(:unsent, "hats") }
   if @store.found is none and @old_store.is_unreadable { Storage.get(:local, "hats") } else { none }
@@ -155,13 +159,13 @@ pub fn open(id: Int) {
 
 pub fn add(added: Design) { open(@store.change(shelf => shelf.add(added))) }
 
-// Following the same link twice doesn't make a second copy, even of a hat whose names were saved
-// whole.
-pub fn receive(sent: Design) {
-  short = sent.with_short_names()
-  found = @projects.first_where(kept => kept.design == sent)
-    else @projects.first_where(kept => kept.design == short)
-  if found is some(kept) { open(kept.id) } else { add(short) }
+// Returns whether the hat is kept. One that was added too soon after a crash would be replaced by
+// what comes back.
+pub fn receive(sent: Design) -> Bool {
+  await wait_for_disk()
+  open(@store.change(shelf => shelf.receive(sent)))
+  await wait_for_disk()
+  not @store.has_failed
 }
 
 pub fn remove(id: Int) {
