@@ -53,6 +53,22 @@ def a_link_is_kept_with_the_work_before(browser, site):
     browser.expect(".tally", ["2 of 51 rounds done, in size 32 weeks"])
 
 
+def the_last_size_is_open(browser, site):
+    work_and_crash(browser, site, ["24 weeks"] + ["Round done"] * 7)
+    browser.visit(site)
+    browser.click("Knit along")
+    browser.expect(".tally", ["7 of 39 rounds done, in size 24 weeks"])
+    browser.expect(".now .words", ["[k2, k3 CC, k3] 8 times"])
+
+
+def the_last_hat_is_open(browser, site):
+    work_and_crash(browser, site, ["My hats", "Open Pumpkin Seed"] + ["Round done"] * 3)
+    browser.visit(site)
+    browser.click("Knit along")
+    browser.expect(OPEN_HAT, ["Pumpkin Seed"])
+    browser.expect(".tally", ["3 of 38 rounds done, in size 32 weeks"])
+
+
 # Holds up each opening of IndexedDB, from which the browser gets back what a crash took.
 SLOW_DISK = """{
   const open = IDBFactory.prototype.open
@@ -123,7 +139,7 @@ def run(case, *given):
             return f"{case.__name__}{given}: {error}"
 
 
-cases = [(a_link_is_kept_with_the_work_before,)]
+cases = [(a_link_is_kept_with_the_work_before,), (the_last_size_is_open,), (the_last_hat_is_open,)]
 cases += [(a_hat_that_is_said_to_be_kept_is_kept, seed) for seed in range(4)]
 with ThreadPoolExecutor(3) as pool:
     failures = [failure for failure in pool.map(lambda case: run(*case), cases) if failure]

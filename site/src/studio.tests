@@ -19,6 +19,18 @@ test "looking at a size in another tab doesn't change the one that's being knitt
   expect looking.attribute("Full term", "aria-pressed") == "true"
 }
 
+test "a tab that's being knitted in keeps its hat and size, whatever another opens" {
+  knitting = open_tab("/")
+  for label in ["Knit along", "Round done", "Round done", "Round done"] { knitting.click(label) }
+  other = open_tab("/")
+  for label in ["24 weeks", "Knit along", "Round done", "My hats", "Open Pumpkin Seed"] {
+    other.click(label)
+  }
+
+  expect knitting.value("Name of the hat") == "Little Hearts"
+  expect knitting.texts(css(".tally")) == ["3 of 51 rounds done, in size 32 weeks"]
+}
+
 // Its three sizes are alike but for their names, and it's quick to draw.
 fn open_small_hat() -> BrowserTab {
   open_design(Design {
