@@ -81,6 +81,7 @@ SLOW_DISK = """{
     return request
   }
 }"""
+DELAYS = [0, 1000]  # In milliseconds.
 
 ERRANDS = [
     ["Knit along", "Round done"],
@@ -103,25 +104,31 @@ def do_errands(browser, draw, count):
             browser.click(label)
 
 
-def lose_drawn_work(browser, site, draw):
-    """Does some work, and takes the end of it from localStorage, as a crash would. Gives the hats."""
+def do_drawn_work(browser, site, draw):
+    """Gives what localStorage held partway through."""
     browser.visit(site)
     do_errands(browser, draw, draw.randint(0, 2))
     on_disk = browser.evaluate("({...localStorage})")
     do_errands(browser, draw, draw.randint(1, 3))
-    hats = saved_hats(browser)
     time.sleep(2)
+    return on_disk
+
+
+def fall_back(browser, site, on_disk, delay):
+    """Does to localStorage what a crash would, with no need to wait for Chromium to write it."""
     browser.call("Page.navigate", url=site + "icon.svg")
     browser.wait_for("location.pathname === '/icon.svg'")
     browser.evaluate(f"localStorage.clear(); Object.assign(localStorage, {json.dumps(on_disk)}); 0")
     browser.call("Page.enable")
-    browser.call("Page.addScriptToEvaluateOnNewDocument", source=SLOW_DISK % draw.choice([0, 1500]))
-    return hats
+    browser.call("Page.addScriptToEvaluateOnNewDocument", source=SLOW_DISK % delay)
 
 
 def a_hat_that_is_said_to_be_kept_is_kept(browser, site, seed):
     """However much was lost, however late it comes back, and even through another crash at once."""
-    hats = lose_drawn_work(browser, site, random.Random(seed))
+    draw = random.Random(seed)
+    on_disk = do_drawn_work(browser, site, draw)
+    hats = saved_hats(browser)
+    fall_back(browser, site, on_disk, draw.choice(DELAYS))
     browser.visit(site + LINK)
     expect_told_of_sent(browser)
     browser.kill()
@@ -129,6 +136,43 @@ def a_hat_that_is_said_to_be_kept_is_kept(browser, site, seed):
     browser.visit(site)
     expect_hats(browser, [hat["design"]["name"] for hat in hats] + ["Sent"])
     assert saved_hats(browser)[:-1] == hats
+
+
+def the_page_is_as_a_reload_would_have_shown_it(browser, site, seed):
+    draw = random.Random(seed)
+    on_disk = do_drawn_work(browser, site, draw)
+    browser.visit(site)
+    parts = [OPEN_HAT, "aside [aria-pressed=true]", "main", ".current .round-number"]
+    shown = [browser.texts(part) for part in parts]
+    fall_back(browser, site, on_disk, draw.choice(DELAYS))
+    browser.visit(site)
+    for part, texts in zip(parts, shown):
+        browser.expect(part, texts)
+
+
+def a_press_as_soon_as_the_page_shows_loses_nothing(browser, site):
+    browser.visit(site)
+    for label in ["24 weeks", "Knit along", "Round done"]:
+        browser.click(label)
+    time.sleep(2)
+    fall_back(browser, site, {}, DELAYS[-1])
+    browser.visit(site)
+    for label in ["28 weeks", "Knit along"]:
+        browser.click(label)
+    time.sleep(4)
+    browser.expect(".tally", ["0 of 45 rounds done, in size 28 weeks"])
+    browser.click("24 weeks")
+    browser.expect(".tally", ["1 of 39 rounds done, in size 24 weeks"])
+
+
+def the_page_works_and_a_link_waits_if_the_disk_never_answers(browser, site):
+    fall_back(browser, site, {}, 1_000_000)
+    browser.visit(site + LINK)
+    for label in ["Knit along", "Round done"]:
+        browser.click(label)
+    browser.expect(".tally", ["1 of 51 rounds done, in size 32 weeks"])
+    assert browser.evaluate("location.hash") == LINK
+    assert "among your hats" not in browser.texts("body")[0]
 
 
 def run(case, *given):
@@ -139,8 +183,15 @@ def run(case, *given):
             return f"{case.__name__}{given}: {error}"
 
 
-cases = [(a_link_is_kept_with_the_work_before,), (the_last_size_is_open,), (the_last_hat_is_open,)]
-cases += [(a_hat_that_is_said_to_be_kept_is_kept, seed) for seed in range(4)]
-with ThreadPoolExecutor(3) as pool:
+cases = [
+    (a_link_is_kept_with_the_work_before,),
+    (the_last_size_is_open,),
+    (the_last_hat_is_open,),
+    (a_press_as_soon_as_the_page_shows_loses_nothing,),
+    (the_page_works_and_a_link_waits_if_the_disk_never_answers,),
+    *[(a_hat_that_is_said_to_be_kept_is_kept, seed) for seed in range(4)],
+    *[(the_page_is_as_a_reload_would_have_shown_it, seed) for seed in range(4)],
+]
+with ThreadPoolExecutor(4) as pool:
     failures = [failure for failure in pool.map(lambda case: run(*case), cases) if failure]
 sys.exit("\n".join(failures) or 0)
