@@ -51,6 +51,8 @@ fn is_from_history(event: EventHandle) -> Bool {
 view Page() {
   var listener = shortcuts.Listener()
 
+  if not studio.is_ready { return }
+
   <div
     class="app"
     style.--contrast-yarn={studio.design.contrast.color}

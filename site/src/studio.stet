@@ -28,7 +28,8 @@ pub var unreadable = unreadable_text()
 
 // The hat as this tab last opened or saved it. Each tab has its own hat open, in its own size.
 var held = copy @store.value.find(@store.value.last_opened)
-var cursor = Cursor { round: @held.design.chart.body_start }
+var cursor = Cursor {}
+pub var is_ready = false
 
 pub live projects = @store.value.projects
 pub live style = @store.value.style
@@ -59,6 +60,15 @@ pub live can_redo = @history.can_redo()
 // Ends when what a crash took has been put back, and what's been saved would outlast another.
 // There's no such file, but Storage does its jobs in order. test/crash.py checks that this is so.
 fn wait_for_disk() { _ = await Storage.get_file("hats") }
+
+// A crash leaves older hats for a moment. They'd show the wrong place, and a change to them would
+// be saved over the newer ones. So the page waits, unless the disk seems not to be answering.
+task get_ready {
+  await race(() => await wait_for_disk(), () => await sleep(5s))
+  @held = @store.value.find(@store.value.last_opened)
+  @cursor = Cursor { round: @chart.body_start }
+  @is_ready = true
+}
 
 fn unreadable_text() -> Text? {
   if @store.is_unreadable { return Storage.get(:unsent, "hats") }
