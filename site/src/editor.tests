@@ -1,4 +1,4 @@
-import test_tabs { BoundingBox, css, open_tab }
+import test_tabs { BoundingBox, BrowserTab, css, open_blank_tab, open_tab }
 import ./chart { Chart }
 import ./design { Design }
 import ./helpers { cell, drawn_round, open_design }
@@ -46,6 +46,50 @@ test "at any width, the keys keep the cursor in sight, and Home shows the round'
     }
 
     expect is_inside(tab.bounding_box(css(".current .count")), tab.bounding_box(css("#chart")))
+  }
+}
+
+fn open_touch_screen() -> BrowserTab {
+  tab = open_blank_tab()
+  tab.add_touch_screen()
+  tab.visit("/")
+  tab
+}
+
+fn is_cursor_in_sight(tab: BrowserTab, width: Int, height: Int) -> Bool {
+  window = BoundingBox { x: 0.0, y: 0.0, width: F64(width), height: F64(height) }
+  cursor = tab.bounding_box(css("#cursor"))
+  is_inside(cursor, window)
+    and is_inside(cursor, tab.bounding_box(css("#chart")))
+    and not cursor.overlaps(tab.bounding_box(css(".controls")))
+}
+
+test "on a phone held either way, each new round is typed in sight" {
+  set_time_limit(5m)
+  tab = open_touch_screen()
+  for (width, height) in [(667, 375), (667, 320), (740, 300), (844, 340), (390, 800)] {
+    tab.resize(width, height)
+    tab.tap("My hats")
+    tab.tap("New hat")
+    for _ in 0..5 {
+      for button in ["Add a round", "purl"] {
+        tab.tap(button)
+        expect is_cursor_in_sight(tab, width, height)
+      }
+    }
+  }
+}
+
+test "in a short window, the arrows keep the cursor in sight" {
+  set_time_limit(2m)
+  tab = open_tab("/")
+  tab.resize(683, 330)
+  tab.click(cell(1, 1))
+  for key in ["up", "down"] {
+    for _ in 0..20 {
+      tab.press(key)
+      expect is_cursor_in_sight(tab, 683, 330)
+    }
   }
 }
 
