@@ -1,7 +1,8 @@
-import test_tabs { BoundingBox, BrowserTab, css, open_blank_tab, open_tab }
+import test_tabs { BoundingBox, BrowserTab, css, open_blank_tab, open_tab, wait }
 import ./chart { Chart }
 import ./design { Design }
 import ./helpers { cell, drawn_round, open_design }
+import ./link
 import ./stitch { Stitch }
 
 with test_tabs
@@ -49,10 +50,10 @@ test "at any width, the keys keep the cursor in sight, and Home shows the round'
   }
 }
 
-fn open_touch_screen() -> BrowserTab {
+fn open_touch_screen(address: Str = "/") -> BrowserTab {
   tab = open_blank_tab()
   tab.add_touch_screen()
-  tab.visit("/")
+  tab.visit(address)
   tab
 }
 
@@ -91,6 +92,41 @@ test "in a short window, the arrows keep the cursor in sight" {
       expect is_cursor_in_sight(tab, 683, 330)
     }
   }
+}
+
+// They're in an order in which each is there to press.
+const editing_buttons: List<Text> = [
+  "Shape a crown", "Add a round", "Go to round 2", "Fill round 2 with knits", "Undo", "Redo",
+  "purl", "Insert a cell", "Delete this cell", "Start the repeat at this cell",
+  "End the repeat at this cell", "Mark every round like this one", "Copy this round", "Brim",
+  "Remove this round",
+]
+
+// The buttons are at their tallest on a touch screen, in the narrowest window of each layout.
+test "every key and button brings the cursor into sight, wherever the page was scrolled to" {
+  set_time_limit(5m)
+  (width, height) = each((320, 300), (641, 300), (1057, 300), (1280, 800))
+  chart = Chart.of(body: "[{"k".repeat(16)}] ".repeat(14))
+  tab = open_touch_screen(address: "/#{link.fragment_for(Design { name: "Tall", chart })}")
+  tab.resize(width, height)
+  tab.click("Dismiss")
+
+  var hidden_after: List<Text> = []
+  for button in editing_buttons {
+    wait(1s)  // Two quick taps in one place would count as one.
+    tab.tap(button)
+    if not is_cursor_in_sight(tab, width, height) { hidden_after.push(button) }
+  }
+
+  keys = editing_keys.map(command => Text(command.keys)) + ["p", "ctrl+z", "ctrl+y"]
+  for at, key in keys {
+    tab.focus(css("#chart"))
+    tab.scroll_by(css("#chart"), 0.0, if at % 2 == 0 { 3000.0 } else { -3000.0 })
+    tab.press(key)
+    if not is_cursor_in_sight(tab, width, height) { hidden_after.push(key) }
+  }
+
+  expect hidden_after == []
 }
 
 test "every symbol that isn't a letter can be typed with AltGr or Option" {
