@@ -42,6 +42,16 @@ const history_keys: List<Command<Direction>> = [
   Command { id: :redo, label: "Redo", keys: "mod+y" },
 ]
 
+fn retrace(direction: Direction) {
+  before = copy studio.draft
+  match direction {
+    :undo => studio.undo()
+    :redo => studio.redo()
+  }
+
+  if studio.draft != before { editor.show_cursor() }
+}
+
 // The browser has one undo list for all of a page's fields, and would replay it in those that have
 // since been given other text. Its keys and its menus both come by way of this event.
 fn is_from_history(event: EventHandle) -> Bool {
@@ -56,11 +66,7 @@ view Page() {
   <div
     class="app"
     style.--contrast-yarn={studio.design.contrast.color}
-    on.keydown={match @listener.press(event, history_keys) {
-      some(:undo) => studio.undo()
-      some(:redo) => studio.redo()
-      none => {}
-    }}
+    on.keydown={if @listener.press(event, history_keys) is some(direction) { retrace(direction) }}
     on.beforeinput={if is_from_history(event.handle) { event.prevent_default() }}
   >
     <Header/>
@@ -155,7 +161,7 @@ view Header() {
         aria-label="Undo"
         data-tip="Undo"
         disabled={not studio.can_undo}
-        on.click={studio.undo()}
+        on.click={retrace(:undo)}
       >
         <Icon name={icons.undo_2}/>
       </button>
@@ -164,7 +170,7 @@ view Header() {
         aria-label="Redo"
         data-tip="Redo"
         disabled={not studio.can_redo}
-        on.click={studio.redo()}
+        on.click={retrace(:redo)}
       >
         <Icon name={icons.redo_2}/>
       </button>

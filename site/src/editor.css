@@ -1,5 +1,11 @@
 .editor { container-type: inline-size; display: grid; grid-template-columns: minmax(0, 1fr); gap: 0.5rem }
 
+/* Scrolling to the cursor clears the buttons that stick, and shows what fits on its other side. */
+.editor {
+  --room-above: 13rem;
+  --room-below: clamp(0.5rem, 100svh - 16rem, 11rem);
+}
+
 .controls {
   position: sticky;
   top: 0;
@@ -32,6 +38,7 @@
 /* On a phone, the stitches are a keyboard along the bottom. */
 @media (max-width: 40rem) {
   .editor { --cell: 24px; padding-top: 0.5rem }
+  .editor { --room-above: clamp(0.5rem, 100svh - 14rem, 13rem); --room-below: 11rem }
   .controls { top: auto; bottom: 0; order: 1; grid-template-columns: minmax(0, 1fr); border-top: 1px solid var(--border); border-bottom: 0 }
   .hint { order: -1 }
   .palette { --cell: 22px; order: 1 }
@@ -40,6 +47,12 @@
   .tools { flex-wrap: nowrap; overflow-x: auto }
   .group { flex: none }
   .group:nth-child(3) { order: -1 }
+}
+
+/* With large text, a short window has no room for both the buttons and the cursor. */
+@media (max-height: 16rem) {
+  .editor { --room-above: 0.5rem; --room-below: 0.5rem }
+  .controls { position: static }
 }
 
 @media print {

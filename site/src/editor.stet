@@ -11,11 +11,15 @@ import ./stitch { Stitch }
 import ./studio
 
 // A button hands the focus back to the chart, so that clicks and typing can be mixed.
-action perform(what: Action) {
-  overlap if running
-
+fn perform(what: Action) {
   studio.perform(what)
   Window.focus("chart")
+  show_cursor()
+}
+
+pub action show_cursor() {
+  overlap if running
+
   await next_draw()
   Window.scroll_into_view("cursor")
 }

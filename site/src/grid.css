@@ -78,8 +78,8 @@
 .chart:focus { outline: none }
 .chart:focus #cursor { outline: 3px solid var(--cursor) }
 
-/* Scrolling to the cursor leaves room for the buttons that stick, and for the round's note. */
-#cursor { scroll-margin: 13rem 10rem 11rem 2rem }
+/* Scrolling to the cursor leaves room for the editor's buttons, and for the round's note. */
+#cursor { scroll-margin: var(--room-above) min(10rem, 50vw) var(--room-below) 2rem }
 
 .marked { border-radius: 6px; background: #ffd94a55 }
 .marked .cell { --paper: #ffe98f }
