@@ -240,3 +240,10 @@ test "every field takes the nearest hundredth to any number, if that's in its ra
   expect tab.value(field.label) == "{Inches.units(if is_taken { nearest } else { field.first })}"
   expect tab.has_text(css("body"), "is from {field.low / 100} to {field.high / 100}") != is_taken
 }
+
+test "the narrowest phone shows all of \"57 rounds in all\"" {
+  tab = open_sizes()
+  tab.resize(320, 740)
+  expect outcomes(tab, "body")[3] == "7× 57 rounds in all"
+  expect not tab.overflows_horizontally(css("tbody tr:nth-child(4) [data-field='body']"))
+}
