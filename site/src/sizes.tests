@@ -247,3 +247,25 @@ test "the narrowest phone shows all of \"57 rounds in all\"" {
   expect outcomes(tab, "body")[3] == "7× 57 rounds in all"
   expect not tab.overflows_horizontally(css("tbody tr:nth-child(4) [data-field='body']"))
 }
+
+test "at any width, no figure or warning in the table is cut off, however long it is" {
+  set_time_limit(3m)
+  tab = open_design(Design {
+    name: "Extremes",
+    chart: Chart.of(brim: "[{"k".repeat(100)}] [{"/".repeat(50)}]", body: "[{"k".repeat(50)}]"),
+    gauge: Gauge { stitches: 20, rounds: 20 },
+    sizes: [
+      HeadSize { name: "Least", head: 1, height: 1 },
+      HeadSize { name: "Most", head: 30, height: 30 },
+    ],
+  })
+
+  tab.click("Sizes")
+  var cut_at: List<Int> = []
+  for width in 320..=1400 by 40 {
+    tab.resize(width, 740)
+    if tab.overflows_horizontally(css("tbody td, .outcome, .badge")) { cut_at.push(width) }
+  }
+
+  expect cut_at == []
+}
