@@ -24,7 +24,7 @@ figcaption { overflow: hidden; color: var(--foreground); font-size: 0.8rem; text
   .sizing :global(:is(table, tbody)) { display: block; min-width: 0 }
   .sizing :global(thead) { display: none }
   .sizing :global(tbody tr) { display: grid; grid-template-columns: 1.25fr 1fr 1fr; padding-block: 0.5rem; border-bottom: 1px solid var(--border) }
-  .sizing :global(td) { display: block; width: auto !important; max-width: none; height: auto; padding-block: 0.25rem; border: 0; text-align: start }
+  .sizing :global(td) { display: block; width: auto !important; max-width: none; height: auto; padding-block: 0.25rem; border: 0; text-align: start; white-space: normal }
   .caption { display: block }
   .badge { white-space: normal }
 }
