@@ -116,8 +116,7 @@ def do_drawn_work(browser, site, draw):
 
 def fall_back(browser, site, on_disk, delay):
     """Does to localStorage what a crash would, with no need to wait for Chromium to write it."""
-    browser.call("Page.navigate", url=site + "icon.svg")
-    browser.wait_for("location.pathname === '/icon.svg'")
+    browser.visit(site + "icon.svg", shows="svg")
     browser.evaluate(f"localStorage.clear(); Object.assign(localStorage, {json.dumps(on_disk)}); 0")
     browser.call("Page.enable")
     browser.call("Page.addScriptToEvaluateOnNewDocument", source=SLOW_DISK % delay)

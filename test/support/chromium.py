@@ -95,10 +95,11 @@ class Browser:
             time.sleep(0.05)
         return found
 
-    def visit(self, address):
-        self.call("Page.navigate", url="about:blank")
+    def visit(self, address, shows=".app"):
+        """Loads a new document, and waits until it has a match for `shows`."""
+        self.evaluate("window.is_old = true")
         self.call("Page.navigate", url=address)
-        self.wait_for("document.querySelector('.app') !== null")
+        self.wait_for(f"!window.is_old && document.querySelector({json.dumps(shows)}) !== null")
 
     def click(self, label):
         """Clicks the control that has this label or text, once there is one."""
