@@ -125,3 +125,20 @@ class Browser:
         while (found := self.texts(selector)) != wanted:
             assert time.monotonic() < deadline, f"{selector} has {found}, and not {wanted}"
             time.sleep(0.02)
+
+    def boxes(self, selector):
+        """Each match's left, top, right and bottom."""
+        matches = f"[...document.querySelectorAll({json.dumps(selector)})]"
+        edges = "it => (({left, top, right, bottom}) => [left, top, right, bottom])(it.getBoundingClientRect())"
+        return [[round(edge) for edge in box] for box in self.evaluate(f"{matches}.map({edges})")]
+
+    def colors(self, points):
+        """The red, green and blue that the window shows at each point."""
+        picture = self.call("Page.captureScreenshot")["data"]
+        return self.evaluate(f"""(async () => {{
+          const bytes = Uint8Array.from(atob('{picture}'), it => it.charCodeAt(0))
+          const picture = await createImageBitmap(new Blob([bytes]))
+          const pen = new OffscreenCanvas(picture.width, picture.height).getContext('2d')
+          pen.drawImage(picture, 0, 0)
+          return {json.dumps(points)}.map(([x, y]) => [...pen.getImageData(x, y, 1, 1).data.slice(0, 3)])
+        }})()""")
