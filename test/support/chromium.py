@@ -44,7 +44,7 @@ class Browser:
 
     def start(self):
         program = os.environ.get("CHROME_PATH") or os.environ.get("CHROME") or "chromium"
-        flags = ["--headless", "--remote-debugging-pipe", "--window-size=1280,1100"]
+        flags = ["--headless", "--remote-debugging-pipe", "--window-size=1400,1600"]
         flags.append(f"--user-data-dir={self.profile}")
         if os.geteuid() == 0:
             flags.append("--no-sandbox")  # It won't start as root without this.
