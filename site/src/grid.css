@@ -83,3 +83,10 @@
 
 .marked { border-radius: 6px; background: #ffd94a55 }
 .marked .cell { --paper: #ffe98f }
+
+/* High contrast would give every line the color of text, which may be white on the cells' paper. */
+@media (forced-colors: active) {
+  .cells { --rule: #000; --cursor: #1f6fc4; forced-color-adjust: none }
+  .next { border-color: CanvasText; color: CanvasText }
+  #cursor { --rule: #fff; outline-width: 3px; box-shadow: 0 0 0 4px #fff }
+}

@@ -21,6 +21,11 @@ mark { padding: 0 0.15em; border-radius: 4px; background: light-dark(#ffe98f, #6
 .sample { flex: none; border: 1px solid var(--rule) }
 .sample.repeat { width: calc(var(--cell) + 2px); aspect-ratio: 1; border: 2px solid var(--repeat) }
 
+/* The key's box stays as red as the chart's. */
+@media (forced-colors: active) {
+  .sample.repeat { forced-color-adjust: none }
+}
+
 @media print {
   .bar, .ticks { display: none }
   mark { all: unset }

@@ -58,3 +58,7 @@ aside { position: sticky; top: 1rem; display: grid; gap: 0.8rem }
   .figures dt + dd { font-size: 1.15rem }
   .sizes, .yarns { grid-column: 1 / -1 }
 }
+
+@media (forced-colors: active) {
+  .yarns button { border-color: ButtonText; forced-color-adjust: none }
+}
