@@ -1,12 +1,10 @@
-import json
 import test_tabs { BrowserTab, TabStorageArea, css, open_tab }
 import ./chart { Chart, Repeats }
 import ./design { Design }
 import ./examples
-import ./helpers { cell, drawn_round, enter, open_design, type_keys }
+import ./helpers { cell, click_in_my_hats, drawn_round, enter, open_design, saved_shelf, type_keys }
 import ./knitter
 import ./samples { Few, Idea }
-import ./shelf { Shelf }
 import ./sizing { Gauge, HeadSize }
 import ./stitch { Stitch }
 import ./writing { Style }
@@ -307,8 +305,7 @@ test "a no to starting over keeps the place, and Undo never takes back a round" 
 
 test "two tabs knit their own hats at the same time" {
   (first, second) = (knit_rounds(0), open_tab("/"))
-  second.click("My hats")
-  second.click("Copy Little Hearts")
+  click_in_my_hats(second, "Copy Little Hearts")
   knit_in(second, "24 weeks", 1)
   for _ in 0..3 {
     first.click("Round done")
@@ -593,7 +590,7 @@ test "whatever is done to a chart, she's warned just when it isn't what's on her
 
 // The chosen size with its counts, and every stitch of its hat.
 fn hat_in_hand(tab: BrowserTab) -> ((Size, Repeats), List<List<Stitch>>) {
-  shelf = json.decode<Shelf>(tab.stored(:unsent, "hats") else panic("nothing is saved"))
+  shelf = saved_shelf(tab)
   project = shelf.find(shelf.last_opened)
   (design, index) = (project.design, project.size_index())
   repeats = (design.fit(design.sizes[index]) else panic("nothing to cast on")).repeats

@@ -1,8 +1,7 @@
 import test_tabs { BoundingBox, BrowserTab, css, open_blank_tab, open_tab, wait }
 import ./chart { Chart }
 import ./design { Design }
-import ./helpers { cell, drawn_round, open_design }
-import ./link
+import ./helpers { cell, drawn_round, link_to, open_design, pattern_lines }
 import ./stitch { Stitch }
 
 with test_tabs
@@ -29,6 +28,14 @@ fn is_inside(inner: BoundingBox, outer: BoundingBox) -> Bool {
     and inner.y + inner.height <= outer.y + outer.height
 }
 
+fn is_cursor_in_sight(tab: BrowserTab, width: Int, height: Int) -> Bool {
+  window = BoundingBox { x: 0.0, y: 0.0, width: F64(width), height: F64(height) }
+  cursor = tab.bounding_box(css("#cursor"))
+  is_inside(cursor, window)
+    and is_inside(cursor, tab.bounding_box(css("#chart")))
+    and not cursor.overlaps(tab.bounding_box(css(".controls")))
+}
+
 test "at any width, the keys keep the cursor in sight, and Home shows the round's count" {
   set_time_limit(3m)
   tab = open_design(Design {
@@ -38,12 +45,9 @@ test "at any width, the keys keep the cursor in sight, and Home shows the round'
 
   for width in [320, 640, 660, 760, 900, 1060, 1280] {
     tab.resize(width, 480)
-    window = BoundingBox { x: 0.0, y: 0.0, width: F64(width), height: 480.0 }
     for (key, presses) in [("up", 17), ("end", 1), ("down", 17), ("home", 1)] {
       for _ in 0..presses { tab.press_in(css("#chart"), key) }
-      cursor = tab.bounding_box(css("#cursor"))
-      expect is_inside(cursor, window) and is_inside(cursor, tab.bounding_box(css("#chart")))
-      expect not cursor.overlaps(tab.bounding_box(css(".controls")))
+      expect is_cursor_in_sight(tab, width, 480)
     }
 
     expect is_inside(tab.bounding_box(css(".current .count")), tab.bounding_box(css("#chart")))
@@ -55,14 +59,6 @@ fn open_touch_screen(address: Str = "/") -> BrowserTab {
   tab.add_touch_screen()
   tab.visit(address)
   tab
-}
-
-fn is_cursor_in_sight(tab: BrowserTab, width: Int, height: Int) -> Bool {
-  window = BoundingBox { x: 0.0, y: 0.0, width: F64(width), height: F64(height) }
-  cursor = tab.bounding_box(css("#cursor"))
-  is_inside(cursor, window)
-    and is_inside(cursor, tab.bounding_box(css("#chart")))
-    and not cursor.overlaps(tab.bounding_box(css(".controls")))
 }
 
 test "on a phone held either way, each new round is typed in sight" {
@@ -107,7 +103,7 @@ test "every key and button brings the cursor into sight, wherever the page was s
   set_time_limit(5m)
   (width, height) = each((320, 300), (641, 300), (1057, 300), (1280, 800))
   chart = Chart.of(body: "[{"k".repeat(16)}] ".repeat(14))
-  tab = open_touch_screen(address: "/#{link.fragment_for(Design { name: "Tall", chart })}")
+  tab = open_touch_screen(address: link_to(Design { name: "Tall", chart }))
   tab.resize(width, height)
   tab.click("Dismiss")
 
@@ -150,7 +146,7 @@ test "a capital letter does what its small letter does, and Ctrl+Shift+Z is stil
   for key in ["ctrl+z", "ctrl+shift+z", "ctrl+shift+t", "meta+shift+t"] { tab.press(key) }
   expect drawn_round(tab, 7) == "[pkkkkkkk]"
   tab.click("Pattern")
-  expect tab.texts(css(".line"))[2] == "Rounds 6–7: [p1, k7] 10 times."
+  expect pattern_lines(tab)[2] == "Rounds 6–7: [p1, k7] 10 times."
 }
 
 fn action_for(event: KeyEvent) -> Action? {

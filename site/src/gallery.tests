@@ -1,20 +1,17 @@
 import json
-import test_tabs { BrowserTab, TabStorageArea, css, open_tab }
+import test_tabs { TabStorageArea, css, open_tab }
 import ./examples
-import ./helpers { cell, drawn_round, enter, type_keys }
+import ./helpers {
+  cell, click_in_my_hats, drawn_round, enter, pattern_lines, saved_text, type_keys,
+}
 import ./link
 import ./shelf { Shelf }
 
 with test_tabs
 
-fn choose(tab: BrowserTab, button: Str) {
-  tab.click("My hats")
-  tab.click(button)
-}
-
 test "the open hat, its chart, its size and the wording outlast a reload" {
   tab = open_tab("/")
-  choose(tab, "Open Sailor Stripes")
+  click_in_my_hats(tab, "Open Sailor Stripes")
   enter(tab, "Name of the hat", "Ahoy")
   tab.click(cell(6, 2))
   type_keys(tab, "o\\")
@@ -24,29 +21,29 @@ test "the open hat, its chart, its size and the wording outlast a reload" {
   tab.reload()
   expect tab.value("Name of the hat") == "Ahoy" and drawn_round(tab, 6) == "p[o\\kkkk]p"
   tab.click("Pattern")
-  expect tab.texts(css(".line"))[2]
+  expect pattern_lines(tab)[2]
     == "Round 6: purl 1, [yarn over, slip slip knit, knit 4] 9 times, purl 1."
 }
 
 test "a new hat and a copy leave the others alone, even after Undo" {
   tab = open_tab("/")
-  choose(tab, "Copy Little Hearts")
+  click_in_my_hats(tab, "Copy Little Hearts")
   tab.click(cell(6, 1))
   type_keys(tab, "p")
-  choose(tab, "New hat")
+  click_in_my_hats(tab, "New hat")
   expect tab.is_disabled("Undo") and tab.is_visible("Shape a crown")
-  choose(tab, "Open Little Hearts")
+  click_in_my_hats(tab, "Open Little Hearts")
   expect drawn_round(tab, 6) == "[kkkkkkkk]"
-  choose(tab, "Open Little Hearts copy")
+  click_in_my_hats(tab, "Open Little Hearts copy")
   expect drawn_round(tab, 6) == "[pkkkkkkk]"
 }
 
 test "going back to an earlier hat ends Undo, and that hat is the one that a reload opens" {
   tab = open_tab("/")
-  choose(tab, "Open Sailor Stripes")
+  click_in_my_hats(tab, "Open Sailor Stripes")
   tab.click("Main color: Sky")
   expect not tab.is_disabled("Undo")
-  choose(tab, "Open Snowdrop Lace")
+  click_in_my_hats(tab, "Open Snowdrop Lace")
   expect tab.is_disabled("Undo")
   tab.reload()
   expect tab.value("Name of the hat") == "Snowdrop Lace"
@@ -54,8 +51,8 @@ test "going back to an earlier hat ends Undo, and that hat is the one that a rel
 
 test "deleting one hat leaves another open" {
   tab = open_tab("/")
-  choose(tab, "Open Sailor Stripes")
-  choose(tab, "Delete Pumpkin Seed")
+  click_in_my_hats(tab, "Open Sailor Stripes")
+  click_in_my_hats(tab, "Delete Pumpkin Seed")
   tab.click("Delete")
   expect tab.texts(css(".gallery .name")) == ["Little Hearts", "Snowdrop Lace", "Sailor Stripes"]
   tab.click("Close")
@@ -64,7 +61,7 @@ test "deleting one hat leaves another open" {
 
 test "deleting asks first, and leaves the last hat" {
   tab = open_tab("/")
-  choose(tab, "Delete Little Hearts")
+  click_in_my_hats(tab, "Delete Little Hearts")
   tab.click("Cancel")
   expect tab.count(css(".gallery li")) == 4
   for name in ["Little Hearts", "Pumpkin Seed", "Sailor Stripes"] {
@@ -79,7 +76,7 @@ test "deleting asks first, and leaves the last hat" {
 
 test "two tabs work on their own hats, and Undo never erases the other's work" {
   (first, second) = (open_tab("/"), open_tab("/"))
-  choose(second, "Open Snowdrop Lace")
+  click_in_my_hats(second, "Open Snowdrop Lace")
   first.click(cell(6, 1))
   type_keys(first, "p")
   second.click(cell(6, 1))
@@ -87,7 +84,7 @@ test "two tabs work on their own hats, and Undo never erases the other's work" {
   expect drawn_round(first, 6) == "[pkkkkkkk]" and drawn_round(second, 6) == "[tkkkkk]"
 
   type_keys(first, "p")
-  choose(second, "Open Little Hearts")
+  click_in_my_hats(second, "Open Little Hearts")
   second.click(cell(6, 8))
   type_keys(second, "c")
   expect drawn_round(first, 6) == "[ppkkkkkc]" and first.is_disabled("Undo")
@@ -96,7 +93,7 @@ test "two tabs work on their own hats, and Undo never erases the other's work" {
 test "a hat that another tab deletes gives way to one that's left" {
   (first, second) = (open_tab("/"), open_tab("/"))
   first.click(cell(21, 1))
-  choose(second, "Delete Little Hearts")
+  click_in_my_hats(second, "Delete Little Hearts")
   second.click("Delete")
   expect first.value("Name of the hat") == "Snowdrop Lace"
 }
@@ -114,7 +111,7 @@ test "the page says so when it shows the examples in place of hats that it can't
   expect not tab.has_text(css("body"), "couldn't be read")
 
   // A later release might add a yarn.
-  tab.store(:unsent, "hats", tab.stored(:unsent, "hats")?.replace("leaf", "teal"))
+  tab.store(:unsent, "hats", saved_text(tab).replace("leaf", "teal"))
   tab.reload()
   expect tab.has_text(css("body"), "couldn't be read")
 }

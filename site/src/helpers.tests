@@ -1,10 +1,37 @@
 // Steps and questions that the page's tests share.
+import json
 import test_tabs { BrowserTab, css, open_tab }
 import ./design { Design }
 import ./link
+import ./shelf { Shelf }
 import ./stitch { Stitch }
 
-pub fn open_design(design: Design) -> BrowserTab { open_tab("/#{link.fragment_for(design)}") }
+pub fn link_to(design: Design) -> Text { "/#{link.fragment_for(design)}" }
+
+pub fn open_design(design: Design) -> BrowserTab { open_tab(link_to(design)) }
+
+pub fn open_sizes(address: Str = "/") -> BrowserTab {
+  tab = open_tab(address)
+  tab.click("Sizes")
+  tab
+}
+
+pub fn click_in_my_hats(tab: BrowserTab, button: Str) {
+  tab.click("My hats")
+  tab.click(button)
+}
+
+// Presses Share, and gives its link as an address for a tab.
+pub fn shared_link(tab: BrowserTab) -> Text {
+  tab.click("Share")
+  "/#{(tab.copied() else "").cut('#').1 else panic("no link was copied")}"
+}
+
+pub fn saved_text(tab: BrowserTab) -> Text {
+  tab.stored(:unsent, "hats") else panic("nothing is saved")
+}
+
+pub fn saved_shelf(tab: BrowserTab) -> Shelf { json.decode<Shelf>(saved_text(tab)) }
 
 pub fn cell(round: Int, stitch: Int) -> Text {
   css("[aria-label='Round {round}, stitch {stitch}']")
@@ -37,4 +64,25 @@ pub fn cursor_place(tab: BrowserTab) -> Text { tab.attribute(css("#cursor"), "ar
 pub fn enter(tab: BrowserTab, field: Str, text: Str) {
   tab.type(field, text)
   tab.press("enter")
+}
+
+// One column of the table of sizes.
+pub fn outcomes(tab: BrowserTab, column: Str) -> List<Text> {
+  tab.texts(css("[data-field='{column}']"))
+}
+
+pub fn show_several(tab: BrowserTab) -> BrowserTab {
+  tab.click("Pattern")
+  tab.click("Several sizes")
+  tab
+}
+
+pub fn summary(tab: BrowserTab) -> List<Text> { tab.texts(css(".summary li")) }
+
+// The pattern's lines, from its cast-on to its finish.
+pub fn pattern_lines(tab: BrowserTab) -> List<Text> { tab.texts(css(".line")) }
+
+pub fn copied_pattern(tab: BrowserTab) -> Text {
+  tab.click("Copy text")
+  tab.copied() else panic("no pattern was copied")
 }

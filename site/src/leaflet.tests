@@ -2,11 +2,14 @@ import test_tabs { css, open_tab }
 import ./chart { Chart }
 import ./design { Design }
 import ./examples
-import ./helpers { cell, drawn_round, open_design, type_keys }
+import ./helpers {
+  cell, copied_pattern, drawn_round, open_design, pattern_lines, summary, type_keys,
+}
 import ./knitter
 import ./round { Round }
 import ./samples
 import ./sizing { Gauge, HeadSize }
+import ./writing { Style }
 
 with test_tabs
 
@@ -14,13 +17,13 @@ test "the pattern is written for the chosen size" {
   tab = open_tab("/")
   tab.click("Pattern")
   tab.click("28 weeks")
-  expect tab.texts(css(".summary li")) == [
+  expect summary(tab) == [
     "Size: 28 weeks, for a head of 10 in.",
     "Finished hat: 9 in around, and 4.09 in high.",
     "Gauge: 8 stitches and 11 rounds per inch.",
   ]
 
-  lines = tab.texts(css(".line"))
+  lines = pattern_lines(tab)
   expect lines[0].starts_with("Cast on 72 stitches")
   expect lines[1..4]
     == ["Rounds 1–5: [k1, p1] 36 times.", "Round 6: k72.", "Round 7: [k3, k1 CC, k4] 9 times."]
@@ -45,11 +48,10 @@ test "a hat that's too tight or too loose says so, on the page and in the copied
 
   for (size, around, warnings) in cases {
     tab.click(size)
-    summary = tab.texts(css(".summary li"))
-    expect summary[1].starts_with("Finished hat: {around} in around") and summary[3..] == warnings
+    shown = summary(tab)
+    expect shown[1].starts_with("Finished hat: {around} in around") and shown[3..] == warnings
     expect tab.count(css("aside .warning")) == warnings.size
-    tab.click("Copy text")
-    expect (tab.copied() else "").starts_with("Wide\n{summary.join("\n")}\n\nCast on\n")
+    expect copied_pattern(tab).starts_with("Wide\n{shown.join("\n")}\n\nCast on\n")
   }
 }
 
@@ -65,7 +67,7 @@ test "the words on the page expand to the chart on the page" {
 
   for style in Style.all {
     tab.click(style.label)
-    expect knitter.follow_pattern(tab.texts(css(".line")).join("\n"))
+    expect knitter.follow_pattern(pattern_lines(tab).join("\n"))
       == charted[..5] + charted[5..11].repeat(6) + charted[11..]
   }
 }
@@ -74,9 +76,8 @@ test "the pattern is copied as it's worded" {
   tab = open_tab("/")
   tab.click("Pattern")
   tab.click("Spelled out")
-  tab.click("Copy text")
+  copied = copied_pattern(tab)
   expect tab.is_visible("Copied the pattern.")
-  copied = tab.copied() else ""
   expect copied.starts_with("Little Hearts\nSize: 32 weeks, for a head of 11.5 in.\n")
   expect copied.ends_with("the remaining 10 stitches, and pull tight. Weave in the ends.\n")
   expect knitter.follow_pattern(copied) == samples.knitted(examples.all()[0].chart, 10, 6)
@@ -86,8 +87,7 @@ test "the pattern is copied as it's worded" {
 test "abbreviated text is copied with its key" {
   tab = open_tab("/")
   tab.click("Pattern")
-  tab.click("Copy text")
-  expect (tab.copied() else "").ends_with(
+  expect copied_pattern(tab).ends_with(
     "the ends.\n\nKey\nk: knit\np: purl\nk CC: knit in contrast color\nk2tog: knit two together\n"
   )
 }
@@ -109,8 +109,7 @@ test "the key explains every stitch in the chart, in the repeat or outside it" {
     "Repeats around the hat",
   ]
 
-  tab.click("Copy text")
-  copied = (tab.copied() else "").cut_text("\n\nKey\n").1 else ""
+  copied = copied_pattern(tab).cut_text("\n\nKey\n").1 else ""
   expect copied.lines()[5]
     == "M1: make one: lift the bar between two stitches, and knit into its back"
   expect copied.lines()
@@ -133,7 +132,7 @@ test "a chart at its limits is written out, with counts in the thousands" {
   gauge = Gauge { stitches: 20, rounds: 20 }
   tab = open_design(Design { name: "Limits", chart, gauge, ease: 0, sizes })
   tab.click("Pattern")
-  lines = tab.texts(css(".line"))
+  lines = pattern_lines(tab)
   expect lines.size == 153 and lines[0].starts_with("Cast on 600 stitches")
   expect lines[1..4] == [
     "Round 1: [k1, M1 99 times] 600 times. (60,000 stitches)",

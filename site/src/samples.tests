@@ -5,6 +5,7 @@ import ./round { Round }
 import ./stitch { Stitch }
 
 pub type Few = Size where 1 <= it <= 4
+pub type FewOrNone = Size where it <= 4
 
 // Each round that's wanted is worked a few times. The first may shape the hat, as any other may.
 pub data Idea { rounds: List<(Round, Few)>, first: Round, edges: Few, width: Few, body_at: u8 }

@@ -4,7 +4,10 @@ import test_tabs { BrowserTab, css, open_tab }
 import ./chart { Chart }
 import ./design { Design }
 import ./examples
-import ./helpers { cell, enter, open_design, type_keys }
+import ./helpers {
+  cell, click_in_my_hats, copied_pattern, enter, open_design, pattern_lines, saved_shelf,
+  shared_link, show_several, summary, type_keys,
+}
 import ./knitter
 import ./samples
 import ./shelf { Shelf }
@@ -12,21 +15,6 @@ import ./sizing { Gauge, HeadSize, Inches, Length }
 import ./writing { Style }
 
 with test_tabs
-
-fn show_several(tab: BrowserTab) -> BrowserTab {
-  tab.click("Pattern")
-  tab.click("Several sizes")
-  tab
-}
-
-fn summary(tab: BrowserTab) -> List<Text> { tab.texts(css(".summary li")) }
-
-fn lines(tab: BrowserTab) -> List<Text> { tab.texts(css(".line")) }
-
-fn copied(tab: BrowserTab) -> Text {
-  tab.click("Copy text")
-  tab.copied() else ""
-}
 
 fn toggle(tab: BrowserTab, names: [Str]) {
   for name in names { tab.click("Include {name}") }
@@ -60,7 +48,7 @@ test "Little Hearts is written once for all five sizes" {
     "Round 21: k2tog 8 (9, 10, 11, 13) times. You have 8 (9, 10, 11, 13) stitches.",
     "Cut the yarn, draw it through the remaining 8 (9, 10, 11, 13) stitches, and pull tight. Weave in the ends.",
   ] {
-    expect lines(tab).has(line)
+    expect pattern_lines(tab).has(line)
   }
 
   hats = [(8, 4), (9, 5), (10, 6), (11, 7), (13, 8)].map(
@@ -69,11 +57,11 @@ test "Little Hearts is written once for all five sizes" {
   key = "\n\nKey\nk: knit\np: purl\nk CC: knit in contrast color\nk2tog: knit two together\n"
   for style in Style.all {
     tab.click(style.label)
-    text = copied(tab)
+    text = copied_pattern(tab)
     expect text.starts_with("Little Hearts\n{summary(tab).join("\n")}\n\nCast on\n")
     expect text.ends_with(if style == :abbreviated { key } else { "Weave in the ends.\n" })
     expect knitter.follow_sizes(text, 5) == hats
-    expect knitter.follow_sizes(lines(tab).join("\n"), 5) == hats
+    expect knitter.follow_sizes(pattern_lines(tab).join("\n"), 5) == hats
   }
 }
 
@@ -84,8 +72,7 @@ test "the switch starts at this size, and is remembered for every hat" {
   tab.click("Several sizes")
   expect tab.is_disabled("Undo")
   tab.reload()
-  tab.click("My hats")
-  tab.click("Open Pumpkin Seed")
+  click_in_my_hats(tab, "Open Pumpkin Seed")
   tab.click("Pattern")
   expect tab.attribute("Several sizes", "aria-pressed") == "true" and ticked(tab).size == 5
   toggle(tab, ["32 weeks"])
@@ -97,10 +84,10 @@ test "a round's edges are written once, in both wordings" {
   tab = show_several(open_design(examples.all()[3]))
   toggle(tab, ["32 weeks", "36 weeks", "Full term"])
   expect marks(tab).is_empty()
-  expect lines(tab).has("Rounds 8–9: p1, k54 (60) CC, p1.")
-  expect lines(tab).has("Round 17: k2tog 9 (10) times, k1. You have 10 (11) stitches.")
+  expect pattern_lines(tab).has("Rounds 8–9: p1, k54 (60) CC, p1.")
+  expect pattern_lines(tab).has("Round 17: k2tog 9 (10) times, k1. You have 10 (11) stitches.")
   tab.click("Spelled out")
-  expect lines(tab).has("Rounds 8–9: purl 1, knit 54 (60) in contrast color, purl 1.")
+  expect pattern_lines(tab).has("Rounds 8–9: purl 1, knit 54 (60) in contrast color, purl 1.")
 }
 
 test "clearing ticks comes down to one size's own pattern, and its tick stays" {
@@ -112,7 +99,7 @@ test "clearing ticks comes down to one size's own pattern, and its tick stays" {
     sizes: [sized("A", 1), sized("B", 2), sized("C", 3, height: 2)],
   }))
 
-  expect lines(tab)[1..5] == [
+  expect pattern_lines(tab)[1..5] == [
     "Round 1: [k1, p1] 4 (8, 12) times.",
     "Round 2: [k3, k1 CC, k4] 1 (2, 3) times.",
     "Work round 2 a total of 1 (1, 4) times.",
@@ -120,24 +107,24 @@ test "clearing ticks comes down to one size's own pattern, and its tick stays" {
   ]
 
   toggle(tab, ["C"])
-  expect not lines(tab).any(line => line.starts_with("Work"))
+  expect not pattern_lines(tab).any(line => line.starts_with("Work"))
   expect summary(tab)[2] == "Finished hat: 1 (2) in around, and 1 in high."
   expect tab.is_enabled("Include B")
   toggle(tab, ["A"])
-  expect lines(tab)[3] == "Round 3: [k6, k2tog] twice. (14 stitches)"
+  expect pattern_lines(tab)[3] == "Round 3: [k6, k2tog] twice. (14 stitches)"
   expect tab.is_disabled("Include B") and ticked(tab) == ["B"]
 
   // C is the size that's chosen.
-  only_ticked = copied(tab)
+  only_ticked = copied_pattern(tab)
   tab.click("This size")
   tab.click("B")
-  expect copied(tab) == only_ticked
+  expect copied_pattern(tab) == only_ticked
 }
 
 test "every size is told its count if any has changed, with no commas in a list" {
   sizes: List<HeadSize> = [sized("A", 1), sized("B", 1.25)]
   small = Design { name: "Small", chart: Chart.of(brim: "kk[kk]kk /[vk]/"), ease: 0, sizes }
-  expect lines(show_several(open_design(small)))[2]
+  expect pattern_lines(show_several(open_design(small)))[2]
     == "Round 2: k2tog, [kfb, k1] 2 (3) times, k2tog. You have 8 (11) stitches."
 
   large = Design {
@@ -147,14 +134,14 @@ test "every size is told its count if any has changed, with no commas in a list"
     sizes: [sized("A", 20), sized("B", 30)],
   }
 
-  expect lines(show_several(open_design(large)))[2]
+  expect pattern_lines(show_several(open_design(large)))[2]
     == "Round 2: kfb 400 (600) times. You have 800 (1200) stitches."
 }
 
 test "the summary has the ticked sizes' warnings, and a flag withholds it all" {
   chart = Chart.of(brim: "[kkkkkkkk] ".repeat(5), body: "[kkkkkkkk] ".repeat(31))
   tab = show_several(open_design(Design { name: "Deep", chart }))
-  expect lines(tab).has("Work rounds 6–36 a total of 1 (1, 1, 2, 2) times.")
+  expect pattern_lines(tab).has("Work rounds 6–36 a total of 1 (1, 1, 2, 2) times.")
   cautions: List<Text> = [
     "Take care, 28 weeks: this hat comes out too short for that head.",
     "Take care, 32 weeks: this hat comes out too short for that head.",
@@ -165,7 +152,7 @@ test "the summary has the ticked sizes' warnings, and a flag withholds it all" {
   expect summary(tab)[4..] == cautions
   toggle(tab, ["32 weeks", "Full term"])
   expect summary(tab)[4..] == [cautions[0], cautions[2]]
-  expect copied(tab).contains("per inch.\n{cautions[0]}\n{cautions[2]}\n\nCast on\n")
+  expect copied_pattern(tab).contains("per inch.\n{cautions[0]}\n{cautions[2]}\n\nCast on\n")
 
   tab.click("Chart")
   tab.click(cell(2, 1))
@@ -189,7 +176,7 @@ test "ticks are saved, shared and undone with their sizes, and leave a place alo
   tab.click("Knit along")
   for _ in 0..8 { tab.click("Round done") }
   toggle(show_several(tab), ["24 weeks", "32 weeks"])
-  expect lines(tab)[0].starts_with("Cast on 72 (88, 104) stitches")
+  expect pattern_lines(tab)[0].starts_with("Cast on 72 (88, 104) stitches")
   tab.click("Knit along")
   expect tab.texts(css(".tally")) == ["8 of 51 rounds done, in size 32 weeks"]
   expect tab.count(css(".along .warning")) == 0
@@ -197,8 +184,7 @@ test "ticks are saved, shared and undone with their sizes, and leave a place alo
   tab.click("Sizes")
   enter(tab, "Name of size 4", "Late")
   tab.click("Remove 24 weeks")
-  tab.click("Share")
-  friend = open_tab("/#{(tab.copied() else "").cut('#').1 else ""}", browser: "friend")
+  friend = open_tab(shared_link(tab), browser: "friend")
   expect summary(show_several(friend))[0] == "Sizes: 28 weeks (Late, Full term)."
   tab.reload()
   tab.click("Pattern")
@@ -247,8 +233,7 @@ test "two tabs can't clear the last two ticks between them" {
     sizes: [sized("A", 1), sized("B", 2)],
   }))
 
-  saved = tab.stored(:unsent, "hats") else panic("nothing is saved")
-  var shelf = json.decode<Shelf>(saved)
+  var shelf = saved_shelf(tab)
   shelf.projects[4] = shelf.projects[4].with_design(shelf.projects[4].design.with_tick(0, false))
   tab.store(:unsent, "hats", json.encode(shelf), is_heard: false)
   toggle(tab, ["B"])
@@ -271,7 +256,7 @@ fn marks(tab: BrowserTab) -> List<Text> { tab.texts(css(".leaflet mark")) }
 test "the chosen size's figure is highlighted in every list, if that size is ticked" {
   tab = show_several(open_tab("/"))
   expect marks(tab)[..7] == ["32 weeks", "11.5", "10", "4.64", "80", "40", "80"]
-  text = (summary(tab) + lines(tab)).join("\n")
+  text = (summary(tab) + pattern_lines(tab)).join("\n")
   expect marks(tab).size == text.split_text(" (").list().size - 1
   expect marks(tab)[marks(tab).size - 3..] == ["10", "10", "10"]
 
@@ -313,11 +298,11 @@ test "twelve sizes fit a phone and paper, where there are no ticks, switches or 
   // The highlight pads a figure, so one that has lost it is narrower.
   tab.resize(700, 1000)
   first_mark = css(".summary li:nth-child(2) mark")
-  (shown, highlighted) = (copy lines(tab), tab.bounding_box(first_mark).width)
+  (shown, highlighted) = (copy pattern_lines(tab), tab.bounding_box(first_mark).width)
   tab.set_printing(true)
   for part in ["html", ".written"] { expect not tab.overflows_horizontally(css(part)) }
   expect not controls.any(control => tab.is_visible(control))
-  expect lines(tab) == shown and tab.bounding_box(first_mark).width < highlighted
+  expect pattern_lines(tab) == shown and tab.bounding_box(first_mark).width < highlighted
 }
 
 test "a chart at its limits is written out for twelve sizes" {
@@ -329,7 +314,8 @@ test "a chart at its limits is written out for twelve sizes" {
   )
 
   gauge = Gauge { stitches: 20, rounds: 20 }
-  shown = lines(show_several(open_design(Design { ..twelve_sizes(), chart, gauge, ease: 0 })))
+  shown =
+    pattern_lines(show_several(open_design(Design { ..twelve_sizes(), chart, gauge, ease: 0 })))
   rest = "40000, 42000, 44000, 46000, 48000, 50000, 52000, 54000, 56000, 58000, 60000"
   expect shown.size == 152 and shown[3] == "Round 3: k38000 ({rest})."
   expect shown[1].ends_with(" 580, 600) times. You have 38000 ({rest}) stitches.")

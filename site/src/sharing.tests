@@ -4,7 +4,11 @@ import test_tabs { css, open_blank_tab, open_tab }
 import ./chart { Chart }
 import ./design { Design }
 import ./examples
-import ./helpers { cell, drawn_round, enter, open_design, type_keys }
+import ./helpers {
+  cell, click_in_my_hats, drawn_round, enter, link_to, open_design, saved_shelf, saved_text,
+  shared_link, type_keys,
+}
+import ./link
 import ./shelf { Shelf }
 import ./sizing { Gauge, HeadSize }
 
@@ -15,8 +19,7 @@ test "a link brings a hat to a friend, once, and leaves her own alone" {
   enter(tab, "Name of the hat", "Zoë's #1 hat")
   tab.click(cell(6, 1))
   type_keys(tab, "o\\")
-  tab.click("Share")
-  address = "/#{(tab.copied() else "").cut('#').1 else ""}"
+  address = shared_link(tab)
 
   friend = open_tab(address, browser: "friend")
   expect friend.value("Name of the hat") == "Zoë's #1 hat"
@@ -33,8 +36,8 @@ test "a link's hat is only said to be kept if it is, and until then the link sta
   tab = open_tab("/")
   tab.click("24 weeks")
   tab.set_storage_full(is_full)
-  tab.visit("/#{link.fragment_for(named("Sent", "Doll"))}")
-  is_kept = (tab.stored(:unsent, "hats") else "").contains("Sent")
+  tab.visit(link_to(named("Sent", "Doll")))
+  is_kept = saved_text(tab).contains("Sent")
   expect is_kept != is_full and tab.value("Name of the hat") == "Sent"
   expect tab.has_text(css("body"), "is now among your hats") == is_kept
   expect tab.address().contains("hat/") != is_kept
@@ -49,8 +52,8 @@ test "a link brings back a hat that another tab has deleted, even if this one di
   sent = named("Sent", "Doll")
   tab = open_design(sent)
   tab.store(:unsent, "hats", json.encode(Shelf.with_examples()), is_heard: false)
-  tab.visit("/#{link.fragment_for(sent)}")
-  expect (tab.stored(:unsent, "hats") else "").contains("Sent")
+  tab.visit(link_to(sent))
+  expect saved_text(tab).contains("Sent")
 }
 
 test "the Share button's link has the gauge, the sizes and the yarns too" {
@@ -60,11 +63,10 @@ test "the Share button's link has the gauge, the sizes and the yarns too" {
   enter(tab, "Stretch to fit, in percent", "5")
   tab.click("Remove 28 weeks")
   tab.click("Main color: Sky")
-  tab.click("Share")
-  fragment = (tab.copied() else "").cut('#').1 else ""
+  address = shared_link(tab)
 
   hearts = examples.all()[0]
-  expect link.design_in(fragment) == Design {
+  expect link.design_in(address["/#".size..]) == Design {
     ..hearts,
     gauge: Gauge { stitches: 8, rounds: 9 },
     ease: 5,
@@ -73,7 +75,7 @@ test "the Share button's link has the gauge, the sizes and the yarns too" {
   }
 
   // The friend's own Little Hearts has the same name and chart, but isn't this hat.
-  friend = open_tab("/#{fragment}", browser: "friend")
+  friend = open_tab(address, browser: "friend")
   friend.click("Sizes")
   expect friend.value("Rounds per inch") == "9.00"
 }
@@ -105,7 +107,7 @@ test "a link's long names are cut, and opening it again makes no second copy" {
   expect tab.value("Name of the hat") == "ab".repeat(30) and drawn_round(tab, 8) == "[kkccckkk]"
   expect tab.texts(css("aside .sizes button")) == ["cd".repeat(15)]
   expect tab.is_visible("“{"ab".repeat(30)}” is now among your hats.")
-  tab.visit("/#{link.fragment_for(sent)}")
+  tab.visit(link_to(sent))
   tab.click("My hats")
   expect tab.count(css(".gallery li")) == 5
 }
@@ -116,7 +118,7 @@ test "a saved hat keeps its long names, and the link that it came by makes no se
   _ = shelf.add(sent)
   tab = open_blank_tab()
   tab.store(:local, "hats", json.encode(shelf))
-  tab.visit("/#{link.fragment_for(sent)}")
+  tab.visit(link_to(sent))
   tab.click("Main color: Sky")
   tab.reload()
   expect tab.value("Name of the hat") == sent.name
@@ -134,9 +136,9 @@ test "whatever names a link holds, only their first characters are saved, and on
   sizes = List.filled_by(3, at => HeadSize { name: "{at}{text}", head: 1, height: 1 })
   sent = Design { name: text, chart: Chart.of(body: "[k]"), sizes }
   tab = open_design(sent)
-  tab.visit("/#{link.fragment_for(sent)}")
+  tab.visit(link_to(sent))
 
-  saved = json.decode<Shelf>(tab.stored(:unsent, "hats") else panic("nothing is saved"))
+  saved = saved_shelf(tab)
   [_, _, _, _, added] = saved.projects else panic("there isn't just one more hat")
   kept = added.design
   expect kept.name.char_list() == text.char_list().first_items(60)
@@ -161,7 +163,6 @@ test "the longest names that a link can bring fit a phone, wherever they're show
   // A flag lists its difference for each size by name.
   tab.click("yarn over")
   expect not tab.overflows_horizontally(css("html"))
-  tab.click("My hats")
-  tab.click("Delete {"W".repeat(60)}")
+  click_in_my_hats(tab, "Delete {"W".repeat(60)}")
   expect not tab.overflows_horizontally(css("dialog:not(.gallery)"))
 }

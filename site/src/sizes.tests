@@ -1,18 +1,10 @@
-import test_tabs { BrowserTab, css, open_blank_tab, open_tab }
+import test_tabs { css, open_blank_tab, open_tab }
 import ./chart { Chart }
 import ./design { Design }
-import ./helpers { cell, enter, open_design, type_keys }
+import ./helpers { cell, enter, open_design, open_sizes, outcomes, type_keys }
 import ./sizing { Gauge, HeadSize, Inches }
 
 with test_tabs
-
-fn open_sizes() -> BrowserTab {
-  tab = open_tab("/")
-  tab.click("Sizes")
-  tab
-}
-
-fn outcomes(tab: BrowserTab, field: Str) -> List<Text> { tab.texts(css("[data-field='{field}']")) }
 
 test "every size shows its whole repeats and what they measure" {
   tab = open_sizes()

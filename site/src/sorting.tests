@@ -3,7 +3,10 @@ import test_tabs { BrowserTab, css, open_tab }
 import ./chart { Chart }
 import ./design { Design }
 import ./examples
-import ./helpers { cell, enter, open_design, type_keys }
+import ./helpers {
+  cell, click_in_my_hats, enter, open_design, pattern_lines, shared_link, show_several, summary,
+  type_keys,
+}
 import ./sizing { HeadSize, Inches }
 
 with test_tabs
@@ -35,11 +38,7 @@ fn order(tab: BrowserTab) -> List<Text> {
 fn chosen(tab: BrowserTab) -> List<Text> { tab.texts(css("aside .sizes [aria-pressed='true']")) }
 
 // The summary and then the lines of the pattern for several sizes.
-fn pattern(tab: BrowserTab) -> List<Text> {
-  tab.click("Pattern")
-  tab.click("Several sizes")
-  tab.texts(css(".summary li, .line"))
-}
+fn pattern(tab: BrowserTab) -> List<Text> { summary(show_several(tab)) + pattern_lines(tab) }
 
 fn add_22_weeks() -> BrowserTab {
   tab = open_tab("/")
@@ -79,8 +78,7 @@ test "a sort is one step for Undo and Redo, and is saved and shared" {
   expect order(tab) == ["22 weeks"] + usual and chosen(tab) == ["32 weeks"]
   tab.reload()
   expect order(tab) == ["22 weeks"] + usual and chosen(tab) == ["32 weeks"]
-  tab.click("Share")
-  friend = open_tab("/#{(tab.copied() else "").cut('#').1 else ""}", browser: "friend")
+  friend = open_tab(shared_link(tab), browser: "friend")
   expect order(friend) == ["22 weeks"] + usual
 }
 
@@ -129,8 +127,7 @@ test "there's nothing to sort in the examples, or in a hat with one size" {
   tab = open_tab("/")
   tab.click("Sizes")
   for example in examples.all() {
-    tab.click("My hats")
-    tab.click("Open {example.name}")
+    click_in_my_hats(tab, "Open {example.name}")
     tab.click("Sizes")
     expect tab.value("Name of the hat") == example.name and tab.is_disabled(sort_button)
   }

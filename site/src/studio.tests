@@ -3,7 +3,8 @@ import test_tabs { BrowserTab, css, open_blank_tab, open_tab }
 import ./chart { Chart }
 import ./design { Design }
 import ./examples
-import ./helpers { cell, drawn_round, open_design, type_keys }
+import ./helpers { cell, click_in_my_hats, drawn_round, open_design, saved_text, type_keys }
+import ./shelf { Shelf }
 import ./sizing { Gauge, HeadSize }
 
 with test_tabs
@@ -74,8 +75,7 @@ test "each tab stays in the size that was chosen in it" (turns: List<(Bool, Turn
 test "a round that's removed by mistake can be undone after a look at another hat in another tab" {
   (editing, looking) = (open_tab("/"), open_tab("/"))
   editing.click("Remove this round")
-  looking.click("My hats")
-  looking.click("Open Snowdrop Lace")
+  click_in_my_hats(looking, "Open Snowdrop Lace")
   expect editing.is_enabled("Undo")
   editing.click("Undo")
   expect editing.count(css(".round-number")) == 21
@@ -124,7 +124,7 @@ test "the latest work outlasts a browser that's killed" {
   tab.store(:local, "hats", on_disk, is_heard: false)
   tab.reload()
   expect drawn_round(tab, 6) == "[pttkkkkk]"
-  expect (tab.stored(:unsent, "hats") else "").contains("[pttkkkkk]")
+  expect saved_text(tab).contains("[pttkkkkk]")
 }
 
 test "hats that an earlier release saved are all brought along, and its copy is left alone" {
@@ -144,7 +144,7 @@ test "hats that an earlier release saved are all brought along, and its copy is 
 
 // Another tab saves a change to the text, and this one doesn't hear of it.
 fn save_unheard(tab: BrowserTab, old_text: Str, new_text: Str) {
-  saved = tab.stored(:unsent, "hats") else panic("nothing is saved")
+  saved = saved_text(tab)
   expect saved.contains(old_text)
   tab.store(:unsent, "hats", saved.replace(old_text, new_text), is_heard: false)
 }

@@ -1,10 +1,9 @@
 // What's typed in a field goes to the size and the hat that it was typed for, or nowhere.
 import json
-import test_tabs { BrowserTab, css, open_blank_tab, open_tab }
+import test_tabs { BrowserTab, css, open_blank_tab }
 import ./chart { Chart }
 import ./design { Design }
-import ./helpers { cell, enter, type_keys }
-import ./link
+import ./helpers { cell, click_in_my_hats, enter, link_to, open_sizes, saved_shelf, type_keys }
 import ./project { Project }
 import ./shelf { Shelf }
 import ./sizing { HeadSize, Inches }
@@ -21,9 +20,8 @@ const usual: List<Text> = [
 
 // Only Chromium has an undo of its own, and measuring the page moves a test there.
 fn open_in_chromium(address: Str = "/") -> BrowserTab {
-  tab = open_tab(address)
+  tab = open_sizes(address: address)
   _ = tab.bounding_box(css("main"))
-  tab.click("Sizes")
   tab
 }
 
@@ -57,11 +55,6 @@ fn saved_rows(tab: BrowserTab) -> List<Text> {
   rows(tab)
 }
 
-fn open_hat(tab: BrowserTab, name: Str) {
-  tab.click("My hats")
-  tab.click("Open {name}")
-}
-
 test "Ctrl+Z in a name after a sort leaves every other size alone" {
   set_time_limit(2m)
   tab = open_in_chromium()
@@ -78,11 +71,11 @@ test "Ctrl+Z in another hat's field changes neither hat" {
   set_time_limit(2m)
   tab = open_in_chromium()
   retype(tab, "Name of size 1", "Micro")
-  open_hat(tab, "Pumpkin Seed")
+  click_in_my_hats(tab, "Open Pumpkin Seed")
   tab.click("Stitches per inch")
   tab.press("ctrl+z")
   expect saved_rows(tab) == usual and tab.value("Name of the hat") == "Pumpkin Seed"
-  open_hat(tab, "Little Hearts")
+  click_in_my_hats(tab, "Open Little Hearts")
   expect rows(tab) == ["Micro 8.50 3.50"] + usual[1..]
 }
 
@@ -124,7 +117,7 @@ const errands: List<List<Text>> = [
 test "whatever has been typed and done since, the keys for undo and redo change no other field" {
   set_time_limit(5m)
   for errand in errands {
-    tab = open_in_chromium(address: "/#{link.fragment_for(small_hat("Small"))}")
+    tab = open_in_chromium(address: link_to(small_hat("Small")))
     for at, field in all_fields(tab) { retype(tab, field, "{14 - at}") }
     for label in errand { tab.click(label) }
 
@@ -139,12 +132,6 @@ test "whatever has been typed and done since, the keys for undo and redo change 
 
     tab.close()
   }
-}
-
-fn open_sizes() -> BrowserTab {
-  tab = open_tab("/")
-  tab.click("Sizes")
-  tab
 }
 
 test "what's typed for a size doesn't go to the one that another tab sorts into its row" {
@@ -176,8 +163,7 @@ fn open_twice() -> (BrowserTab, BrowserTab) {
 }
 
 fn saved_designs(tab: BrowserTab) -> List<Design> {
-  shelf = json.decode<Shelf>(tab.stored(:unsent, "hats") else panic("nothing is saved"))
-  shelf.projects.map(project => project.design)
+  saved_shelf(tab).projects.map(project => project.design)
 }
 
 table Entry | label: Str {

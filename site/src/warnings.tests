@@ -1,7 +1,7 @@
 import test_tabs { BrowserTab, css }
 import ./chart { Chart }
 import ./design { Design }
-import ./helpers { open_design }
+import ./helpers { copied_pattern, open_design, outcomes, pattern_lines, summary }
 import ./samples { Few, Idea }
 import ./sizing { Gauge, HeadSize, Inches, Length }
 
@@ -25,7 +25,7 @@ fn inches(tab: BrowserTab, field: Str) -> List<Text> { tab.texts(css("[data-fiel
 // The lines that follow the summary's measurements.
 fn cautions(tab: BrowserTab) -> List<Text> {
   tab.click("Pattern")
-  tab.texts(css(".summary li"))[3..]
+  summary(tab)[3..]
 }
 
 test "a hat of the wrong height is too tall or too short, and still has its instructions" {
@@ -39,10 +39,8 @@ test "a hat of the wrong height is too tall or too short, and still has its inst
 
   tab.click("36 weeks")
   expect tab.has_text(css("aside .warning"), "Too tall")
-  tab.click("Copy text")
-  expect (tab.copied() else "").contains(
-    "\nTake care: this hat comes out too tall for that head.\n\nCast on\nCast on 88 "
-  )
+  expect copied_pattern(tab)
+    .contains("\nTake care: this hat comes out too tall for that head.\n\nCast on\nCast on 88 ")
 }
 
 test "a hat may be 10% taller than was wanted, or 15% shorter, and no more" {
@@ -72,13 +70,13 @@ test "a body that's far narrower than the cast-on is too tight, in every size" {
   expect tab.texts(css("aside .warning b")) == ["Body too tight"]
   expect cautions(tab)
     == ["Take care: this hat's body is only 4 in around, too tight for that head."]
-  expect tab.texts(css(".line"))[0].starts_with("Cast on 64 ")
+  expect pattern_lines(tab)[0].starts_with("Cast on 64 ")
 }
 
 test "a body may be 20% smaller than the head, and no more" {
   chart = Chart.of(brim: "[kkkkkkkkk] [kkkkkkk/]", body: plain)
   tab = open_one_size(chart, 10, 4)
-  expect badges(tab) == ["Good"] and tab.texts(css("[data-field='repeats']")) == ["8 72 sts"]
+  expect badges(tab) == ["Good"] and outcomes(tab, "repeats") == ["8 72 sts"]
   expect badges(open_one_size(chart, 10.01, 4)) == ["Body too tight"]
 }
 

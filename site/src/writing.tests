@@ -1,4 +1,5 @@
 import ./knitter
+import ./samples { Few, FewOrNone }
 import ./wording { shorten_alike }
 
 fn written(symbols: Str, around: Size, style: Style = :abbreviated) -> Text {
@@ -19,17 +20,15 @@ expect written("[cpo/]", 9, style: :spelled_out)
   == "[knit 1 in contrast color, purl 1, yarn over, knit two together] 9 times"
 
 // Random stitches seldom repeat, so the rounds are built from pieces that do.
-type Few = Size where it <= 4
-
-fn join(pieces: [(List<Stitch>, Few)]) -> List<Stitch> {
+fn join(pieces: [(List<Stitch>, FewOrNone)]) -> List<Stitch> {
   pieces.first_items(4).flat_map(((stitches, times)) => stitches.first_items(5).repeat(times))
 }
 
 test "a knitter who follows the words works exactly the round's stitches" (
-  before: List<(List<Stitch>, Few)>,
-  repeat: List<(List<Stitch>, Few)>,
-  after: List<(List<Stitch>, Few)>,
-  around: Few,
+  before: List<(List<Stitch>, FewOrNone)>,
+  repeat: List<(List<Stitch>, FewOrNone)>,
+  after: List<(List<Stitch>, FewOrNone)>,
+  around: FewOrNone,
   style: Style,
 ) {
   round = Round { before: join(before), repeat: join(repeat), after: join(after) }
@@ -62,8 +61,6 @@ expect listing("o/o/kkkpk[k]kp", [1, 2]) == "(yo, k2tog) twice, k3, p1, k3 (4), 
 // These sizes' own wordings differ only in figures, though not in the repeat's.
 expect listing("kkpkkp[k]pkkkpkkkp", [2, 3]) == "(k2, p1) 3 (2) times, (k3, p1) 2 (3) times"
 
-type Some = Size where 1 <= it <= 4
-
 // Every stitch of a round counts here, so the fewer kinds there are, the more its sizes' groups
 // differ.
 fn of_two_kinds(choices: [Bool]) -> List<Stitch> {
@@ -72,8 +69,8 @@ fn of_two_kinds(choices: [Bool]) -> List<Stitch> {
 
 test "a knitter who takes her size's figures works exactly the round's stitches" (
   edges: (List<Bool>, List<Bool>),
-  repeat: List<(List<Stitch>, Few)>,
-  arounds: (Some, Some, Some),
+  repeat: List<(List<Stitch>, FewOrNone)>,
+  arounds: (Few, Few, Few),
   style: Style,
 ) {
   sizes: List<Size> = [arounds.0, arounds.1, arounds.2]
@@ -89,7 +86,7 @@ test "a knitter who takes her size's figures works exactly the round's stitches"
 
 test "a repeat of one stitch is worded as if it were all charted" (
   edges: (List<Bool>, List<Bool>),
-  around: Some,
+  around: Few,
 ) {
   (before, after) = (of_two_kinds(edges.0), of_two_kinds(edges.1))
   expect shorten(Round { before, repeat: [:knit], after }, around)
