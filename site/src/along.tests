@@ -2,7 +2,10 @@ import test_tabs { BrowserTab, TabStorageArea, css, open_tab }
 import ./chart { Chart, Repeats }
 import ./design { Design }
 import ./examples
-import ./helpers { cell, click_in_my_hats, drawn_round, enter, open_design, saved_shelf, type_keys }
+import ./helpers {
+  cell, click_in_my_hats, drawn_round, enter, knit_in, open_design, rounds_done, saved_shelf, tally,
+  type_keys,
+}
 import ./knitter
 import ./samples { Few, Idea }
 import ./sizing { Gauge, HeadSize }
@@ -11,18 +14,11 @@ import ./writing { Style }
 
 with test_tabs
 
-fn knit_rounds(count: Int) -> BrowserTab {
-  tab = open_tab("/")
-  tab.click("24 weeks")
-  tab.click("Knit along")
-  for _ in 0..count { tab.click("Round done") }
-  tab
-}
-
 fn showing(tab: BrowserTab) -> List<Text> { tab.texts(css(".now > *")) }
 
 test "a hat is knitted from its cast-on, around the body, to its last round" {
-  tab = knit_rounds(0)
+  tab = open_tab("/")
+  knit_in(tab, "24 weeks", 0)
   expect showing(tab)[0].starts_with("Cast on 64 stitches") and tab.is_disabled("Back")
 
   var rounds = List<Text>()
@@ -67,7 +63,7 @@ test "the counts take in the stitches outside the repeat, and an increase in the
 
   tab.click("Round done")
   expect showing(tab)[1].contains("the remaining 12 stitches,")
-  expect tab.is_visible("6 of 6 rounds done, in size Doll") and tab.count(css(".marked")) == 0
+  expect tally(tab) == "6 of 6 rounds done, in size Doll" and tab.count(css(".marked")) == 0
 }
 
 test "a knitter who is only shown a round at a time knits exactly the chart" (
@@ -96,18 +92,19 @@ test "a knitter who is only shown a round at a time knits exactly the chart" (
 }
 
 test "each size keeps its own place, through a reload" {
-  tab = knit_rounds(12)
+  tab = open_tab("/")
+  knit_in(tab, "24 weeks", 12)
   tab.click("Full term")
-  expect tab.is_visible("0 of 63 rounds done, in size Full term")
+  expect tally(tab) == "0 of 63 rounds done, in size Full term"
   tab.click("24 weeks")
   tab.reload()
   tab.click("Knit along")
-  expect tab.is_visible("12 of 39 rounds done, in size 24 weeks")
+  expect tally(tab) == "12 of 39 rounds done, in size 24 weeks"
   expect tab.attribute(css("progress"), "max") == "39"
   expect showing(tab)[..2] == ["Round 7 Body, time 2 of 4", "[k3, k1 CC, k4] 8 times"]
   tab.click("Start over")
   tab.click("Yes, start over")
-  expect tab.is_visible("0 of 39 rounds done, in size 24 weeks")
+  expect tally(tab) == "0 of 39 rounds done, in size 24 weeks"
 }
 
 // At this gauge, 28 weeks and 32 weeks both get four repeats, and work the body once.
@@ -123,19 +120,13 @@ fn open_chunky_hat() -> BrowserTab {
   })
 }
 
-fn knit_in(tab: BrowserTab, size: Str, count: Int) {
-  tab.click(size)
-  tab.click("Knit along")
-  for _ in 0..count { tab.click("Round done") }
-}
-
 // How many rounds are done in each size, from the first to the last.
 fn places(tab: BrowserTab) -> Text {
   tab.click("Knit along")
   var done = List<Text>()
   for number in 1..=tab.count(css("aside .sizes button")) {
     tab.click(css("aside .sizes button:nth-child({number})"))
-    done.push(tab.texts(css(".tally"))[0].cut(' ').0)
+    done.push("{rounds_done(tab)}")
   }
 
   done.join(" ")
@@ -144,10 +135,10 @@ fn places(tab: BrowserTab) -> Text {
 test "two sizes with the same counts keep their own places" {
   tab = open_chunky_hat()
   knit_in(tab, "28 weeks", 2)
-  expect tab.is_visible("2 of 25 rounds done, in size 28 weeks")
+  expect tally(tab) == "2 of 25 rounds done, in size 28 weeks"
   expect tab.texts(css(".figures dd"))[1] == "4 repeats"
   tab.click("32 weeks")
-  expect tab.is_visible("0 of 25 rounds done, in size 32 weeks")
+  expect tally(tab) == "0 of 25 rounds done, in size 32 weeks"
   expect tab.texts(css(".figures dd"))[1] == "4 repeats"
   knit_in(tab, "32 weeks", 5)
   tab.reload()
@@ -205,7 +196,7 @@ test "a knitter stays in her size when another tab sorts them, even while she's 
   enter(second, "Head for 24 weeks", "15")
   first.click("Start over")
   second.click("Sort smallest first")
-  expect first.texts(css(".tally")) == ["3 of 25 rounds done, in size 32 weeks"]
+  expect tally(first) == "3 of 25 rounds done, in size 32 weeks"
   first.click("Yes, start over")
   expect places(first) == "0 0 1 0 0"
 }
@@ -227,7 +218,8 @@ test "an added size starts at its cast-on, even if it's just like another" {
 }
 
 test "a size that's given other counts starts afresh, until it gets the old ones back" {
-  tab = knit_rounds(3)
+  tab = open_tab("/")
+  knit_in(tab, "24 weeks", 3)
   tab.click("Sizes")
   enter(tab, "Stitches per inch", "9")
   expect places(tab) == "0 0 0 0 0"
@@ -235,21 +227,23 @@ test "a size that's given other counts starts afresh, until it gets the old ones
   expect places(tab) == "3 0 0 0 0"
 }
 
+// A hat that's 9 rounds into the size Ann, whose counts Bo has too. The first release saved just
+// this, and later ones added `size_id` to the place.
+fn old_save(size_id: Str = "") -> Text {
+  """
+    \{"projects":[\{"id":7,"design":\{"name":"Old",
+    "chart":\{"rounds":["[kpkpkpkpkpkp]","[kkkkkkkkkkkk]"],"body_start":1,"body_end":2},
+    "gauge":\{"stitches":5.00,"rounds":7.00},"ease":10,"sizes":[
+    \{"name":"Small","head":8.50,"height":3.50},\{"name":"Ann","head":10.00,"height":4.00},
+    \{"name":"Bo","head":10.50,"height":4.00}],"main":"cream","contrast":"berry"},
+    "size":1,"bookmarks":[\{"repeats":\{"around":4,"up":27},"rounds_done":9{size_id}}]}],
+    "next_id":8,"last_opened":7,"style":"abbreviated"}
+    """
+}
+
 test "a place that the first release saved is kept, and each size goes on from it by itself" {
   tab = open_tab("/")
-  tab.store(
-    :local,
-    "hats",
-    """
-      \{"projects":[\{"id":7,"design":\{"name":"Old",
-      "chart":\{"rounds":["[kpkpkpkpkpkp]","[kkkkkkkkkkkk]"],"body_start":1,"body_end":2},
-      "gauge":\{"stitches":5.00,"rounds":7.00},"ease":10,"sizes":[
-      \{"name":"Small","head":8.50,"height":3.50},\{"name":"Ann","head":10.00,"height":4.00},
-      \{"name":"Bo","head":10.50,"height":4.00}],"main":"cream","contrast":"berry"},
-      "size":1,"bookmarks":[\{"repeats":\{"around":4,"up":27},"rounds_done":9}]}],
-      "next_id":8,"last_opened":7,"style":"abbreviated"}
-      """,
-  )
+  tab.store(:local, "hats", old_save())
   tab.reload()
   expect tab.value("Name of the hat") == "Old" and places(tab) == "0 9 9"
   tab.click("Sizes")
@@ -294,7 +288,8 @@ test "nothing is started over if another tab removes the size that was asked abo
 }
 
 test "a no to starting over keeps the place, and Undo never takes back a round" {
-  tab = knit_rounds(2)
+  tab = open_tab("/")
+  knit_in(tab, "24 weeks", 2)
   tab.click("Start over")
   tab.click("Cancel")
   tab.click("Main color: Sky")
@@ -304,7 +299,9 @@ test "a no to starting over keeps the place, and Undo never takes back a round" 
 }
 
 test "two tabs knit their own hats at the same time" {
-  (first, second) = (knit_rounds(0), open_tab("/"))
+  first = open_tab("/")
+  knit_in(first, "24 weeks", 0)
+  second = open_tab("/")
   click_in_my_hats(second, "Copy Little Hearts")
   knit_in(second, "24 weeks", 1)
   for _ in 0..3 {
@@ -321,13 +318,14 @@ test "a hat that's made shorter than the knitter's place is finished" {
   tab.click("Chart")
   tab.click("Remove this round")
   tab.click("Knit along")
-  expect tab.is_visible("2 of 2 rounds done, in size 32 weeks")
+  expect tally(tab) == "2 of 2 rounds done, in size 32 weeks"
   tab.click("Back")
   expect showing(tab)[0] == "Round 2 Brim"
 }
 
 test "the picture has only the rounds that are done" {
-  tab = knit_rounds(6)
+  tab = open_tab("/")
+  knit_in(tab, "24 weeks", 6)
   expect tab.attribute(css("aside .contrast"), "d") == ""
   tab.click("Round done")
   expect tab.attribute(css("aside .contrast"), "d") != ""
@@ -363,7 +361,7 @@ fn latest_count(tab: BrowserTab) -> Int {
   if tab.texts(css(".earlier")).first() is some(note) {
     knitter.count_in(note, "You had done ")
   } else {
-    tab.texts(css(".tally"))[0].cut(' ').0.to_int() else panic("no count")
+    rounds_done(tab)
   }
 }
 
@@ -396,7 +394,7 @@ test "no edit hides how many rounds a knitter last marked" (edits: List<Edit>) {
       :undo => tab.press("ctrl+z")
       :knit => {
         tab.click("Round done")
-        marked = tab.texts(css(".tally"))[0].cut(' ').0.to_int() else panic("no count")
+        marked = rounds_done(tab)
       }
     }
 
@@ -411,24 +409,17 @@ fn is_warned(tab: BrowserTab) -> Bool {
   )
 }
 
-fn tally(tab: BrowserTab) -> Text { tab.texts(css(".tally"))[0].cut_text(" rounds").0 }
-
 fn type_in_round(tab: BrowserTab, round: Int, keys: Str) {
   tab.click("Chart")
   tab.click(cell(round, 1))
   type_keys(tab, keys)
 }
 
-fn eight_rounds_in() -> BrowserTab {
+test "copying a round that's been knitted is warned of in that size, until she goes on" {
   tab = open_tab("/")
   knit_in(tab, "32 weeks", 8)
-  tab
-}
-
-test "copying a round that's been knitted is warned of in that size, until she goes on" {
-  tab = eight_rounds_in()
   type_in_round(tab, 2, "d")
-  expect is_warned(tab) and tally(tab) == "8 of 52"
+  expect is_warned(tab) and tally(tab).starts_with("8 of 52 rounds")
   tab.reload()
   expect is_warned(tab)
   tab.click("24 weeks")
@@ -436,26 +427,28 @@ test "copying a round that's been knitted is warned of in that size, until she g
   tab.click("32 weeks")
   expect is_warned(tab)
   tab.click("Round done")
-  expect not is_warned(tab) and tally(tab) == "9 of 52"
+  expect not is_warned(tab) and tally(tab).starts_with("9 of 52 rounds")
 }
 
 test "a changed stitch is warned of until it's put back, by Undo or by hand" {
-  tab = eight_rounds_in()
+  tab = open_tab("/")
+  knit_in(tab, "32 weeks", 8)
   type_in_round(tab, 1, "p")
-  expect is_warned(tab) and tally(tab) == "8 of 51"
+  expect is_warned(tab) and tally(tab).starts_with("8 of 51 rounds")
   tab.click("Undo")
   expect not is_warned(tab)
   tab.click("Redo")
   expect is_warned(tab)
   type_in_round(tab, 1, "k")
-  expect not is_warned(tab) and tally(tab) == "8 of 51"
+  expect not is_warned(tab) and tally(tab).starts_with("8 of 51 rounds")
 }
 
 test "a change to a round that's still to come isn't warned of" {
-  tab = eight_rounds_in()
+  tab = open_tab("/")
+  knit_in(tab, "32 weeks", 8)
   for round in [13, 9] {
     type_in_round(tab, round, "p")
-    expect not is_warned(tab) and tally(tab) == "8 of 51"
+    expect not is_warned(tab) and tally(tab).starts_with("8 of 51 rounds")
   }
 
   type_in_round(tab, 8, "p")
@@ -463,17 +456,18 @@ test "a change to a round that's still to come isn't warned of" {
 }
 
 test "Back and Start over each end the warning, in their own size alone" {
-  tab = eight_rounds_in()
+  tab = open_tab("/")
+  knit_in(tab, "32 weeks", 8)
   knit_in(tab, "24 weeks", 3)
   type_in_round(tab, 1, "p")
   expect is_warned(tab)
   tab.click("Back")
-  expect not is_warned(tab) and tally(tab) == "2 of 39"
+  expect not is_warned(tab) and tally(tab).starts_with("2 of 39 rounds")
   tab.click("32 weeks")
   expect is_warned(tab)
   tab.click("Start over")
   tab.click("Yes, start over")
-  expect not is_warned(tab) and tally(tab) == "0 of 51"
+  expect not is_warned(tab) and tally(tab).starts_with("0 of 51 rounds")
 }
 
 test "undoing an edit that she has knitted since is warned of, in another tab too" {
@@ -489,9 +483,11 @@ test "rounds that are charted differently but knitted alike aren't warned of" {
   tab = open_design(Design { name: "Band", chart: Chart.of(brim: "[kp]k [kp]k [kp]k") })
   knit_in(tab, "32 weeks", 2)
   type_in_round(tab, 1, "k[pk]")
-  expect drawn_round(tab, 1) == "k[pk]" and not is_warned(tab) and tally(tab) == "2 of 3"
+  expect drawn_round(tab, 1) == "k[pk]"
+    and not is_warned(tab)
+    and tally(tab).starts_with("2 of 3 rounds")
   type_in_round(tab, 2, "d")
-  expect not is_warned(tab) and tally(tab) == "2 of 4"
+  expect not is_warned(tab) and tally(tab).starts_with("2 of 4 rounds")
 }
 
 test "taking away the last round that was knitted is warned of" {
@@ -499,30 +495,19 @@ test "taking away the last round that was knitted is warned of" {
   knit_in(tab, "32 weeks", 3)
   tab.click("Chart")
   tab.click("Remove this round")
-  expect is_warned(tab) and tally(tab) == "2 of 2"
+  expect is_warned(tab) and tally(tab).starts_with("2 of 2 rounds")
 }
 
 test "a place that an earlier release saved matches the chart that it was saved with" {
   // The first release saved in `:local`, with no size's id.
-  for (area, size_id) in [(TabStorageArea.local, ""), (:unsent, `,"size_id":0`)] {
+  for (area, size_id) in [(TabStorageArea.local, ""), (:unsent, `,"size_id":1`)] {
     tab = open_tab("/", browser: area.name)
-    tab.store(
-      area,
-      "hats",
-      """
-        \{"projects":[\{"id":7,"design":\{"name":"Old",
-        "chart":\{"rounds":["[kpkpkpkpkpkp]","[kkkkkkkkkkkk]"],"body_start":1,"body_end":2},
-        "gauge":\{"stitches":5.00,"rounds":7.00},"ease":10,"sizes":[
-        \{"name":"Ann","head":10.00,"height":4.00}],"main":"cream","contrast":"berry"},
-        "size":0,"bookmarks":[\{"repeats":\{"around":4,"up":27},"rounds_done":9{size_id}}]}],
-        "next_id":8,"last_opened":7,"style":"abbreviated"}
-        """,
-    )
+    tab.store(area, "hats", old_save(size_id: size_id))
     tab.reload()
-    expect not is_warned(tab) and tally(tab) == "9 of 28"
+    expect not is_warned(tab) and tally(tab).starts_with("9 of 28 rounds")
     type_in_round(tab, 2, "p")
     tab.reload()
-    expect is_warned(tab) and tally(tab) == "9 of 28"
+    expect is_warned(tab) and tally(tab).starts_with("9 of 28 rounds")
     type_in_round(tab, 2, "k")
     expect not is_warned(tab)
   }
@@ -578,13 +563,13 @@ test "whatever is done to a chart, she's warned just when it isn't what's on her
 
     (work, hat) = hat_in_hand(tab)
     if is_moved {
-      done = tally(tab).cut(' ').0.to_int() else panic("no count")
+      done = rounds_done(tab)
       left[work] = Needles { done, rounds: hat[..done] }
     }
 
     needles = left.get(work) else Needles {}
     expect is_warned(tab) == (hat.first_items(needles.done) != needles.rounds)
-    expect tally(tab) == "{min(needles.done, hat.size)} of {hat.size}"
+    expect tally(tab).starts_with("{min(needles.done, hat.size)} of {hat.size} rounds")
   }
 }
 

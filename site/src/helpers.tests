@@ -86,3 +86,20 @@ pub fn copied_pattern(tab: BrowserTab) -> Text {
   tab.click("Copy text")
   tab.copied() else panic("no pattern was copied")
 }
+
+// Chooses a size, goes to Knit along, and marks so many more rounds as done.
+pub fn knit_in(tab: BrowserTab, size: Str, rounds: Int) {
+  tab.click(size)
+  tab.click("Knit along")
+  for _ in 0..rounds { tab.click("Round done") }
+}
+
+// Such as "8 of 51 rounds done, in size 32 weeks".
+pub fn tally(tab: BrowserTab) -> Text {
+  [line] = tab.texts(css(".tally")) else panic("there isn't just one tally")
+  line
+}
+
+pub fn rounds_done(tab: BrowserTab) -> Int {
+  tally(tab).cut(' ').0.to_int() else panic("the tally has no count")
+}

@@ -5,8 +5,8 @@ import ./chart { Chart }
 import ./design { Design }
 import ./examples
 import ./helpers {
-  cell, click_in_my_hats, copied_pattern, enter, open_design, pattern_lines, saved_shelf,
-  shared_link, show_several, summary, type_keys,
+  cell, click_in_my_hats, copied_pattern, enter, knit_in, open_design, pattern_lines, saved_shelf,
+  shared_link, show_several, summary, tally, type_keys,
 }
 import ./knitter
 import ./samples
@@ -173,12 +173,11 @@ test "a pinched brim is told of for each size" {
 
 test "ticks are saved, shared and undone with their sizes, and leave a place alone" {
   tab = open_tab("/")
-  tab.click("Knit along")
-  for _ in 0..8 { tab.click("Round done") }
+  knit_in(tab, "32 weeks", 8)
   toggle(show_several(tab), ["24 weeks", "32 weeks"])
   expect pattern_lines(tab)[0].starts_with("Cast on 72 (88, 104) stitches")
   tab.click("Knit along")
-  expect tab.texts(css(".tally")) == ["8 of 51 rounds done, in size 32 weeks"]
+  expect tally(tab) == "8 of 51 rounds done, in size 32 weeks"
   expect tab.count(css(".along .warning")) == 0
 
   tab.click("Sizes")

@@ -3,7 +3,7 @@ import test_tabs { BrowserTab, css, open_blank_tab, open_tab }
 import ./chart { Chart }
 import ./design { Design }
 import ./examples
-import ./helpers { cell, click_in_my_hats, drawn_round, open_design, saved_text, type_keys }
+import ./helpers { cell, click_in_my_hats, drawn_round, open_design, saved_text, tally, type_keys }
 import ./shelf { Shelf }
 import ./sizing { Gauge, HeadSize }
 
@@ -14,9 +14,9 @@ test "looking at a size in another tab doesn't change the one that's being knitt
   knitting.click("Knit along")
   knitting.click("Round done")
   looking.click("Full term")
-  expect knitting.texts(css(".tally")) == ["1 of 51 rounds done, in size 32 weeks"]
+  expect tally(knitting) == "1 of 51 rounds done, in size 32 weeks"
   knitting.click("Round done")
-  expect knitting.texts(css(".tally")) == ["2 of 51 rounds done, in size 32 weeks"]
+  expect tally(knitting) == "2 of 51 rounds done, in size 32 weeks"
   expect looking.attribute("Full term", "aria-pressed") == "true"
 }
 
@@ -29,7 +29,7 @@ test "a tab that's being knitted in keeps its hat and size, whatever another ope
   }
 
   expect knitting.value("Name of the hat") == "Little Hearts"
-  expect knitting.texts(css(".tally")) == ["3 of 51 rounds done, in size 32 weeks"]
+  expect tally(knitting) == "3 of 51 rounds done, in size 32 weeks"
 }
 
 // Its three sizes are alike but for their names, and it's quick to draw.
@@ -67,7 +67,7 @@ test "each tab stays in the size that was chosen in it" (turns: List<(Bool, Turn
 
     for number, tab in tabs {
       index = chosen[number]
-      expect tab.texts(css(".tally")) == ["{done[index]} of 8 rounds done, in size {names[index]}"]
+      expect tally(tab) == "{done[index]} of 8 rounds done, in size {names[index]}"
     }
   }
 }
@@ -159,7 +159,7 @@ test "a tab that missed another's save doesn't erase it" {
   tab.click("Main color: Sky")
   tab.reload()
   tab.click("Knit along")
-  expect tab.texts(css(".tally")) == ["20 of 51 rounds done, in size 32 weeks"]
+  expect tally(tab) == "20 of 51 rounds done, in size 32 weeks"
   expect tab.attribute("Main color: Sky", "aria-pressed") == "true"
 }
 
