@@ -1,14 +1,35 @@
 // Steps and questions that the page's tests share.
 import json
 import test_tabs { BrowserTab, css, open_tab }
+import ./chart { Chart }
 import ./design { Design }
+import ./examples
 import ./link
 import ./shelf { Shelf }
+import ./sizing { Gauge, HeadSize }
 import ./stitch { Stitch }
 
 pub fn link_to(design: Design) -> Text { "/#{link.fragment_for(design)}" }
 
 pub fn open_design(design: Design) -> BrowserTab { open_tab(link_to(design)) }
+
+// At this gauge, 28 weeks and 32 weeks both get four repeats, and work the body once.
+pub fn open_chunky_hat() -> BrowserTab {
+  open_design(Design {
+    name: "Chunky",
+    chart: Chart.of(
+      brim: "[kpkpkpkpkpkp] ".repeat(4),
+      body: "[kkkkkkkkkkkk] ".repeat(16),
+      crown: "[kk/kk/kk/] [k/k/k/] [///] [kkk] [a]",
+    ),
+    gauge: Gauge { stitches: 5, rounds: 7 },
+  })
+}
+
+// Little Hearts in one size, under other names.
+pub fn hearts_named(hat: Str, size: Str) -> Design {
+  Design { ..examples.all()[0], name: hat, sizes: [HeadSize { name: size, head: 10, height: 4 }] }
+}
 
 pub fn open_sizes(address: Str = "/") -> BrowserTab {
   tab = open_tab(address)
@@ -44,6 +65,12 @@ pub fn type_keys(tab: BrowserTab, keys: Str) {
   }
 }
 
+pub fn type_in_round(tab: BrowserTab, round: Int, keys: Str) {
+  tab.click("Chart")
+  tab.click(cell(round, 1))
+  type_keys(tab, keys)
+}
+
 // Reads a round back from its drawing, in the symbols that would type it.
 pub fn drawn_round(tab: BrowserTab, round: Int) -> Text {
   cells = "[aria-label^='Round {round}, stitch']"
@@ -77,6 +104,11 @@ pub fn show_several(tab: BrowserTab) -> BrowserTab {
   tab
 }
 
+// The names of the ticked sizes, by their boxes.
+pub fn ticked(tab: BrowserTab) -> List<Text> {
+  tab.texts(css(".ticks label")).filter(name => tab.is_checked("Include {name}"))
+}
+
 pub fn summary(tab: BrowserTab) -> List<Text> { tab.texts(css(".summary li")) }
 
 // The pattern's lines, from its cast-on to its finish.
@@ -102,4 +134,26 @@ pub fn tally(tab: BrowserTab) -> Text {
 
 pub fn rounds_done(tab: BrowserTab) -> Int {
   tally(tab).cut(' ').0.to_int() else panic("the tally has no count")
+}
+
+// How many rounds are done in each size, from the first to the last.
+pub fn places(tab: BrowserTab) -> Text {
+  tab.click("Knit along")
+  var done = List<Text>()
+  for number in 1..=tab.count(css("aside .sizes button")) {
+    tab.click(css("aside .sizes button:nth-child({number})"))
+    done.push("{rounds_done(tab)}")
+  }
+
+  done.join(" ")
+}
+
+// What Knit along says to do now.
+pub fn prompt_lines(tab: BrowserTab) -> List<Text> { tab.texts(css(".now > *")) }
+
+pub fn warns_of_changed_rounds(tab: BrowserTab) -> Bool {
+  tab.click("Knit along")
+  tab.is_visible(
+    "Rounds that you've already knitted have changed, so check your work against the pattern before you go on."
+  )
 }

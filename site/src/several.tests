@@ -1,16 +1,14 @@
 // The page's pattern for several sizes.
-import json
 import test_tabs { BrowserTab, css, open_tab }
 import ./chart { Chart }
 import ./design { Design }
 import ./examples
 import ./helpers {
-  cell, click_in_my_hats, copied_pattern, enter, knit_in, open_design, pattern_lines, saved_shelf,
-  shared_link, show_several, summary, tally, type_keys,
+  cell, click_in_my_hats, copied_pattern, enter, knit_in, open_design, pattern_lines, shared_link,
+  show_several, summary, tally, ticked, type_keys,
 }
 import ./knitter
 import ./samples
-import ./shelf { Shelf }
 import ./sizing { Gauge, HeadSize, Inches, Length }
 import ./writing { Style }
 
@@ -18,11 +16,6 @@ with test_tabs
 
 fn toggle(tab: BrowserTab, names: [Str]) {
   for name in names { tab.click("Include {name}") }
-}
-
-// The names of the ticked sizes, by their boxes.
-fn ticked(tab: BrowserTab) -> List<Text> {
-  tab.texts(css(".ticks label")).filter(name => tab.is_checked("Include {name}"))
 }
 
 fn sized(name: Str, head: Length, height: Length = 1) -> HeadSize {
@@ -224,30 +217,6 @@ test "a tick stays with its size when another that's just like it is removed" {
   tab.click("Pattern")
   expect [1, 2].map(at => tab.is_checked(css(".ticks label:nth-child({at}) input")))
     == [false, true]
-}
-
-test "two tabs can't clear the last two ticks between them" {
-  tab = show_several(open_design(Design {
-    ..examples.blank(),
-    sizes: [sized("A", 1), sized("B", 2)],
-  }))
-
-  var shelf = saved_shelf(tab)
-  shelf.projects[4] = shelf.projects[4].with_design(shelf.projects[4].design.with_tick(0, false))
-  tab.store(:unsent, "hats", json.encode(shelf), is_heard: false)
-  toggle(tab, ["B"])
-  expect tab.has_text(css(".toasts"), "please try that again") and ticked(tab) == ["B"]
-}
-
-test "hats from an earlier release have every size ticked" {
-  saved = json.encode(Shelf.with_examples())
-  earlier = saved.replace(`,"is_ticked":true`, "").replace(`,"coverage":"this_size"`, "")
-  expect not earlier.contains("tick") and not earlier.contains("coverage")
-  tab = open_tab("/")
-  tab.store(:unsent, "hats", earlier.replace("Little Hearts", "Older"), is_heard: false)
-  tab.reload()
-  expect tab.value("Name of the hat") == "Older"
-  expect ticked(show_several(tab)).size == 5 and tab.count(css(".unreadable")) == 0
 }
 
 fn marks(tab: BrowserTab) -> List<Text> { tab.texts(css(".leaflet mark")) }

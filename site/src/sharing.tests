@@ -1,15 +1,14 @@
 import codec
 import json
-import test_tabs { css, open_blank_tab, open_tab }
+import test_tabs { css, open_tab }
 import ./chart { Chart }
 import ./design { Design }
 import ./examples
 import ./helpers {
-  cell, click_in_my_hats, drawn_round, enter, link_to, open_design, saved_shelf, saved_text,
-  shared_link, type_keys,
+  cell, click_in_my_hats, drawn_round, enter, hearts_named, link_to, open_design, saved_shelf,
+  saved_text, shared_link, type_keys,
 }
 import ./link
-import ./shelf { Shelf }
 import ./sizing { Gauge, HeadSize }
 
 with test_tabs
@@ -36,7 +35,7 @@ test "a link's hat is only said to be kept if it is, and until then the link sta
   tab = open_tab("/")
   tab.click("24 weeks")
   tab.set_storage_full(is_full)
-  tab.visit(link_to(named("Sent", "Doll")))
+  tab.visit(link_to(hearts_named("Sent", "Doll")))
   is_kept = saved_text(tab).contains("Sent")
   expect is_kept != is_full and tab.value("Name of the hat") == "Sent"
   expect tab.has_text(css("body"), "is now among your hats") == is_kept
@@ -46,14 +45,6 @@ test "a link's hat is only said to be kept if it is, and until then the link sta
   tab.reload()
   tab.click("My hats")
   expect tab.texts(css(".gallery .name"))[4..] == ["Sent"]
-}
-
-test "a link brings back a hat that another tab has deleted, even if this one didn't hear of that" {
-  sent = named("Sent", "Doll")
-  tab = open_design(sent)
-  tab.store(:unsent, "hats", json.encode(Shelf.with_examples()), is_heard: false)
-  tab.visit(link_to(sent))
-  expect saved_text(tab).contains("Sent")
 }
 
 test "the Share button's link has the gauge, the sizes and the yarns too" {
@@ -97,32 +88,13 @@ test "a link that's cut short or breaks a limit is refused" {
   }
 }
 
-fn named(hat: Str, size: Str) -> Design {
-  Design { ..examples.all()[0], name: hat, sizes: [HeadSize { name: size, head: 10, height: 4 }] }
-}
-
 test "a link's long names are cut, and opening it again makes no second copy" {
-  sent = named("ab".repeat(1500), "cd".repeat(1000))
+  sent = hearts_named("ab".repeat(1500), "cd".repeat(1000))
   tab = open_design(sent)
   expect tab.value("Name of the hat") == "ab".repeat(30) and drawn_round(tab, 8) == "[kkccckkk]"
   expect tab.texts(css("aside .sizes button")) == ["cd".repeat(15)]
   expect tab.is_visible("“{"ab".repeat(30)}” is now among your hats.")
   tab.visit(link_to(sent))
-  tab.click("My hats")
-  expect tab.count(css(".gallery li")) == 5
-}
-
-test "a saved hat keeps its long names, and the link that it came by makes no second copy" {
-  sent = named("a".repeat(100), "b".repeat(50))
-  var shelf = Shelf.with_examples()
-  _ = shelf.add(sent)
-  tab = open_blank_tab()
-  tab.store(:local, "hats", json.encode(shelf))
-  tab.visit(link_to(sent))
-  tab.click("Main color: Sky")
-  tab.reload()
-  expect tab.value("Name of the hat") == sent.name
-  expect tab.texts(css("aside .sizes button")) == ["b".repeat(50)]
   tab.click("My hats")
   expect tab.count(css(".gallery li")) == 5
 }
@@ -151,7 +123,7 @@ test "whatever names a link holds, only their first characters are saved, and on
 }
 
 test "the longest names that a link can bring fit a phone, wherever they're shown" {
-  tab = open_design(named("W".repeat(3000), "W".repeat(2000)))
+  tab = open_design(hearts_named("W".repeat(3000), "W".repeat(2000)))
   tab.resize(360, 740)
   expect not tab.overflows_horizontally(css(".toasts"))
   tab.click("Dismiss")

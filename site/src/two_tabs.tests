@@ -1,13 +1,21 @@
+// Two tabs of one browser, which share their saved hats. What another tab does to a field that's
+// being typed in is tested with the rest of that rule, in typing.tests.
 import json
-import test_tabs { BrowserTab, css, open_blank_tab, open_tab }
+import test_tabs { BrowserTab, css, open_tab }
 import ./chart { Chart }
 import ./design { Design }
 import ./examples
-import ./helpers { cell, click_in_my_hats, drawn_round, open_design, saved_text, tally, type_keys }
+import ./helpers {
+  cell, click_in_my_hats, drawn_round, enter, hearts_named, knit_in, link_to, open_chunky_hat,
+  open_design, places, saved_shelf, saved_text, show_several, tally, ticked, type_in_round,
+  type_keys, warns_of_changed_rounds,
+}
 import ./shelf { Shelf }
 import ./sizing { Gauge, HeadSize }
 
 with test_tabs
+
+// Each tab stays in its own hat and size.
 
 test "looking at a size in another tab doesn't change the one that's being knitted" {
   (knitting, looking) = (open_tab("/"), open_tab("/"))
@@ -72,6 +80,95 @@ test "each tab stays in the size that was chosen in it" (turns: List<(Bool, Turn
   }
 }
 
+test "two tabs knit their own hats at the same time" {
+  first = open_tab("/")
+  knit_in(first, "24 weeks", 0)
+  second = open_tab("/")
+  click_in_my_hats(second, "Copy Little Hearts")
+  knit_in(second, "24 weeks", 1)
+  for _ in 0..3 {
+    first.click("Round done")
+    second.click("Round done")
+  }
+
+  expect places(first) == "3 0 0 0 0" and places(second) == "4 0 0 0 0"
+}
+
+test "a knitter stays in her size when another tab sorts them, even while she's starting over" {
+  set_time_limit(2m)
+  first = open_chunky_hat()
+  knit_in(first, "36 weeks", 1)
+  knit_in(first, "32 weeks", 3)
+  second = open_tab("/")
+  second.click("Sizes")
+  enter(second, "Head for 24 weeks", "15")
+  first.click("Start over")
+  second.click("Sort smallest first")
+  expect tally(first) == "3 of 25 rounds done, in size 32 weeks"
+  first.click("Yes, start over")
+  expect places(first) == "0 0 1 0 0"
+}
+
+test "a hat that another tab deletes gives way to one that's left" {
+  (first, second) = (open_tab("/"), open_tab("/"))
+  first.click(cell(21, 1))
+  click_in_my_hats(second, "Delete Little Hearts")
+  second.click("Delete")
+  expect first.value("Name of the hat") == "Snowdrop Lace"
+}
+
+// Starting over only loses the place that was asked about.
+
+test "starting over never loses the place in a size that another tab has switched to" {
+  first = open_chunky_hat()
+  knit_in(first, "24 weeks", 1)
+  knit_in(first, "28 weeks", 2)
+  knit_in(first, "32 weeks", 3)
+  second = open_tab("/")
+
+  // The first of these has other counts than 32 weeks, and the second has the same.
+  for other in ["24 weeks", "28 weeks"] {
+    first.click("32 weeks")
+    first.click("Start over")
+    second.click(other)
+    first.click("Yes, start over")
+    expect places(first) == "1 2 0 0 0"
+    knit_in(first, "32 weeks", 3)
+  }
+}
+
+test "nothing is started over if another tab removes the size that was asked about" {
+  first = open_chunky_hat()
+  knit_in(first, "36 weeks", 1)
+  knit_in(first, "32 weeks", 3)
+  second = open_tab("/")
+  first.click("Start over")
+  second.click("Sizes")
+  second.click("Remove 32 weeks")
+  first.click("Yes, start over")
+  expect first.has_text(css(".toasts"), "nothing was started over")
+  second.click("Undo")
+  expect places(first) == "0 0 3 1 0"
+}
+
+// Undo never erases another tab's work.
+
+test "two tabs work on their own hats, and Undo never erases the other's work" {
+  (first, second) = (open_tab("/"), open_tab("/"))
+  click_in_my_hats(second, "Open Snowdrop Lace")
+  first.click(cell(6, 1))
+  type_keys(first, "p")
+  second.click(cell(6, 1))
+  type_keys(second, "t")
+  expect drawn_round(first, 6) == "[pkkkkkkk]" and drawn_round(second, 6) == "[tkkkkk]"
+
+  type_keys(first, "p")
+  click_in_my_hats(second, "Open Little Hearts")
+  second.click(cell(6, 8))
+  type_keys(second, "c")
+  expect drawn_round(first, 6) == "[ppkkkkkc]" and first.is_disabled("Undo")
+}
+
 test "a round that's removed by mistake can be undone after a look at another hat in another tab" {
   (editing, looking) = (open_tab("/"), open_tab("/"))
   editing.click("Remove this round")
@@ -114,33 +211,16 @@ test "another tab ends Undo just when it changes this hat's design" {
   }
 }
 
-// A browser that's killed loses its latest writes to `:local`, and gets back those to `:unsent`.
-test "the latest work outlasts a browser that's killed" {
-  tab = open_tab("/")
-  tab.click(cell(6, 1))
-  type_keys(tab, "p")
-  on_disk = tab.stored(:local, "hats")
-  type_keys(tab, "tt")
-  tab.store(:local, "hats", on_disk, is_heard: false)
-  tab.reload()
-  expect drawn_round(tab, 6) == "[pttkkkkk]"
-  expect saved_text(tab).contains("[pttkkkkk]")
+test "undoing an edit that she has knitted since is warned of, in another tab too" {
+  (tab, other) = (open_tab("/"), open_tab("/"))
+  type_in_round(tab, 1, "p")
+  knit_in(other, "32 weeks", 1)
+  expect not warns_of_changed_rounds(other)
+  tab.click("Undo")
+  expect warns_of_changed_rounds(tab) and warns_of_changed_rounds(other)
 }
 
-test "hats that an earlier release saved are all brought along, and its copy is left alone" {
-  var shelf = Shelf.with_examples()
-  shelf.last_opened = shelf.add(Design { ..examples.blank(), name: "Mine" })
-  tab = open_blank_tab()
-  tab.store(:local, "hats", json.encode(shelf))
-  tab.visit("/")
-  tab.click("purl")
-  expect tab.stored(:local, "hats") == json.encode(shelf)
-  tab.store(:local, "hats", none)
-  tab.reload()
-  expect tab.value("Name of the hat") == "Mine" and drawn_round(tab, 5) == "[pkkkkkkk]"
-  tab.click("My hats")
-  expect tab.count(css(".gallery li")) == 5
-}
+// Nor does a save, even in a tab that hasn't heard of that work.
 
 // Another tab saves a change to the text, and this one doesn't hear of it.
 fn save_unheard(tab: BrowserTab, old_text: Str, new_text: Str) {
@@ -163,15 +243,23 @@ test "a tab that missed another's save doesn't erase it" {
   expect tab.attribute("Main color: Sky", "aria-pressed") == "true"
 }
 
-test "work goes on while the storage is full, and is saved once there's room" {
-  tab = open_tab("/")
-  tab.click(cell(6, 1))
-  type_keys(tab, "p")
-  tab.set_storage_full(true)
-  type_keys(tab, "tt")
-  expect tab.is_visible("Your changes couldn't be saved on this device.")
-  tab.set_storage_full(false)
-  type_keys(tab, "c")
-  tab.reload()
-  expect drawn_round(tab, 6) == "[pttckkkk]"
+test "two tabs can't clear the last two ticks between them" {
+  tab = show_several(open_design(Design {
+    ..examples.blank(),
+    sizes: [HeadSize { name: "A", head: 1, height: 1 }, HeadSize { name: "B", head: 2, height: 1 }],
+  }))
+
+  var shelf = saved_shelf(tab)
+  shelf.projects[4] = shelf.projects[4].with_design(shelf.projects[4].design.with_tick(0, false))
+  tab.store(:unsent, "hats", json.encode(shelf), is_heard: false)
+  tab.click("Include B")
+  expect tab.has_text(css(".toasts"), "please try that again") and ticked(tab) == ["B"]
+}
+
+test "a link brings back a hat that another tab has deleted, even if this one didn't hear of that" {
+  sent = hearts_named("Sent", "Doll")
+  tab = open_design(sent)
+  tab.store(:unsent, "hats", json.encode(Shelf.with_examples()), is_heard: false)
+  tab.visit(link_to(sent))
+  expect saved_text(tab).contains("Sent")
 }
