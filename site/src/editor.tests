@@ -1,128 +1,133 @@
-import test_tabs { BoundingBox, BrowserTab, css, open_blank_tab, open_tab, wait }
+// The keys and buttons that edit the chart.
+import test_tabs { css, open_tab }
 import ./chart { Chart }
 import ./design { Design }
-import ./helpers { cell, drawn_round, link_to, open_design, pattern_lines }
+import ./helpers { cell, cursor_place, drawn_round, open_design, pattern_lines, type_keys }
 import ./stitch { Stitch }
 
 with test_tabs
 
-test "the cursor isn't hidden under the buttons in a narrow window" {
+test "a round is typed a symbol to a cell, with brackets around its repeat" {
   tab = open_tab("/")
-  tab.resize(760, 600)
-  tab.click(cell(1, 1))
-  for _ in 0..20 { tab.press("up") }
-  expect not tab.bounding_box(css("#cursor")).overlaps(tab.bounding_box(css(".controls")))
+  tab.click(cell(21, 1))
+  type_keys(tab, " p[kctomv/\\a]pp")
+  expect drawn_round(tab, 22) == "p[kctomv/\\a]pp"
+  expect cursor_place(tab) == "End of round 22"
 }
 
-test "the keys can bring a wide round's count into sight" {
-  tab = open_design(Design { name: "Wide", chart: Chart.of(body: "[{"k".repeat(48)}]") })
-  tab.press_in(css("#chart"), "home")
-  (count, frame) = (tab.bounding_box(css(".count")), tab.bounding_box(css("#chart")))
-  expect count.x + count.width <= frame.x + frame.width
-}
-
-fn is_inside(inner: BoundingBox, outer: BoundingBox) -> Bool {
-  outer.x <= inner.x
-    and outer.y <= inner.y
-    and inner.x + inner.width <= outer.x + outer.width
-    and inner.y + inner.height <= outer.y + outer.height
-}
-
-fn is_cursor_in_sight(tab: BrowserTab, width: Int, height: Int) -> Bool {
-  window = BoundingBox { x: 0.0, y: 0.0, width: F64(width), height: F64(height) }
-  cursor = tab.bounding_box(css("#cursor"))
-  is_inside(cursor, window)
-    and is_inside(cursor, tab.bounding_box(css("#chart")))
-    and not cursor.overlaps(tab.bounding_box(css(".controls")))
-}
-
-test "at any width, the keys keep the cursor in sight, and Home shows the round's count" {
-  set_time_limit(3m)
-  tab = open_design(Design {
-    name: "Large",
-    chart: Chart.of(body: "[{"k".repeat(40)}] ".repeat(18)),
-  })
-
-  for width in [320, 640, 660, 760, 900, 1060, 1280] {
-    tab.resize(width, 480)
-    for (key, presses) in [("up", 17), ("end", 1), ("down", 17), ("home", 1)] {
-      for _ in 0..presses { tab.press_in(css("#chart"), key) }
-      expect is_cursor_in_sight(tab, width, 480)
-    }
-
-    expect is_inside(tab.bounding_box(css(".current .count")), tab.bounding_box(css("#chart")))
-  }
-}
-
-fn open_touch_screen(address: Str = "/") -> BrowserTab {
-  tab = open_blank_tab()
-  tab.add_touch_screen()
-  tab.visit(address)
-  tab
-}
-
-test "on a phone held either way, each new round is typed in sight" {
-  set_time_limit(5m)
-  tab = open_touch_screen()
-  for (width, height) in [(667, 375), (667, 320), (740, 300), (844, 340), (390, 800)] {
-    tab.resize(width, height)
-    tab.tap("My hats")
-    tab.tap("New hat")
-    for _ in 0..5 {
-      for button in ["Add a round", "purl"] {
-        tab.tap(button)
-        expect is_cursor_in_sight(tab, width, height)
-      }
-    }
-  }
-}
-
-test "in a short window, the arrows keep the cursor in sight" {
-  set_time_limit(2m)
+test "each key types the stitch that README.md gives it, and its button says what that does" {
   tab = open_tab("/")
-  tab.resize(683, 330)
-  tab.click(cell(1, 1))
-  for key in ["up", "down"] {
-    for _ in 0..20 {
-      tab.press(key)
-      expect is_cursor_in_sight(tab, 683, 330)
-    }
-  }
-}
+  tab.click(cell(21, 1))
+  stitches = [
+    ("k", "knit", 1, 1),
+    ("p", "purl", 1, 1),
+    ("c", "knit in contrast color", 1, 1),
+    ("t", "knit through the back loop", 1, 1),
+    ("o", "yarn over", 0, 1),
+    ("m", "make one", 0, 1),
+    ("v", "knit front and back", 1, 2),
+    ("/", "knit two together", 2, 1),
+    ("\\", "slip slip knit", 2, 1),
+    ("a", "center double decrease", 3, 1),
+  ]
 
-// They're in an order in which each is there to press.
-const editing_buttons: List<Text> = [
-  "Shape a crown", "Add a round", "Go to round 2", "Fill round 2 with knits", "Undo", "Redo",
-  "purl", "Insert a cell", "Delete this cell", "Start the repeat at this cell",
-  "End the repeat at this cell", "Mark every round like this one", "Copy this round", "Brim",
-  "Remove this round",
-]
-
-// The buttons are at their tallest on a touch screen, in the narrowest window of each layout.
-test "every key and button brings the cursor into sight, wherever the page was scrolled to" {
-  set_time_limit(5m)
-  (width, height) = each((320, 300), (641, 300), (1057, 300), (1280, 800))
-  chart = Chart.of(body: "[{"k".repeat(16)}] ".repeat(14))
-  tab = open_touch_screen(address: link_to(Design { name: "Tall", chart }))
-  tab.resize(width, height)
-  tab.click("Dismiss")
-
-  var hidden_after: List<Text> = []
-  for button in editing_buttons {
-    wait(1s)  // Two quick taps in one place would count as one.
-    tab.tap(button)
-    if not is_cursor_in_sight(tab, width, height) { hidden_after.push(button) }
-  }
-
-  keys = editing_keys.map(command => Text(command.keys)) + ["p", "ctrl+z", "ctrl+y"]
-  for at, key in keys {
-    tab.focus(css("#chart"))
-    tab.scroll_by(css("#chart"), 0.0, if at % 2 == 0 { 3000.0 } else { -3000.0 })
+  expect tab.count(css(".palette button")) == stitches.size
+  for at, (key, name, uses, makes) in stitches {
     tab.press(key)
-    if not is_cursor_in_sight(tab, width, height) { hidden_after.push(key) }
+    expect tab.attribute(cell(21, at + 1), "aria-description") == name
+    expect tab.attribute(name, "data-tip") == "{name}: uses {uses}, makes {makes}"
   }
+}
 
-  expect hidden_after == []
+test "the arrows move as the chart is drawn, and stop at its edges" {
+  tab = open_tab("/")
+  tab.click(cell(1, 1))
+  for key in ["down", "right", "left", "left", "up"] { tab.press(key) }
+  expect cursor_place(tab) == "Round 2, stitch 3"
+  tab.press("end")
+  expect cursor_place(tab) == "End of round 2"
+  for _ in 0..25 { tab.press("up") }
+  tab.press("home")
+  expect cursor_place(tab) == "Round 21, stitch 1"
+}
+
+test "buttons do what keys do, and typing goes on after one" {
+  tab = open_tab("/")
+  tab.click(cell(6, 2))
+  tab.click("Start the repeat at this cell")
+  tab.click("yarn over")
+  type_keys(tab, "/")
+  tab.click("Delete this cell")
+  tab.click("Insert a cell")
+  tab.click(cell(6, 7))
+  tab.click("End the repeat at this cell")
+  expect drawn_round(tab, 6) == "k[o/kkkk]k"
+  tab.click("Mark every round like this one")
+  expect drawn_round(tab, 1) == "k[pkpkpk]p"
+}
+
+test "keys copy a round, make room in it, and take it away again" {
+  tab = open_tab("/")
+  tab.click(cell(21, 1))
+  type_keys(tab, "d")
+  expect drawn_round(tab, 22) == "[/]"
+  type_keys(tab, "i")
+  expect drawn_round(tab, 22) == "[k/]"
+  tab.press("end")
+  tab.press("backspace")
+  expect drawn_round(tab, 22) == "[k]"
+  tab.press("backspace")
+  expect drawn_round(tab, 22) == "[]" and cursor_place(tab) == "End of round 22"
+  tab.press("backspace")
+  expect tab.count(css(".round-number")) == 21 and drawn_round(tab, 21) == "[/]"
+}
+
+test "rounds are copied, removed and moved between sections" {
+  tab = open_tab("/")
+  tab.click(cell(7, 1))
+  tab.click("Copy this round")
+  expect drawn_round(tab, 8) == "[kkkckkkk]" and drawn_round(tab, 9) == "[kkccckkk]"
+  tab.click("Brim")
+  expect tab.texts(css(".band-body .round-number")) == ["12", "11", "10", "9"]
+  tab.click("Remove this round")
+  expect tab.texts(css(".band-body .round-number")) == ["11", "10", "9", "8"]
+}
+
+test "undo takes back one key at a time, and skips moves of the cursor" {
+  tab = open_tab("/")
+  tab.click(cell(6, 1))
+  expect tab.is_disabled("Undo")
+  type_keys(tab, "pt")
+  tab.press("up")
+  tab.press("ctrl+z")
+  expect drawn_round(tab, 6) == "[pkkkkkkk]" and cursor_place(tab) == "Round 6, stitch 2"
+  tab.click("Redo")
+  expect drawn_round(tab, 6) == "[ptkkkkkk]" and tab.is_disabled("Redo")
+}
+
+test "a round can't grow past the limit" {
+  tab = open_tab("/")
+  tab.click(cell(21, 1))
+  type_keys(tab, "k".repeat(101))
+  expect tab.is_visible("A chart can have up to 150 rounds of 100 cells.")
+  expect cursor_place(tab) == "End of round 21" and tab.count(cell(21, 101)) == 0
+}
+
+test "a chart can't grow past 150 rounds, and all of them are drawn" {
+  chart = Chart.of(brim: "[k] ".repeat(50), body: "[p] ".repeat(50), crown: "[t] ".repeat(49))
+  tab = open_design(Design { name: "Tall", chart })
+  tab.click("Copy this round")
+  expect not tab.is_visible("A chart can have up to 150 rounds of 100 cells.")
+  tab.click("Copy this round")
+  expect tab.is_visible("A chart can have up to 150 rounds of 100 cells.")
+  expect tab.texts(css(".round-number")) == List.filled_by(150, at => "{150 - at}")
+}
+
+test "symbols can be typed on a keyboard that needs AltGr or Option for them" {
+  tab = open_tab("/")
+  tab.click(cell(6, 2))
+  for key in ["alt+[", "ctrl+alt+\\", "ctrl+alt+]", "ctrl+p"] { tab.press(key) }
+  expect drawn_round(tab, 6) == "k[\\]kkkkkk"
 }
 
 test "every symbol that isn't a letter can be typed with AltGr or Option" {

@@ -32,29 +32,6 @@ test "the pattern is written for the chosen size" {
   expect tab.texts(css(".key b")) == ["k", "p", "k CC", "k2tog"]
 }
 
-test "a hat that's too tight or too loose says so, on the page and in the copied text" {
-  // A repeat is 4.5 inches wide, so a hat is 9 or 13.5 inches around.
-  tab = open_design(Design { name: "Wide", chart: Chart.of(body: "[{"k".repeat(36)}]") })
-  tab.click("Pattern")
-  tight = "Take care: this hat comes out too tight for that head."
-  loose = "Take care: this hat comes out too loose for that head."
-  cases: List<(Text, Text, List<Text>)> = [
-    ("24 weeks", "9", [loose]),
-    ("28 weeks", "9", []),
-    ("32 weeks", "9", [tight]),
-    ("36 weeks", "13.5", [loose]),
-    ("Full term", "13.5", []),
-  ]
-
-  for (size, around, warnings) in cases {
-    tab.click(size)
-    shown = summary(tab)
-    expect shown[1].starts_with("Finished hat: {around} in around") and shown[3..] == warnings
-    expect tab.count(css("aside .warning")) == warnings.size
-    expect copied_pattern(tab).starts_with("Wide\n{shown.join("\n")}\n\nCast on\n")
-  }
-}
-
 test "the words on the page expand to the chart on the page" {
   tab = open_tab("/")
   tab.click(cell(6, 1))

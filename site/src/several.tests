@@ -154,16 +154,6 @@ test "the summary has the ticked sizes' warnings, and a flag withholds it all" {
   expect tab.is_visible("This hat can't be knitted yet") and tab.count(css(".leaflet, .bar")) == 0
 }
 
-test "a pinched brim is told of for each size" {
-  chart = Chart.of(brim: "[kkkkkkkk] [////] [kkkk] [vvvv]", body: "[kkkkkkkk]")
-  cautions = summary(show_several(open_design(Design { name: "Pinched", chart })))[4..]
-  expect cautions.size == 5
-  expect cautions[0]
-    == "Take care, 24 weeks: this hat's brim is only 4 in around, too tight for that head."
-  expect cautions[4]
-    == "Take care, Full term: this hat's brim is only 6.5 in around, too tight for that head."
-}
-
 test "ticks are saved, shared and undone with their sizes, and leave a place alone" {
   tab = open_tab("/")
   knit_in(tab, "32 weeks", 8)

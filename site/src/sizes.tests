@@ -1,7 +1,7 @@
-import test_tabs { css, open_blank_tab, open_tab }
+import test_tabs { css, open_blank_tab }
 import ./chart { Chart }
 import ./design { Design }
-import ./helpers { cell, enter, open_design, open_sizes, outcomes, type_keys }
+import ./helpers { enter, open_design, open_sizes, outcomes }
 import ./sizing { Gauge, HeadSize, Inches }
 
 with test_tabs
@@ -65,25 +65,6 @@ test "removing sizes keeps the chosen one, and always leaves one" {
   expect tab.value("Name of size 1") == "28 weeks"
   for name in ["32 weeks", "Full term", "36 weeks"] { tab.click("Remove {name}") }
   expect tab.is_disabled("Remove 28 weeks") and outcomes(tab, "repeats") == ["9 72 sts"]
-}
-
-test "a repeat that's too wide for a head is pointed out" {
-  tab = open_tab("/")
-  tab.click(cell(1, 1))
-  type_keys(tab, "k".repeat(36))
-  tab.click("Sizes")
-
-  // Only the first round is wider, so the body is left with two or three repeats of eight.
-  expect outcomes(tab, "fit") == [
-    "Too loose Body too tight",
-    "Body too tight",
-    "Too tight Body too tight",
-    "Too loose Body too tight",
-    "Body too tight",
-  ]
-  expect tab.has_text(css("aside"), "too tight for this head")
-  tab.click("36 weeks")
-  expect tab.has_text(css("aside"), "too loose for this head")
 }
 
 test "the figures count edge stitches once, and cast on what the first round uses" {

@@ -1,7 +1,9 @@
-import test_tabs { BrowserTab, css }
+import test_tabs { BrowserTab, css, open_tab }
 import ./chart { Chart }
 import ./design { Design }
-import ./helpers { copied_pattern, open_design, outcomes, pattern_lines, summary }
+import ./helpers {
+  cell, copied_pattern, open_design, outcomes, pattern_lines, show_several, summary, type_keys,
+}
 import ./samples { Few, Idea }
 import ./sizing { Gauge, HeadSize, Inches, Length }
 
@@ -26,6 +28,48 @@ fn inches(tab: BrowserTab, field: Str) -> List<Text> { tab.texts(css("[data-fiel
 fn cautions(tab: BrowserTab) -> List<Text> {
   tab.click("Pattern")
   summary(tab)[3..]
+}
+
+test "a repeat that's too wide for a head is pointed out" {
+  tab = open_tab("/")
+  tab.click(cell(1, 1))
+  type_keys(tab, "k".repeat(36))
+  tab.click("Sizes")
+
+  // Only the first round is wider, so the body is left with two or three repeats of eight.
+  expect outcomes(tab, "fit") == [
+    "Too loose Body too tight",
+    "Body too tight",
+    "Too tight Body too tight",
+    "Too loose Body too tight",
+    "Body too tight",
+  ]
+  expect tab.has_text(css("aside"), "too tight for this head")
+  tab.click("36 weeks")
+  expect tab.has_text(css("aside"), "too loose for this head")
+}
+
+test "a hat that's too tight or too loose says so, on the page and in the copied text" {
+  // A repeat is 4.5 inches wide, so a hat is 9 or 13.5 inches around.
+  tab = open_design(Design { name: "Wide", chart: Chart.of(body: "[{"k".repeat(36)}]") })
+  tab.click("Pattern")
+  tight = "Take care: this hat comes out too tight for that head."
+  loose = "Take care: this hat comes out too loose for that head."
+  cases: List<(Text, Text, List<Text>)> = [
+    ("24 weeks", "9", [loose]),
+    ("28 weeks", "9", []),
+    ("32 weeks", "9", [tight]),
+    ("36 weeks", "13.5", [loose]),
+    ("Full term", "13.5", []),
+  ]
+
+  for (size, around, told) in cases {
+    tab.click(size)
+    shown = summary(tab)
+    expect shown[1].starts_with("Finished hat: {around} in around") and shown[3..] == told
+    expect tab.count(css("aside .warning")) == told.size
+    expect copied_pattern(tab).starts_with("Wide\n{shown.join("\n")}\n\nCast on\n")
+  }
 }
 
 test "a hat of the wrong height is too tall or too short, and still has its instructions" {
@@ -111,6 +155,16 @@ test "a brim that pinches in and widens again is too tight, in every size" {
     == ["Brim too tight. This hat's brim pinches in too much to go on. Try fewer decreases in it."]
   expect cautions(tab)
     == ["Take care: this hat's brim is only 4 in around, too tight for that head."]
+}
+
+test "a pinched brim is told of for each size in a pattern for several" {
+  chart = Chart.of(brim: "[kkkkkkkk] [////] [kkkk] [vvvv]", body: "[kkkkkkkk]")
+  told = summary(show_several(open_design(Design { name: "Pinched", chart })))[4..]
+  expect told.size == 5
+  expect told[0]
+    == "Take care, 24 weeks: this hat's brim is only 4 in around, too tight for that head."
+  expect told[4]
+    == "Take care, Full term: this hat's brim is only 6.5 in around, too tight for that head."
 }
 
 test "a brim may be 20% smaller than the head, and no more" {
