@@ -3,8 +3,8 @@ import test_tabs { BrowserTab, css, open_tab }
 import ./chart { Chart, Repeats }
 import ./design { Design }
 import ./helpers {
-  cell, drawn_round, knit_in, open_design, rounds_done, saved_shelf, tally, type_in_round,
-  warns_of_changed_rounds,
+  cell, drawn_round, knit_in, open_design, prompt_lines, rounds_done, saved_shelf, tally,
+  type_in_round, warns_of_changed_rounds,
 }
 import ./samples { Few }
 import ./sizing { Gauge, HeadSize }
@@ -50,6 +50,16 @@ test "a change to a round that's still to come isn't warned of" {
 
   type_in_round(tab, 8, "p")
   expect warns_of_changed_rounds(tab)
+}
+
+test "Undo takes back an edit to the next round, with no warning, and leaves her place" {
+  tab = open_tab("/")
+  type_in_round(tab, 9, "p")
+  knit_in(tab, "32 weeks", 8)
+  expect prompt_lines(tab)[1] == "[p1, k5 CC, k2] 10 times"
+  tab.click("Undo")
+  expect prompt_lines(tab)[1] == "[k1, k5 CC, k2] 10 times" and not warns_of_changed_rounds(tab)
+  expect tally(tab) == "8 of 51 rounds done, in size 32 weeks"
 }
 
 test "Back and Start over each end the warning, in their own size alone" {

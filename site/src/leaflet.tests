@@ -3,7 +3,8 @@ import ./chart { Chart }
 import ./design { Design }
 import ./examples
 import ./helpers {
-  cell, copied_pattern, drawn_round, open_design, pattern_lines, summary, type_keys,
+  cell, click_in_my_hats, copied_pattern, drawn_round, open_design, pattern_lines, summary,
+  type_keys,
 }
 import ./knitter
 import ./round { Round }
@@ -12,6 +13,32 @@ import ./sizing { Gauge, HeadSize }
 import ./writing { Style }
 
 with test_tabs
+
+// This is the example in README.md.
+test "a new hat is given a crown, and written out for 24 weeks" {
+  tab = open_tab("/")
+  click_in_my_hats(tab, "New hat")
+  for label in ["Shape a crown", "24 weeks", "Pattern"] { tab.click(label) }
+  expect summary(tab) == [
+    "Size: 24 weeks, for a head of 8.5 in.",
+    "Finished hat: 8 in around, and 3.55 in high.",
+    "Gauge: 8 stitches and 11 rounds per inch.",
+  ]
+
+  lines = pattern_lines(tab)
+  expect lines[..5] == [
+    "Cast on 64 stitches loosely. Join in the round without twisting, and place a marker.",
+    "Rounds 1–4: [k1, p1] 32 times.",
+    "Round 5: k64.",
+    "Work round 5 a total of 25 times.",
+    "Round 6: [k6, k2tog] 8 times. (56 stitches)",
+  ]
+
+  expect lines[lines.size - 2..] == [
+    "Round 15: k2tog 8 times. (8 stitches)",
+    "Cut the yarn, draw it through the remaining 8 stitches, and pull tight. Weave in the ends.",
+  ]
+}
 
 test "the pattern is written for the chosen size" {
   tab = open_tab("/")

@@ -4,7 +4,8 @@ import ./chart { Chart }
 import ./design { Design }
 import ./examples
 import ./helpers {
-  cell, enter, knit_in, open_chunky_hat, open_design, places, prompt_lines, rounds_done, tally,
+  cell, click_in_my_hats, enter, knit_in, open_chunky_hat, open_design, places, prompt_lines,
+  rounds_done, tally,
 }
 import ./knitter
 import ./sizing { Gauge, HeadSize }
@@ -108,6 +109,19 @@ test "an added size starts at its cast-on, even if it's just like another" {
   expect places(tab) == "0 0 0 0 1 0"
 }
 
+test "a copy of a hat starts at its cast-on in every size, and the first keeps its place" {
+  tab = open_tab("/")
+  knit_in(tab, "24 weeks", 3)
+  click_in_my_hats(tab, "Copy Little Hearts")
+  tab.click("Knit along")
+  expect tab.value("Name of the hat") == "Little Hearts copy"
+  expect tally(tab) == "0 of 51 rounds done, in size 32 weeks"
+  tab.click("24 weeks")
+  expect tally(tab) == "0 of 39 rounds done, in size 24 weeks"
+  click_in_my_hats(tab, "Open Little Hearts")
+  expect tally(tab) == "3 of 39 rounds done, in size 24 weeks"
+}
+
 test "a hat that's made shorter than the knitter's place is finished" {
   tab = open_design(Design { name: "Band", chart: Chart.of(brim: "[kp] [kp] [kp]") })
   knit_in(tab, "32 weeks", 3)
@@ -127,6 +141,23 @@ test "a size that's given other counts starts afresh, until it gets the old ones
   expect places(tab) == "0 0 0 0 0"
   tab.click("Undo")
   expect places(tab) == "3 0 0 0 0"
+}
+
+test "a new height starts a size afresh, and the old height brings its place back" {
+  tab = open_tab("/")
+  knit_in(tab, "32 weeks", 8)
+  tab.click("Sizes")
+  enter(tab, "Height for 32 weeks", "5")
+  tab.click("Knit along")
+  expect tally(tab) == "0 of 57 rounds done, in size 32 weeks"
+  expect tab.texts(css(".earlier"))[0]
+    .starts_with("You had done 8 rounds of this size, with 10 repeats and the body worked 6 times.")
+
+  tab.click("Sizes")
+  enter(tab, "Height for 32 weeks", "4.5")
+  tab.click("Knit along")
+  expect tally(tab) == "8 of 51 rounds done, in size 32 weeks"
+  expect prompt_lines(tab)[1] == "[k1, k5 CC, k2] 10 times" and tab.count(css(".warning")) == 0
 }
 
 test "a knitter who shapes the crown partway through is told how far she had got" {

@@ -1,5 +1,5 @@
 import test_tabs { BrowserTab, css, open_tab }
-import ./helpers { cell, type_keys }
+import ./helpers { cell, enter, type_keys }
 
 with test_tabs
 
@@ -27,6 +27,15 @@ test "the picture follows the chart and the size" {
   expect holes == 30
   tab.click("24 weeks")
   expect drawn(tab, "holes").bytes.count(byte => byte == 'M') == 16
+}
+
+test "a hat's name is saved without the spaces around it, and one that's only spaces is ignored" {
+  tab = open_tab("/")
+  for name in ["  Wren  ", "   "] {
+    enter(tab, "Name of the hat", name)
+    tab.reload()
+    expect tab.value("Name of the hat") == "Wren"
+  }
 }
 
 test "a yarn is chosen, and can be undone" {

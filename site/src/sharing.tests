@@ -5,8 +5,8 @@ import ./chart { Chart }
 import ./design { Design }
 import ./examples
 import ./helpers {
-  cell, click_in_my_hats, drawn_round, enter, hearts_named, link_to, open_design, saved_shelf,
-  saved_text, shared_link, type_keys,
+  cell, click_in_my_hats, drawn_round, enter, hearts_named, knit_in, link_to, open_design,
+  saved_shelf, saved_text, shared_link, tally, type_keys,
 }
 import ./link
 import ./sizing { Gauge, HeadSize }
@@ -28,6 +28,25 @@ test "a link brings a hat to a friend, once, and leaves her own alone" {
   expect friend.count(css(".gallery li")) == 5
   friend.click("Open Little Hearts")
   expect drawn_round(friend, 6) == "[kkkkkkkk]"
+}
+
+test "a link opens its hat again at her place, but makes a second once that hat has been edited" {
+  chart = Chart.of(brim: "[kpkpkpkp] ".repeat(4), body: "[kkkkkkkk]")
+  sent = Design { name: "Sent", chart }
+  tab = open_design(sent)
+  knit_in(tab, "32 weeks", 7)
+  tab.visit(link_to(sent))
+  tab.click("Knit along")
+  expect tally(tab) == "7 of 50 rounds done, in size 32 weeks"
+
+  tab.click("Main color: Sky")
+  tab.visit(link_to(sent))
+  tab.click("Knit along")
+  expect tally(tab) == "0 of 50 rounds done, in size 32 weeks"
+  tab.click("My hats")
+  expect tab.texts(css(".gallery .name"))[4..] == ["Sent", "Sent"]
+  tab.click(css(".gallery li:nth-child(5) .picture"))
+  expect tally(tab) == "7 of 50 rounds done, in size 32 weeks"
 }
 
 test "a link's hat is only said to be kept if it is, and until then the link stays" {

@@ -2,7 +2,8 @@ import test_tabs { BrowserTab, css, open_tab }
 import ./chart { Chart }
 import ./design { Design }
 import ./helpers {
-  cell, copied_pattern, open_design, outcomes, pattern_lines, show_several, summary, type_keys,
+  cell, copied_pattern, link_to, open_design, open_sizes, outcomes, pattern_lines, show_several,
+  summary, type_keys,
 }
 import ./samples { Few, Idea }
 import ./sizing { Gauge, HeadSize, Inches, Length }
@@ -191,6 +192,66 @@ test "the brim is measured at its narrowest round, and is told of just before th
   expect cautions(tab)[1..3] == [
     "Take care: this hat's brim is only 1.25 in around, too tight for that head.",
     "Take care: this hat's body is only 3.75 in around, too tight for that head.",
+  ]
+}
+
+test "a hat that's far too wide above its cast-on edge is still good" {
+  chart = Chart.of(brim: "[kkkkkkkk] [kkkkkkkk] [vvvvvvvv]", body: "[{"k".repeat(16)}]")
+  tab = open_sizes(address: link_to(Design { name: "Flared", chart }))
+  expect ["repeats", "circumference", "body", "height", "fit"].map(name => outcomes(tab, name)[2])
+    == ["10 80 sts", "10.00 in 25.4 cm", "47× 50 rounds in all", "4.55 in 11.6 cm", "Good"]
+}
+
+test "each warning has its own badge, tip and note" {
+  tab = open_sizes(address: link_to(Design {
+    name: "Everything",
+    chart: Chart.of(
+      brim: "[{"/".repeat(20)}] [{"/".repeat(10)}] [{"v".repeat(10)}]",
+      body: "[{"k".repeat(20)}] ".repeat(30),
+    ),
+    gauge: Gauge { stitches: 8, rounds: 10 },
+    sizes: [HeadSize { name: "A", head: 7, height: 2 }, HeadSize { name: "B", head: 9, height: 4 }],
+  }))
+
+  expect outcomes(tab, "fit") == [
+    "Too tight Brim too tight Body too tight Too tall",
+    "Too loose Brim too tight Body too tight Too short",
+  ]
+  expect tab.texts(css(".badge.warning")) == ["Too loose", "Too short"]
+  expect tab.count(css(".badge.danger")) == 6
+
+  tips = [(1, 1), (1, 2), (1, 3), (1, 4), (2, 1), (2, 4)].map(((row, number)) => {
+    tab.attribute(css("tbody tr:nth-child({row}) .badge:nth-child({number})"), "data-tip") else ""
+  })
+
+  expect tips == [
+    "Over 20% smaller than the head. Try a narrower repeat, or less stretch.",
+    "The brim pinches in to over 20% smaller than the head. Try fewer decreases in the brim.",
+    "The body is over 20% smaller than the head. Try fewer decreases below the crown.",
+    "Over 10% taller than was wanted. Try fewer rounds in the brim, body or crown.",
+    "Over 5% larger than the head. Try a narrower repeat, or more stretch.",
+    "Over 15% shorter than was wanted. Try more rounds, or a body of just a few.",
+  ]
+
+  narrow: List<Text> = [
+    "Brim too tight. This hat's brim pinches in too much to go on. Try fewer decreases in it.",
+    "Body too tight. This hat narrows too much to go on. Try fewer decreases below the crown.",
+  ]
+
+  tab.click("A")
+  expect tab.texts(css("aside .warning")) == [
+    "Too tight. The nearest whole repeat is too tight for this head. A narrower repeat would fit better.",
+    narrow[0],
+    narrow[1],
+    "Too tall. This hat could slip over a baby's face. Try fewer rounds in the brim, body or crown.",
+  ]
+
+  tab.click("B")
+  expect tab.texts(css("aside .warning")) == [
+    "Too loose. The nearest whole repeat is too loose for this head. A narrower repeat would fit better.",
+    narrow[0],
+    narrow[1],
+    "Too short. This hat may not stay on. Add rounds, or use a body of just a few, which repeats to the height.",
   ]
 }
 
