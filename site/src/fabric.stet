@@ -14,10 +14,10 @@ pub data Fabric { main: Text = "", contrast: Text = "", purls: Text = "", holes:
 // `rings` has the lower edge of each round, and then the top of the last.
 pub fn knit(rounds: [Round], rings: [Ring], around: Size) -> Fabric {
   var fabric = Fabric {}
-  if rounds.sum(round => round.makes().at(around)) > max_loops { return fabric }
+  if rounds.sum(round => round.makes_in(around)) > max_loops { return fabric }
 
   for at, round in rounds {
-    loops = (round.before + round.repeat.repeat(around) + round.after).flat_map(loops_of)
+    loops = round.stitches(around).flat_map(loops_of)
     width = full_turn / F64(max(loops.size, 1))
 
     // A round starts at the back, and crosses the front from right to left.

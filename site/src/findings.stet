@@ -37,7 +37,7 @@ pub view RoundNote(at: Size) {
     </p>
   } else {
     <p class="round-note" data-round={at + 1}>
-      <span class="count">"{round.makes().at(repeats.around)} sts"</span>
+      <span class="count">"{round.makes_in(repeats.around)} sts"</span>
       " "
       <span class="words">{round_text(round, repeats.around, :abbreviated)}</span>
     </p>

@@ -2,7 +2,7 @@
 // one for each size.
 import ./chart { Chart, Repeats }
 import ./check { fits_together, flags, unflagged_charts_knit_up }
-import ./round { Round, counts_are_exact, loops_made, loops_used }
+import ./round { Round, loops_made, loops_used }
 import ./runs { expand_runs, find_runs }
 import ./stitch { Stitch }
 import ./wording { Wording, are_alike, shorten_alike }
@@ -79,12 +79,12 @@ pub fn write(chart: Chart, sizes: [Repeats]) -> Pattern? {
   }
 
   Pattern {
-    cast_on: used(rounds[0], arounds),
+    cast_on: arounds.map(around => rounds[0].uses_in(around)),
     brim: steps(rounds[..chart.body_start], arounds),
     body: steps(rounds[chart.body_start..chart.body_end], arounds),
     body_times: sizes.map(repeats => repeats.up),
     crown: steps(rounds[chart.body_end..], arounds),
-    left_at_top: made(rounds[rounds.size - 1], arounds),
+    left_at_top: arounds.map(around => chart.top().makes_in(around)),
   }
 }
 
@@ -102,31 +102,10 @@ fn steps(rounds: [Round], arounds: [Size]) -> List<Step> {
       expand(found, size) == expand_runs(runs[..at]).map(round => round.worked(around))
     }
 
-    (uses, makes) = (used(run.item, arounds), made(run.item, arounds))
+    uses = arounds.map(around => run.item.uses_in(around))
+    makes = arounds.map(around => run.item.makes_in(around))
     found.push(Step { wordings: shorten_alike(run.item, arounds), rounds: run.count, uses, makes })
   }
 
   found
-}
-
-fn used(round: Round, arounds: [Size]) -> List<Int> {
-  claim result == arounds.map(around => loops_used(round.worked(around)))
-
-  prove every around in arounds { round.uses().at(around) == loops_used(round.worked(around)) } by {
-    counts_are_exact(round, around)
-  }
-
-  arounds.map(around => round.uses().at(around))
-}
-
-fn made(round: Round, arounds: [Size]) -> List<Int> {
-  claim result == arounds.map(around => loops_made(round.worked(around)))
-
-  prove every around in arounds {
-    round.makes().at(around) == loops_made(round.worked(around))
-  } by {
-    counts_are_exact(round, around)
-  }
-
-  arounds.map(around => round.makes().at(around))
 }

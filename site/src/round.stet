@@ -11,13 +11,18 @@ pub spec fn Round.worked(self, repeats: Size) -> [Stitch] {
   @before + @repeat.repeat(repeats) + @after
 }
 
+// The stitches that a size knits. This is kept apart from `worked`, which checks it.
+pub fn Round.stitches(self, repeats: Size) -> List<Stitch> {
+  claim result == @worked(repeats)
+
+  @before + @repeat.repeat(repeats) + @after
+}
+
 // Two rounds can have their brackets in different places, and still be knitted alike.
 pub fn Round.is_worked_like(self, other: Round, repeats: Size) -> Bool {
   claim result == (@worked(repeats) == other.worked(repeats))
 
-  self == other
-    or @before + @repeat.repeat(repeats) + @after
-      == other.before + other.repeat.repeat(repeats) + other.after
+  self == other or @stitches(repeats) == other.stitches(repeats)
 }
 
 // The round's cells in the chart, where the repeat is drawn once.
@@ -89,6 +94,22 @@ pub fn Round.uses(self) -> Count {
 
 pub fn Round.makes(self) -> Count {
   Count { per_repeat: made_by(@repeat), extra: made_by(@before) + made_by(@after) }
+}
+
+// How many loops the round uses in one size.
+pub fn Round.uses_in(self, repeats: Size) -> Int {
+  claim result == loops_used(@worked(repeats))
+
+  proof counts_are_exact(self, repeats)
+  @uses().at(repeats)
+}
+
+// How many loops the round makes in one size.
+pub fn Round.makes_in(self, repeats: Size) -> Int {
+  claim result == loops_made(@worked(repeats))
+
+  proof counts_are_exact(self, repeats)
+  @makes().at(repeats)
 }
 
 pub spec fn loops_used(stitches: [Stitch]) -> Int { stitches.sum(stitch => Int(stitch.uses)) }

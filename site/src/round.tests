@@ -2,7 +2,7 @@ test "a round counts its repeat apart from its edges" {
   round = Round.from_symbols("v[kk/oa]m\\") else panic("unreadable")
   expect round.uses() == Count { per_repeat: 7, extra: 3 }
   expect round.makes() == Count { per_repeat: 5, extra: 4 }
-  expect round.uses().at(8) == 59
+  expect (round.uses_in(8), round.makes_in(8)) == (59, 44)
 }
 
 test "a round reads back from its symbols" (round: Round) {

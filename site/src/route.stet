@@ -1,7 +1,7 @@
 // Finds a knitter's place from how many rounds she has done, and what to tell her there.
 import ./chart { Chart, Repeats, Times }
 import ./reading { follow }
-import ./round { counts_are_exact, loops_made, loops_used }
+import ./round { loops_made, loops_used }
 import ./stitch { Stitch }
 import ./writing { Style, round_text }
 
@@ -27,17 +27,15 @@ pub fn prompt(chart: Chart, repeats: Repeats, rounds_done: Size, style: Style) -
   around = repeats.around
   place = next_place(chart, repeats, rounds_done) else {
     proof ends_with_top(chart, repeats)
-    proof counts_are_exact(chart.top(), around)
-    return :finish(chart.top().makes().at(around))
+    return :finish(chart.top().makes_in(around))
   }
 
   round = chart.rounds[place.round]
-  proof counts_are_exact(round, around)
   :work(Cue {
     place,
-    cast_on: if rounds_done == 0 { round.uses().at(around) } else { none },
+    cast_on: if rounds_done == 0 { round.uses_in(around) } else { none },
     words: round_text(round, around, style),
-    ends_with: round.makes().at(around),
+    ends_with: round.makes_in(around),
   })
 }
 

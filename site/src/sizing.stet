@@ -176,11 +176,7 @@ fn fewest_made(rounds: [Round], around: Size) -> Int? {
       and every round in rounds { fewest <= loops_made(round.worked(around)) }
   }
 
-  prove every round in rounds { round.makes().at(around) == loops_made(round.worked(around)) } by {
-    counts_are_exact(round, around)
-  }
-
-  rounds.map(round => round.makes().at(around)).min()
+  rounds.map(round => round.makes_in(around)).min()
 }
 
 pub type Centimeters = Decimal(1)

@@ -58,7 +58,7 @@ pub fn shorten(round: Round, around: Size) -> Wording {
 
   apart = shorten_apart(round, around)
   if apart.repeat.is_empty() or apart.times <= 1 {
-    Wording { before: phrases(round.before + round.repeat.repeat(around) + round.after) }
+    Wording { before: phrases(round.stitches(around)) }
   } else {
     apart
   }
