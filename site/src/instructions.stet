@@ -229,11 +229,18 @@ pub fn stitches(counts: [Int]) -> Prose {
   }
 }
 
-pub fn plain_text(passages: [Passage]) -> Text {
+// The whole pattern as it's copied. Only abbreviated words need the key.
+pub fn Sheet.text(self, design: Design, style: Style) -> Text {
+  facts = @summary.map(line => prose.text(line)).join("\n")
+  key = if style == :abbreviated { "\n{key_text(design.chart)}\n" } else { "" }
+  "{design.name}\n{facts}\n\n{plain_text(@passages)}\n{key}"
+}
+
+fn plain_text(passages: [Passage]) -> Text {
   passages.map(passage => "{passage.title}\n{passage.lines.map(line_text).join("\n")}").join("\n\n")
 }
 
-pub fn key_text(chart: Chart) -> Text {
+fn key_text(chart: Chart) -> Text {
   "Key\n{chart.stitches().map(stitch => "{stitch.abbreviation}: {stitch.method()}").join("\n")}"
 }
 

@@ -11,10 +11,7 @@ import ./writing { Style }
 
 pub view Leaflet(sheet: Sheet) {
   fn copy_text() {
-    summary = sheet.summary.map(line => prose.text(line)).join("\n")
-    var text = "{studio.design.name}\n{summary}\n\n{instructions.plain_text(sheet.passages)}\n"
-    if studio.style == :abbreviated { text.add("\n{instructions.key_text(studio.chart)}\n") }
-    is_copied = await Clipboard.write(text)
+    is_copied = await Clipboard.write(sheet.text(studio.design, studio.style))
     toasts.show(if is_copied { "Copied the pattern." } else { "This browser wouldn't copy it." })
   }
 
