@@ -169,3 +169,29 @@ pub fn Design.with_tick(self, index: Size, is_ticked: Bool) -> Design {
   sizes[index].is_ticked = is_ticked
   Design { ..self, sizes }
 }
+
+// An added size is ticked, even if it's a copy of one that isn't.
+pub fn Design.with_size(self, added: HeadSize) -> Design {
+  require @sizes.size < max_sizes
+  claim result == Design { ..self, sizes: result.sizes }
+  claim result.sizes == @sizes + [HeadSize { ..added, is_ticked: true }]
+
+  Design { ..self, sizes: @sizes + [HeadSize { ..added, is_ticked: true }] }
+}
+
+// If the size had the last tick, the rest are all ticked, so that there's still a pattern.
+pub fn Design.without_size(self, removed: Size) -> Design {
+  require removed < @sizes.size and @sizes.size > 1
+  claim result == Design { ..self, sizes: result.sizes }
+  claim result.sizes
+    == if @is_last_tick(removed) {
+      @sizes.without(removed).map(size => HeadSize { ..size, is_ticked: true })
+    } else {
+      @sizes.without(removed)
+    }
+
+  var sizes = @sizes
+  _ = sizes.remove(removed)
+  if @is_last_tick(removed) { sizes = sizes.map(size => HeadSize { ..size, is_ticked: true }) }
+  Design { ..self, sizes }
+}

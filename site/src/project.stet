@@ -167,40 +167,26 @@ pub fn Project.with_design(self, design: Design) -> Project {
 
 pub fn Project.with_size(self, added: HeadSize) -> Project {
   require @design.sizes.size < max_sizes
-  claim result.id == @id and result.design == Design { ..@design, sizes: result.design.sizes }
-  claim result.design.sizes == @design.sizes + [HeadSize { ..added, is_ticked: true }]
+  claim result.id == @id and result.design == @design.with_size(added)
   claim result.size_index() == @size_index()
   claim every index in 0..@design.sizes.size { has_same_place(result, index, self, index) }
   claim every counts: Repeats { result.rounds_done(@design.sizes.size, counts) == 0 }
 
-  design = Design { ..@design, sizes: @design.sizes + [HeadSize { ..added, is_ticked: true }] }
-  size_ids = @ids() + [@next_size_id]
+  (design, size_ids) = (@design.with_size(added), @ids() + [@next_size_id])
   Project { ..self, design, size: @size_index(), size_ids, next_size_id: @next_size_id + 1 }
 }
 
 // The size's bookmarks stay, since Undo may bring it back.
 pub fn Project.without_size(self, removed: Size) -> Project {
   require removed < @design.sizes.size and @design.sizes.size > 1
-  claim result.id == @id and result.design == Design { ..@design, sizes: result.design.sizes }
-  claim result.design.sizes
-    == if @design.is_last_tick(removed) {
-      @design.sizes.without(removed).map(size => HeadSize { ..size, is_ticked: true })
-    } else {
-      @design.sizes.without(removed)
-    }
-
+  claim result.id == @id and result.design == @design.without_size(removed)
   claim every index in 0..result.design.sizes.size {
     has_same_place(result, index, self, if index < removed { index } else { index + 1 })
   }
 
-  var sizes = @design.sizes, size_ids = @ids()
-  _ = sizes.remove(removed)
+  var size_ids = @ids()
   _ = size_ids.remove(removed)
-  if @design.is_last_tick(removed) {
-    sizes = sizes.map(size => HeadSize { ..size, is_ticked: true })
-  }
-
-  Project { ..self, design: Design { ..@design, sizes }, size: @chosen_among(size_ids), size_ids }
+  Project { ..self, design: @design.without_size(removed), size: @chosen_among(size_ids), size_ids }
 }
 
 // Each size takes its id along, and so its bookmarks.
