@@ -5,8 +5,8 @@ import ./pattern { Pattern, Step, expand }
 import ./prose { Prose, as_read, is_shared, numerals, shared }
 import ./reading { asks_for, names_rounds, stitch_count }
 import ./round { loops_made, loops_used }
-import ./sizing { Fit, HeadSize, Inches }
-import ./warnings { Warning }
+import ./sizing { Fit, HeadSize, trimmed }
+import ./warnings
 import ./writing { Style, wording_text }
 
 // `rounds` is a label such as "Rounds 1–6", and is empty for a sentence that stands alone.
@@ -53,12 +53,15 @@ fn summary(design: Design, hats: [Sized]) -> List<Prose> {
   // A printout goes out without the page's warnings, so it has its own, whichever size is read.
   claim every at in 0..hats.size {
     result[fact_count..].map(line => as_read(line, at))
-      == due_cautions(design, hats).map(line => line.bytes)
+      == due_caution_lines(design, hats).map(line => line.bytes)
   }
 
-  (stitches_per_inch, rounds_per_inch) = (short(design.gauge.stitches), short(design.gauge.rounds))
+  (stitches_per_inch, rounds_per_inch) =
+    (trimmed(design.gauge.stitches), trimmed(design.gauge.rounds))
   gauge = shared("Gauge: {stitches_per_inch} stitches and {rounds_per_inch} rounds per inch.")
-  wearers(hats) + [measurements(hats), gauge] + cautions(design, hats).map(line => shared(line))
+  wearers(hats)
+    + [measurements(hats), gauge]
+    + caution_lines(design, hats).map(line => shared(line))
 }
 
 // The lines that say whom the hat is for.
@@ -66,7 +69,7 @@ fn wearers(hats: [Sized]) -> List<Prose> {
   require hats.size >= 1
   claim result.size == min(hats.size, 2)
   claim every at, hat in hats {
-    (name, head) = (hat.size.name, short(hat.size.head))
+    (name, head) = (hat.size.name, trimmed(hat.size.head))
     if hats.size == 1 {
       as_read(result[0], at) == "Size: {name}, for a head of {head} in."
     } else {
@@ -75,7 +78,7 @@ fn wearers(hats: [Sized]) -> List<Prose> {
     }
   }
 
-  heads = prose.figure(hats.map(hat => short(hat.size.head)))
+  heads = prose.figure(hats.map(hat => trimmed(hat.size.head)))
   if hats.size == 1 {
     return [shared("Size: {hats[0].size.name}, for a head of ") + heads + shared(" in.")]
   }
@@ -88,88 +91,27 @@ fn wearers(hats: [Sized]) -> List<Prose> {
 fn measurements(hats: [Sized]) -> Prose {
   require hats.size >= 1
   claim every at, hat in hats {
-    (around, high) = (short(hat.fit.circumference), short(hat.fit.height))
+    (around, high) = (trimmed(hat.fit.circumference), trimmed(hat.fit.height))
     as_read(result, at) == "Finished hat: {around} in around, and {high} in high."
   }
 
-  around = prose.figure(hats.map(hat => short(hat.fit.circumference)))
-  high = prose.figure(hats.map(hat => short(hat.fit.height)))
+  around = prose.figure(hats.map(hat => trimmed(hat.fit.circumference)))
+  high = prose.figure(hats.map(hat => trimmed(hat.fit.height)))
   shared("Finished hat: ") + around + shared(" in around, and ") + high + shared(" in high.")
 }
 
-fn cautions(design: Design, hats: [Sized]) -> List<Text> {
-  claim result == due_cautions(design, hats)
+fn caution_lines(design: Design, hats: [Sized]) -> List<Text> {
+  claim result == due_caution_lines(design, hats)
 
-  hats.flat_map(hat => own_cautions(design, hat).map(words => {
+  hats.flat_map(hat => warnings.cautions(design, hat.size, hat.fit).map(words => {
     if hats.size == 1 { "Take care: {words}" } else { "Take care, {hat.size.name}: {words}" }
   }))
 }
 
-fn own_cautions(design: Design, hat: Sized) -> List<Text> {
-  claim result == faults(design, hat.size, hat.fit)
-
-  warnings.for_size(design, hat.size, hat.fit).map(caution)
-}
-
-fn caution(warning: Warning) -> Text {
-  match warning {
-    :too_tight => "this hat comes out too tight for that head."
-    :too_loose => "this hat comes out too loose for that head."
-    :brim_too_tight(width) =>
-      "this hat's brim is only {short(width)} in around, too tight for that head."
-    :body_too_tight(width) =>
-      "this hat's body is only {short(width)} in around, too tight for that head."
-    :too_tall => "this hat comes out too tall for that head."
-    :too_short => "this hat comes out too short for that head."
-  }
-}
-
-spec fn due_cautions(design: Design, hats: [Sized]) -> [Text] {
-  hats.flat_map(hat => faults(design, hat.size, hat.fit).map(fault => {
-    if hats.size == 1 { "Take care: {fault}" } else { "Take care, {hat.size.name}: {fault}" }
+spec fn due_caution_lines(design: Design, hats: [Sized]) -> [Text] {
+  hats.flat_map(hat => warnings.due_cautions(design, hat.size, hat.fit).map(words => {
+    if hats.size == 1 { "Take care: {words}" } else { "Take care, {hat.size.name}: {words}" }
   }))
-}
-
-// All that a pattern has to say is wrong with one size, in order.
-spec fn faults(design: Design, size: HeadSize, fit: Fit) -> [Text] {
-  around_fault(size, fit)
-    + narrow_fault("brim", sizing.pinched_brim(design.chart, design.gauge, fit), size)
-    + narrow_fault("body", sizing.narrowed_body(design.chart, design.gauge, fit), size)
-    + height_fault(size, fit)
-}
-
-spec fn around_fault(size: HeadSize, fit: Fit) -> [Text] {
-  if sizing.is_too_tight(fit.circumference, size.head) {
-    ["this hat comes out too tight for that head."]
-  } else if sizing.is_too_loose(fit.circumference, size.head) {
-    ["this hat comes out too loose for that head."]
-  } else {
-    []
-  }
-}
-
-spec fn narrow_fault(part: Str, narrowest: Inches?, size: HeadSize) -> [Text] {
-  if narrowest is some(width) and sizing.is_too_tight(width, size.head) {
-    ["this hat's {part} is only {short(width)} in around, too tight for that head."]
-  } else {
-    []
-  }
-}
-
-spec fn height_fault(size: HeadSize, fit: Fit) -> [Text] {
-  if sizing.is_too_tall(fit.height, size.height) {
-    ["this hat comes out too tall for that head."]
-  } else if sizing.is_too_short(fit.height, size.height) {
-    ["this hat comes out too short for that head."]
-  } else {
-    []
-  }
-}
-
-// Writes 8.50 as 8.5, and 10.00 as 10.
-fn short(number: Inches) -> Text {
-  text = "{number}"
-  text.strip_suffix(".00") else text.strip_suffix("0") else text
 }
 
 fn passages(pattern: Pattern, style: Style) -> List<Passage> {

@@ -3,6 +3,7 @@ import ./examples
 import ./knitter
 import ./pattern
 import ./samples { Few, Idea }
+import ./sizing { Inches }
 
 fn written(chart: Chart, around: Size, up: Size, style: Style = :abbreviated) -> Text {
   for_sizes(chart, [(around, up)], style: style)
@@ -147,12 +148,4 @@ test "a summary ends with each size's own warnings, under its name" (
   expect summary_of(design, sizes)[4..] == sizes.flat_map(size => {
     summary_of(design, [size])[3..].map(line => line.replace("care:", "care, {size.name}:"))
   })
-}
-
-test "a measurement loses only the zeros that say nothing" {
-  expect [short(10), short(8.5), short(12.75), short(4.09), short(0.3)].join(" ")
-    == "10 8.5 12.75 4.09 0.3"
-  for units in 0..=10_000 {
-    expect Inches.read(short(Inches.units(units))) == Inches.units(units)
-  }
 }

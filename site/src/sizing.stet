@@ -1,7 +1,8 @@
-// Picks how many times to work the repeat and the body, so that one chart fits each head.
+// Picks how many times to work the repeat and the body for each head, and measures the hat that
+// comes of that. Whether it's a good fit is for warnings.stet to say.
 import ./chart { Chart, Repeats, Times }
 import ./count { Count }
-import ./round { Round, counts_are_exact, loops_made, loops_used }
+import ./round { counts_are_exact, loops_used }
 
 pub type Inches = Decimal(2)
 pub type Length = Inches where 1 <= it <= 30
@@ -117,66 +118,14 @@ fn nearest(count: Count, aim: Int) -> Times {
 
 // Whether `length` is the count divided by the gauge, to the nearest hundredth of an inch, with
 // halves going up.
-spec fn measures(length: Inches, count: Int, per_inch: PerInch) -> Bool {
+pub spec fn measures(length: Inches, count: Int, per_inch: PerInch) -> Bool {
   -per_inch.units < 2 * (length.units * per_inch.units - count * 10_000) <= per_inch.units
 }
 
-fn measure(count: Int, per_inch: PerInch) -> Inches {
+pub fn measure(count: Int, per_inch: PerInch) -> Inches {
   claim measures(result, count, per_inch)
 
   Inches.units((count * 20_000 + per_inch.units).floor_div(2 * per_inch.units))
-}
-
-// Whether the body narrows from the cast-on, and is `width` around where it's narrowest.
-pub spec fn narrows_to(chart: Chart, gauge: Gauge, hat: Fit, width: Inches) -> Bool {
-  (body, around) = (chart.rounds[chart.body_start..chart.body_end], hat.repeats.around)
-  any round in body {
-    made = loops_made(round.worked(around))
-    made < hat.stitches
-      and measures(width, made, gauge.stitches)
-      and every other in body { made <= loops_made(other.worked(around)) }
-  }
-}
-
-// Returns none if there's no body, or none of its rounds makes fewer stitches than were cast on.
-pub fn narrowed_body(chart: Chart, gauge: Gauge, hat: Fit) -> Inches? {
-  claim every width: Inches { (result == width) == narrows_to(chart, gauge, hat, width) }
-
-  fewest = try fewest_made(chart.rounds[chart.body_start..chart.body_end], hat.repeats.around)
-  if fewest < hat.stitches { measure(fewest, gauge.stitches) } else { none }
-}
-
-// Whether the brim is narrower than the cast-on and all of a body, and is `width` around where it's
-// narrowest.
-pub spec fn pinches_to(chart: Chart, gauge: Gauge, hat: Fit, width: Inches) -> Bool {
-  (brim, around) = (chart.rounds[..chart.body_start], hat.repeats.around)
-  body = chart.rounds[chart.body_start..chart.body_end]
-  body.size > 0 and any round in brim {
-    made = loops_made(round.worked(around))
-    made < hat.stitches
-      and measures(width, made, gauge.stitches)
-      and (every other in brim { made <= loops_made(other.worked(around)) })
-      and every other in body { made < loops_made(other.worked(around)) }
-  }
-}
-
-// A hat with no body isn't measured, since its brim may be all there is, right up to the top.
-pub fn pinched_brim(chart: Chart, gauge: Gauge, hat: Fit) -> Inches? {
-  claim every width: Inches { (result == width) == pinches_to(chart, gauge, hat, width) }
-
-  brim = try fewest_made(chart.rounds[..chart.body_start], hat.repeats.around)
-  body = try fewest_made(chart.rounds[chart.body_start..chart.body_end], hat.repeats.around)
-  if brim < hat.stitches and brim < body { measure(brim, gauge.stitches) } else { none }
-}
-
-fn fewest_made(rounds: [Round], around: Size) -> Int? {
-  claim (result is none) == rounds.is_empty()
-  claim if result is some(fewest) {
-    (any round in rounds { fewest == loops_made(round.worked(around)) })
-      and every round in rounds { fewest <= loops_made(round.worked(around)) }
-  }
-
-  rounds.map(round => round.makes_in(around)).min()
 }
 
 pub type Centimeters = Decimal(1)
@@ -188,34 +137,8 @@ pub fn centimeters(length: Inches) -> Centimeters {
   Centimeters.units((length.units * 254 + 500).floor_div(1000))
 }
 
-// A wide repeat leaves few circumferences to choose from, so even the nearest may be a poor fit.
-pub type Snugness = tight | good | loose
-
-pub spec fn is_too_tight(circumference: Inches, head: Length) -> Bool {
-  5 * (head.units - circumference.units) > head.units
-}
-
-pub spec fn is_too_loose(circumference: Inches, head: Length) -> Bool {
-  20 * (circumference.units - head.units) > head.units
-}
-
-pub spec fn is_too_tall(height: Inches, wanted: Length) -> Bool {
-  10 * (height.units - wanted.units) > wanted.units
-}
-
-pub spec fn is_too_short(height: Inches, wanted: Length) -> Bool {
-  20 * (wanted.units - height.units) > 3 * wanted.units
-}
-
-pub fn snugness(circumference: Inches, head: Length) -> Snugness {
-  claim (result == :tight) == is_too_tight(circumference, head)
-  claim (result == :loose) == is_too_loose(circumference, head)
-
-  if circumference.units * 100 < head.units * 80 {
-    :tight
-  } else if circumference.units * 100 > head.units * 105 {
-    :loose
-  } else {
-    :good
-  }
+// Writes 8.50 as 8.5, and 10.00 as 10.
+pub fn trimmed(number: Inches) -> Text {
+  text = "{number}"
+  text.strip_suffix(".00") else text.strip_suffix("0") else text
 }

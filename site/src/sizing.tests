@@ -41,7 +41,10 @@ test "there's no size while there's nothing to cast on" {
   expect fit(Chart.of(body: "[o]"), gauge, 10, size) is none
 }
 
-test "a hat far from its head's size is called tight or loose" {
-  expect [snugness(7.99, 10), snugness(8, 10), snugness(10.5, 10), snugness(10.51, 10)]
-    == [Snugness.tight, :good, :good, :loose]
+test "a measurement loses only the zeros that say nothing" {
+  expect [trimmed(10), trimmed(8.5), trimmed(12.75), trimmed(4.09), trimmed(0.3)].join(" ")
+    == "10 8.5 12.75 4.09 0.3"
+  for units in 0..=10_000 {
+    expect Inches.read(trimmed(Inches.units(units))) == Inches.units(units)
+  }
 }

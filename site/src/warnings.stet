@@ -1,7 +1,9 @@
-// What's wrong with the hat that a size gets. The table, the picture and the pattern all ask here.
+// What's wrong with the hat that a size gets, and the words for that. The table, the picture and
+// the pattern all ask here.
+import ./chart { Chart }
 import ./design { Design }
-import ./round { counts_are_exact, loops_made }
-import ./sizing { Fit, HeadSize, Inches }
+import ./round { Round, counts_are_exact, loops_made }
+import ./sizing { Fit, Gauge, HeadSize, Inches, Length, measure, measures, trimmed }
 
 pub type Warning =
   | too_tight
@@ -11,22 +13,18 @@ pub type Warning =
   | too_tall
   | too_short
 
-pub spec fn is_brim_too_tight(design: Design, size: HeadSize, fit: Fit, width: Inches) -> Bool {
-  sizing.pinches_to(design.chart, design.gauge, fit, width)
-    and sizing.is_too_tight(width, size.head)
-}
-
-pub spec fn is_body_too_tight(design: Design, size: HeadSize, fit: Fit, width: Inches) -> Bool {
-  sizing.narrows_to(design.chart, design.gauge, fit, width)
-    and sizing.is_too_tight(width, size.head)
-}
+// How far a hat may be from its head, or from the wanted height, and have no warning.
+const max_percent_tight = 20
+const max_percent_loose = 5
+const max_percent_tall = 10
+const max_percent_short = 15
 
 // A size is good when it has none. They're in the order that they're shown.
 pub fn for_size(design: Design, size: HeadSize, fit: Fit) -> List<Warning> {
-  claim result.has(:too_tight) == sizing.is_too_tight(fit.circumference, size.head)
-  claim result.has(:too_loose) == sizing.is_too_loose(fit.circumference, size.head)
-  claim result.has(:too_tall) == sizing.is_too_tall(fit.height, size.height)
-  claim result.has(:too_short) == sizing.is_too_short(fit.height, size.height)
+  claim result.has(:too_tight) == is_too_tight(fit.circumference, size.head)
+  claim result.has(:too_loose) == is_too_loose(fit.circumference, size.head)
+  claim result.has(:too_tall) == is_too_tall(fit.height, size.height)
+  claim result.has(:too_short) == is_too_short(fit.height, size.height)
   claim every width: Inches {
     result.has(:brim_too_tight(width)) == is_brim_too_tight(design, size, fit, width)
   }
@@ -36,27 +34,211 @@ pub fn for_size(design: Design, size: HeadSize, fit: Fit) -> List<Warning> {
   }
 
   var found = List<Warning>()
-  match sizing.snugness(fit.circumference, size.head) {
-    :tight => found.push(:too_tight)
-    :loose => found.push(:too_loose)
-    :good => {}
+  if is_under(fit.circumference, size.head, max_percent_tight) { found.push(:too_tight) }
+  if is_over(fit.circumference, size.head, max_percent_loose) { found.push(:too_loose) }
+  if narrowed_brim(design.chart, design.gauge, fit) is some(width) {
+    if is_under(width, size.head, max_percent_tight) { found.push(:brim_too_tight(width)) }
   }
 
-  if sizing.pinched_brim(design.chart, design.gauge, fit) is some(width) {
-    if sizing.snugness(width, size.head) == :tight { found.push(:brim_too_tight(width)) }
+  if narrowed_body(design.chart, design.gauge, fit) is some(width) {
+    if is_under(width, size.head, max_percent_tight) { found.push(:body_too_tight(width)) }
   }
 
-  if sizing.narrowed_body(design.chart, design.gauge, fit) is some(width) {
-    if sizing.snugness(width, size.head) == :tight { found.push(:body_too_tight(width)) }
-  }
-
-  if fit.height.units * 100 > size.height.units * 110 {
-    found.push(:too_tall)
-  } else if fit.height.units * 100 < size.height.units * 85 {
-    found.push(:too_short)
-  }
-
+  if is_over(fit.height, size.height, max_percent_tall) { found.push(:too_tall) }
+  if is_under(fit.height, size.height, max_percent_short) { found.push(:too_short) }
   found
+}
+
+fn is_under(length: Inches, wanted: Length, percent: Int) -> Bool {
+  length.units * 100 < wanted.units * (100 - percent)
+}
+
+fn is_over(length: Inches, wanted: Length, percent: Int) -> Bool {
+  length.units * 100 > wanted.units * (100 + percent)
+}
+
+// A hat with no body isn't measured, since its brim may be all there is, right up to the top.
+fn narrowed_brim(chart: Chart, gauge: Gauge, hat: Fit) -> Inches? {
+  claim every width: Inches {
+    (result == width) == brim_narrows_to(chart, gauge, hat, width)
+  }
+
+  brim = try fewest_made(chart.rounds[..chart.body_start], hat.repeats.around)
+  body = try fewest_made(chart.rounds[chart.body_start..chart.body_end], hat.repeats.around)
+  if brim < hat.stitches and brim < body { measure(brim, gauge.stitches) } else { none }
+}
+
+// Returns none if there's no body, or none of its rounds makes fewer stitches than were cast on.
+fn narrowed_body(chart: Chart, gauge: Gauge, hat: Fit) -> Inches? {
+  claim every width: Inches {
+    (result == width) == body_narrows_to(chart, gauge, hat, width)
+  }
+
+  fewest = try fewest_made(chart.rounds[chart.body_start..chart.body_end], hat.repeats.around)
+  if fewest < hat.stitches { measure(fewest, gauge.stitches) } else { none }
+}
+
+fn fewest_made(rounds: [Round], around: Size) -> Int? {
+  claim (result is none) == rounds.is_empty()
+  claim if result is some(fewest) {
+    (any round in rounds { fewest == loops_made(round.worked(around)) })
+      and every round in rounds { fewest <= loops_made(round.worked(around)) }
+  }
+
+  rounds.map(round => round.makes_in(around)).min()
+}
+
+pub fn Warning.label(self) -> Str {
+  match self {
+    :too_tight => "Too tight"
+    :too_loose => "Too loose"
+    :brim_too_tight(_) => "Brim too tight"
+    :body_too_tight(_) => "Body too tight"
+    :too_tall => "Too tall"
+    :too_short => "Too short"
+  }
+}
+
+// Whether the hat could hurt a baby, and not just fall off.
+pub fn Warning.is_dangerous(self) -> Bool {
+  self is :too_tight | :brim_too_tight(_) | :body_too_tight(_) | :too_tall
+}
+
+// The advice on a badge in the table of sizes.
+pub fn Warning.tip(self) -> Text {
+  match self {
+    :too_tight =>
+      "Over {max_percent_tight}% smaller than the head. Try a narrower repeat, or less stretch."
+    :too_loose =>
+      "Over {max_percent_loose}% larger than the head. Try a narrower repeat, or more stretch."
+    :brim_too_tight(_) => "The brim pinches in to over {max_percent_tight}% smaller than the head. Try fewer decreases in the brim."
+    :body_too_tight(_) => "The body is over {max_percent_tight}% smaller than the head. Try fewer decreases below the crown."
+    :too_tall => "Over {max_percent_tall}% taller than was wanted. Try fewer rounds in the brim, body or crown."
+    :too_short =>
+      "Over {max_percent_short}% shorter than was wanted. Try more rounds, or a body of just a few."
+  }
+}
+
+// The advice beside the hat's picture.
+pub fn Warning.note(self) -> Str {
+  match self {
+    :too_tight =>
+      "The nearest whole repeat is too tight for this head. A narrower repeat would fit better."
+    :too_loose =>
+      "The nearest whole repeat is too loose for this head. A narrower repeat would fit better."
+    :brim_too_tight(_) => "This hat's brim pinches in too much to go on. Try fewer decreases in it."
+    :body_too_tight(_) => "This hat narrows too much to go on. Try fewer decreases below the crown."
+    :too_tall =>
+      "This hat could slip over a baby's face. Try fewer rounds in the brim, body or crown."
+    :too_short => "This hat may not stay on. Add rounds, or use a body of just a few, which repeats to the height."
+  }
+}
+
+// The words that follow "Take care" in a pattern.
+fn Warning.caution(self) -> Text {
+  match self {
+    :too_tight => "this hat comes out too tight for that head."
+    :too_loose => "this hat comes out too loose for that head."
+    :brim_too_tight(width) =>
+      "this hat's brim is only {trimmed(width)} in around, too tight for that head."
+    :body_too_tight(width) =>
+      "this hat's body is only {trimmed(width)} in around, too tight for that head."
+    :too_tall => "this hat comes out too tall for that head."
+    :too_short => "this hat comes out too short for that head."
+  }
+}
+
+pub fn cautions(design: Design, size: HeadSize, fit: Fit) -> List<Text> {
+  claim result == due_cautions(design, size, fit)
+
+  for_size(design, size, fit).map(warning => warning.caution())
+}
+
+// The spec functions below give the limits and the words afresh, so that they'd catch a slip above.
+
+spec fn is_too_tight(circumference: Inches, head: Length) -> Bool {
+  5 * (head.units - circumference.units) > head.units
+}
+
+spec fn is_too_loose(circumference: Inches, head: Length) -> Bool {
+  20 * (circumference.units - head.units) > head.units
+}
+
+spec fn is_too_tall(height: Inches, wanted: Length) -> Bool {
+  10 * (height.units - wanted.units) > wanted.units
+}
+
+spec fn is_too_short(height: Inches, wanted: Length) -> Bool {
+  20 * (wanted.units - height.units) > 3 * wanted.units
+}
+
+spec fn is_brim_too_tight(design: Design, size: HeadSize, fit: Fit, width: Inches) -> Bool {
+  brim_narrows_to(design.chart, design.gauge, fit, width) and is_too_tight(width, size.head)
+}
+
+spec fn is_body_too_tight(design: Design, size: HeadSize, fit: Fit, width: Inches) -> Bool {
+  body_narrows_to(design.chart, design.gauge, fit, width) and is_too_tight(width, size.head)
+}
+
+// Whether the brim is narrower than the cast-on and all of a body, and is `width` around where it's
+// narrowest.
+spec fn brim_narrows_to(chart: Chart, gauge: Gauge, hat: Fit, width: Inches) -> Bool {
+  (brim, around) = (chart.rounds[..chart.body_start], hat.repeats.around)
+  body = chart.rounds[chart.body_start..chart.body_end]
+  body.size > 0 and any round in brim {
+    made = loops_made(round.worked(around))
+    made < hat.stitches
+      and measures(width, made, gauge.stitches)
+      and (every other in brim { made <= loops_made(other.worked(around)) })
+      and every other in body { made < loops_made(other.worked(around)) }
+  }
+}
+
+// Whether the body narrows from the cast-on, and is `width` around where it's narrowest.
+spec fn body_narrows_to(chart: Chart, gauge: Gauge, hat: Fit, width: Inches) -> Bool {
+  (body, around) = (chart.rounds[chart.body_start..chart.body_end], hat.repeats.around)
+  any round in body {
+    made = loops_made(round.worked(around))
+    made < hat.stitches
+      and measures(width, made, gauge.stitches)
+      and every other in body { made <= loops_made(other.worked(around)) }
+  }
+}
+
+// All that a pattern has to say is wrong with one size, in order.
+pub spec fn due_cautions(design: Design, size: HeadSize, fit: Fit) -> [Text] {
+  around_caution(size, fit)
+    + narrow_caution("brim", narrowed_brim(design.chart, design.gauge, fit), size)
+    + narrow_caution("body", narrowed_body(design.chart, design.gauge, fit), size)
+    + height_caution(size, fit)
+}
+
+spec fn around_caution(size: HeadSize, fit: Fit) -> [Text] {
+  if is_too_tight(fit.circumference, size.head) {
+    ["this hat comes out too tight for that head."]
+  } else if is_too_loose(fit.circumference, size.head) {
+    ["this hat comes out too loose for that head."]
+  } else {
+    []
+  }
+}
+
+spec fn narrow_caution(part: Str, narrowest: Inches?, size: HeadSize) -> [Text] {
+  if narrowest is some(width) and is_too_tight(width, size.head) {
+    ["this hat's {part} is only {trimmed(width)} in around, too tight for that head."]
+  } else {
+    []
+  }
+}
+
+spec fn height_caution(size: HeadSize, fit: Fit) -> [Text] {
+  if is_too_tall(fit.height, size.height) {
+    ["this hat comes out too tall for that head."]
+  } else if is_too_short(fit.height, size.height) {
+    ["this hat comes out too short for that head."]
+  } else {
+    []
+  }
 }
 
 // In a hat that's called good, no round of the body is under four fifths of the head, and the
@@ -76,10 +258,10 @@ pub proof fn good_hats_are_safe(design: Design, size: HeadSize, fit: Fit) {
   claim 10 * (20_000 * chart.worked(fit.repeats).size - up) < 22 * size.height.units * up
 
   // No round of the body is narrower than this width, which isn't too tight.
-  spec narrowed = sizing.narrowed_body(chart, design.gauge, fit)
+  spec narrowed = narrowed_body(chart, design.gauge, fit)
   spec width = narrowed else fit.circumference
-  prove narrowed is none or sizing.narrows_to(chart, design.gauge, fit, width)
-  prove not sizing.is_too_tight(width, size.head)
+  prove narrowed is none or body_narrows_to(chart, design.gauge, fit, width)
+  prove not is_too_tight(width, size.head)
   prove 10 * width.units * across >= 8 * size.head.units * across
   prove every round in chart.rounds[chart.body_start..chart.body_end] {
     2 * width.units * across <= 20_000 * loops_made(round.worked(fit.repeats.around)) + across
@@ -104,9 +286,9 @@ pub proof fn good_brims_go_on(design: Design, size: HeadSize, fit: Fit) {
 
   // A round of the brim is as wide as the cast-on, as a round of the body, or as the brim's pinch.
   good_hats_are_safe(design, size, fit)
-  spec pinched = sizing.pinched_brim(chart, design.gauge, fit)
+  spec pinched = narrowed_brim(chart, design.gauge, fit)
   spec width = pinched else fit.circumference
-  prove not sizing.is_too_tight(width, size.head)
+  prove not is_too_tight(width, size.head)
   prove 10 * width.units * across >= 8 * size.head.units * across
   prove every round in chart.rounds[..chart.body_start] {
     made = loops_made(round.worked(fit.repeats.around))
@@ -114,50 +296,5 @@ pub proof fn good_brims_go_on(design: Design, size: HeadSize, fit: Fit) {
       or any other in chart.rounds[chart.body_start..chart.body_end] {
         loops_made(other.worked(fit.repeats.around)) <= made
       }
-  }
-}
-
-pub fn Warning.label(self) -> Str {
-  match self {
-    :too_tight => "Too tight"
-    :too_loose => "Too loose"
-    :brim_too_tight(_) => "Brim too tight"
-    :body_too_tight(_) => "Body too tight"
-    :too_tall => "Too tall"
-    :too_short => "Too short"
-  }
-}
-
-// Whether the hat could hurt a baby, and not just fall off.
-pub fn Warning.is_dangerous(self) -> Bool {
-  self is :too_tight | :brim_too_tight(_) | :body_too_tight(_) | :too_tall
-}
-
-// The advice on a badge in the table of sizes.
-pub fn Warning.tip(self) -> Str {
-  match self {
-    :too_tight => "Over 20% smaller than the head. Try a narrower repeat, or less stretch."
-    :too_loose => "Over 5% larger than the head. Try a narrower repeat, or more stretch."
-    :brim_too_tight(_) =>
-      "The brim pinches in to over 20% smaller than the head. Try fewer decreases in the brim."
-    :body_too_tight(_) =>
-      "The body is over 20% smaller than the head. Try fewer decreases below the crown."
-    :too_tall => "Over 10% taller than was wanted. Try fewer rounds in the brim, body or crown."
-    :too_short => "Over 15% shorter than was wanted. Try more rounds, or a body of just a few."
-  }
-}
-
-// The advice beside the hat's picture.
-pub fn Warning.note(self) -> Str {
-  match self {
-    :too_tight =>
-      "The nearest whole repeat is too tight for this head. A narrower repeat would fit better."
-    :too_loose =>
-      "The nearest whole repeat is too loose for this head. A narrower repeat would fit better."
-    :brim_too_tight(_) => "This hat's brim pinches in too much to go on. Try fewer decreases in it."
-    :body_too_tight(_) => "This hat narrows too much to go on. Try fewer decreases below the crown."
-    :too_tall =>
-      "This hat could slip over a baby's face. Try fewer rounds in the brim, body or crown."
-    :too_short => "This hat may not stay on. Add rounds, or use a body of just a few, which repeats to the height."
   }
 }

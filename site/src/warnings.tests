@@ -1,6 +1,7 @@
 import test_tabs { BrowserTab, css, open_tab }
 import ./chart { Chart }
 import ./design { Design }
+import ./examples
 import ./helpers {
   cell, copied_pattern, link_to, open_design, open_sizes, outcomes, pattern_lines, show_several,
   summary, type_keys,
@@ -26,9 +27,23 @@ fn badges(tab: BrowserTab) -> List<Text> { tab.texts(css("[data-field='fit'] .ba
 fn inches(tab: BrowserTab, field: Str) -> List<Text> { tab.texts(css("[data-field='{field}'] b")) }
 
 // The lines that follow the summary's measurements.
-fn cautions(tab: BrowserTab) -> List<Text> {
+fn shown_cautions(tab: BrowserTab) -> List<Text> {
   tab.click("Pattern")
   summary(tab)[3..]
+}
+
+test "a hat may be 20% smaller than the head, or 5% larger, and no more" {
+  (design, size) = (examples.blank(), HeadSize { name: "Doll", head: 10, height: 4 })
+  fit = design.fit(size) else panic("nothing to cast on")
+  cases: List<(Inches, List<Warning>)> = [
+    (7.99, [:too_tight]),
+    (8, []),
+    (10.5, []),
+    (10.51, [:too_loose]),
+  ]
+  for (circumference, due) in cases {
+    expect for_size(design, size, Fit { ..fit, circumference }) == due
+  }
 }
 
 test "a repeat that's too wide for a head is pointed out" {
@@ -79,7 +94,7 @@ test "a hat of the wrong height is too tall or too short, and still has its inst
   tab.click("Sizes")
   expect inches(tab, "height") == ["3.27 in", "3.27 in", "3.27 in", "6.09 in", "6.09 in"]
   expect badges(tab) == ["Good", "Too short", "Too short", "Too tall", "Too tall"]
-  expect cautions(tab) == ["Take care: this hat comes out too short for that head."]
+  expect shown_cautions(tab) == ["Take care: this hat comes out too short for that head."]
   expect tab.has_text(css("aside .warning"), "Too short")
 
   tab.click("36 weeks")
@@ -99,7 +114,7 @@ test "a hat that's too loose and too tall has both warnings, in that order" {
   expect inches(tab, "circumference") + inches(tab, "height") == ["10.00 in", "5.00 in"]
   expect badges(tab) == ["Too loose", "Too tall"]
   expect tab.texts(css("aside .warning b")) == ["Too loose", "Too tall"]
-  expect cautions(tab) == [
+  expect shown_cautions(tab) == [
     "Take care: this hat comes out too loose for that head.",
     "Take care: this hat comes out too tall for that head.",
   ]
@@ -113,7 +128,7 @@ test "a body that's far narrower than the cast-on is too tight, in every size" {
   expect inches(tab, "circumference")[0] == "8.00 in"
   tab.click("24 weeks")
   expect tab.texts(css("aside .warning b")) == ["Body too tight"]
-  expect cautions(tab)
+  expect shown_cautions(tab)
     == ["Take care: this hat's body is only 4 in around, too tight for that head."]
   expect pattern_lines(tab)[0].starts_with("Cast on 64 ")
 }
@@ -138,7 +153,7 @@ test "the body is measured at its narrowest round, and is told of between around
   waist = "[{"k".repeat(40)}] [{"/".repeat(7)}{"k".repeat(26)}] [{"v".repeat(7)}{"k".repeat(26)}]"
   tab = open_one_size(Chart.of(brim: "[{"k".repeat(40)}] ".repeat(9), body: waist), 7, 1)
   expect badges(tab) == ["Too tight", "Body too tight", "Too tall"]
-  expect cautions(tab) == [
+  expect shown_cautions(tab) == [
     "Take care: this hat comes out too tight for that head.",
     "Take care: this hat's body is only 4.13 in around, too tight for that head.",
     "Take care: this hat comes out too tall for that head.",
@@ -154,7 +169,7 @@ test "a brim that pinches in and widens again is too tight, in every size" {
   tab.click("24 weeks")
   expect tab.texts(css("aside .warning"))
     == ["Brim too tight. This hat's brim pinches in too much to go on. Try fewer decreases in it."]
-  expect cautions(tab)
+  expect shown_cautions(tab)
     == ["Take care: this hat's brim is only 4 in around, too tight for that head."]
 }
 
@@ -189,7 +204,7 @@ test "the brim is measured at its narrowest round, and is told of just before th
   brim = "[{"/".repeat(20)}] [{"/".repeat(10)}] [{"vm".repeat(10)}]"
   tab = open_one_size(Chart.of(brim: brim, body: "[{"k".repeat(30)}] ".repeat(9)), 7, 1)
   expect badges(tab) == ["Too tight", "Brim too tight", "Body too tight", "Too tall"]
-  expect cautions(tab)[1..3] == [
+  expect shown_cautions(tab)[1..3] == [
     "Take care: this hat's brim is only 1.25 in around, too tight for that head.",
     "Take care: this hat's body is only 3.75 in around, too tight for that head.",
   ]
@@ -270,7 +285,7 @@ test "a printed pattern has its warnings" {
 }
 
 // What a hat is to be told of, from knitting it and measuring it: each badge, and its line.
-fn faults(design: Design, size: HeadSize) -> List<(Text, Text)> {
+fn due_warnings(design: Design, size: HeadSize) -> List<(Text, Text)> {
   repeats = (design.fit(size) else panic("nothing to cast on")).repeats
   hat = samples.knitted(design.chart, repeats.around, repeats.up)
   (cast_on, head) = (hat[0].sum(stitch => Int(stitch.uses)), size.head.units)
@@ -307,7 +322,7 @@ fn hundredths(count: Int, per_inch: Inches) -> Int {
   (Inches.from_ratio(count * 100, per_inch.units, :half_up) else panic("too long")).units
 }
 
-test "the table, the picture and the pattern all tell of every fault that a knitted hat has" (
+test "the table, the picture and the pattern all give every warning that a knitted hat is due" (
   idea: Idea,
   head: Few,
   height: Few,
@@ -316,12 +331,12 @@ test "the table, the picture and the pattern all tell of every fault that a knit
   size = HeadSize { name: "Doll", head: Inches(head), height: Inches(height) }
   gauge = Gauge { stitches: 3, rounds: 2.5 }
   design = Design { name: "Sample", chart: idea.chart(max_kinds: 2), gauge, sizes: [size] }
-  wanted = faults(design, size).map(fault => fault.0)
+  wanted = due_warnings(design, size).map(due => due.0)
 
   tab = open_design(design)
   tab.click("Sizes")
   expect badges(tab) == if wanted.is_empty() { ["Good"] } else { wanted }
   expect tab.count(css("[data-field='fit'] [data-tip]")) == wanted.size
-  expect cautions(tab) == faults(design, size).map(fault => fault.1)
+  expect shown_cautions(tab) == due_warnings(design, size).map(due => due.1)
   expect tab.texts(css("aside .warning b")) == wanted
 }
