@@ -192,6 +192,9 @@ pub fn Design.without_size(self, removed: Size) -> Design {
 
   var sizes = @sizes
   _ = sizes.remove(removed)
-  if @is_last_tick(removed) { sizes = sizes.map(size => HeadSize { ..size, is_ticked: true }) }
+  if @is_last_tick(removed) {
+    sizes = sizes.map(size => HeadSize { ..size, is_ticked: true })
+  }
+
   Design { ..self, sizes }
 }

@@ -2,8 +2,8 @@
 // the pattern all ask here.
 import ./chart { Chart }
 import ./design { Design }
-import ./round { Round, counts_are_exact, loops_made }
-import ./sizing { Fit, Gauge, HeadSize, Inches, Length, measure, measures, trimmed }
+import ./round { Round, loops_made }
+import ./sizing { Fit, Gauge, HeadSize, Inches, Length, PerInch, measure, measures, trimmed }
 
 pub type Warning =
   | too_tight
@@ -241,60 +241,71 @@ spec fn height_caution(size: HeadSize, fit: Fit) -> [Text] {
   }
 }
 
-// In a hat that's called good, no round of the body is under four fifths of the head, and the
-// rounds don't come to over eleven tenths of the wanted height, give or take half a hundredth of an
-// inch.
-pub proof fn good_hats_are_safe(design: Design, size: HeadSize, fit: Fit) {
+// The proofs below compare what's knitted with what's wanted, with no division or rounding. So they
+// count lengths in halves of a hundredth of an inch, times the gauge in hundredths. Half a
+// hundredth, which is all that rounding can hide, then comes to `per_inch.units`.
+spec fn knitted_span(count: Int) -> Int { count * 2 * 100 * 100 }
+
+spec fn span(length: Inches, per_inch: PerInch) -> Int { length.units * 2 * per_inch.units }
+
+// Whether a round of so many stitches is at least four fifths of the head, but for rounding.
+spec fn goes_over(head: Length, stitches: Int, per_inch: PerInch) -> Bool {
+  5 * (knitted_span(stitches) + per_inch.units) >= 4 * span(head, per_inch)
+}
+
+// In a hat that's called good, every round of the body goes over the head.
+pub proof fn good_bodies_go_on(design: Design, size: HeadSize, fit: Fit) {
   require design.fit(size) == fit and for_size(design, size, fit).is_empty()
 
   spec chart = design.chart
-  spec across = design.gauge.stitches.units
-  spec up = design.gauge.rounds.units
+  spec across = design.gauge.stitches
   claim every round in chart.rounds[chart.body_start..chart.body_end] {
-    5 * (20_000 * loops_made(round.worked(fit.repeats.around)) + across)
-      >= 8 * size.head.units * across
+    goes_over(size.head, loops_made(round.worked(fit.repeats.around)), across)
   }
-
-  claim 10 * (20_000 * chart.worked(fit.repeats).size - up) < 22 * size.height.units * up
 
   // No round of the body is narrower than this width, which isn't too tight.
   spec narrowed = narrowed_body(chart, design.gauge, fit)
   spec width = narrowed else fit.circumference
   prove narrowed is none or body_narrows_to(chart, design.gauge, fit, width)
   prove not is_too_tight(width, size.head)
-  prove 10 * width.units * across >= 8 * size.head.units * across
+  prove 5 * span(width, across) >= 4 * span(size.head, across)
   prove every round in chart.rounds[chart.body_start..chart.body_end] {
-    2 * width.units * across <= 20_000 * loops_made(round.worked(fit.repeats.around)) + across
-  } by {
-    counts_are_exact(round, fit.repeats.around)
+    span(width, across) <= knitted_span(loops_made(round.worked(fit.repeats.around))) + across.units
   }
-
-  prove 20 * fit.height.units * up <= 22 * size.height.units * up
 }
 
-// Nor is any round of its brim, if a body comes after that.
+// So does every round of its brim, if a body comes after that.
 pub proof fn good_brims_go_on(design: Design, size: HeadSize, fit: Fit) {
   require design.fit(size) == fit and for_size(design, size, fit).is_empty()
   require design.chart.has_body()
 
   spec chart = design.chart
-  spec across = design.gauge.stitches.units
+  spec across = design.gauge.stitches
   claim every round in chart.rounds[..chart.body_start] {
-    5 * (20_000 * loops_made(round.worked(fit.repeats.around)) + across)
-      >= 8 * size.head.units * across
+    goes_over(size.head, loops_made(round.worked(fit.repeats.around)), across)
   }
 
-  // A round of the brim is as wide as the cast-on, as a round of the body, or as the brim's pinch.
-  good_hats_are_safe(design, size, fit)
-  spec pinched = narrowed_brim(chart, design.gauge, fit)
-  spec width = pinched else fit.circumference
+  // A round of the brim is as wide as the cast-on, as a round of the body, or as its own narrowest.
+  good_bodies_go_on(design, size, fit)
+  spec width = narrowed_brim(chart, design.gauge, fit) else fit.circumference
   prove not is_too_tight(width, size.head)
-  prove 10 * width.units * across >= 8 * size.head.units * across
+  prove 5 * span(width, across) >= 4 * span(size.head, across)
   prove every round in chart.rounds[..chart.body_start] {
     made = loops_made(round.worked(fit.repeats.around))
-    2 * width.units * across <= 20_000 * made + across
+    span(width, across) <= knitted_span(made) + across.units
       or any other in chart.rounds[chart.body_start..chart.body_end] {
         loops_made(other.worked(fit.repeats.around)) <= made
       }
   }
+}
+
+// Its rounds don't come to over eleven tenths of the wanted height, but for rounding.
+pub proof fn good_hats_are_not_too_tall(design: Design, size: HeadSize, fit: Fit) {
+  require design.fit(size) == fit and for_size(design, size, fit).is_empty()
+
+  spec up = design.gauge.rounds
+  spec rounds = design.chart.worked(fit.repeats).size
+  claim 10 * (knitted_span(rounds) - up.units) < 11 * span(size.height, up)
+
+  prove 10 * span(fit.height, up) <= 11 * span(size.height, up)
 }
