@@ -1,5 +1,5 @@
-// The design that's open. Other files read it, and change it through the functions here.
-import storage
+// The hat that's open in this tab, with its cursor and its Undo. Other files read it, and change it
+// through the functions here.
 import extra/undo
 import widgets/toasts
 import ./check
@@ -7,7 +7,7 @@ import ./commands { Action }
 import ./design { Coverage, Design, is_within_limits, max_rounds, max_stitches }
 import ./editing { Cursor, Draft }
 import ./project { Project }
-import ./shelf { Shelf }
+import ./saving { saved_hats }
 import ./sizing { HeadSize }
 import ./writing { Style }
 
@@ -16,25 +16,25 @@ data Snapshot { project: Project, cursor: Cursor }
 
 var history = undo.History<Snapshot>.new(max_steps: 200)
 
-// Earlier releases saved here. It's only read, and stands in until `store` is first saved.
-live old_store = storage.slot("hats", Shelf.with_examples())
-
-// This area outlasts a browser that's killed.
-live store =
-  storage.slot("hats", @old_store.value, area: :unsent, on.outside_change: end_stale_history())
-
-// Saved text that the examples stand in for. It's kept here, since the next save replaces it.
-pub var unreadable = unreadable_text()
+live hats = saved_hats(on.outside_change: end_stale_history())
 
 // The hat as this tab last opened or saved it. Each tab has its own hat open, in its own size.
-var held = copy @store.value.find(@store.value.last_opened)
+// There's none until the page is ready, since a crash's work may change which was last opened.
+var held: Project? = none
 var cursor = Cursor {}
-pub var is_ready = false
 
-pub live projects = @store.value.projects
-pub live style = @store.value.style
-pub live coverage = @store.value.coverage
-pub live project = @store.value.find(@held.id).with_choice_of(@held)
+pub live is_ready = @held is not none
+pub live unreadable = @hats.unreadable
+pub live projects = @hats.shelf.projects
+pub live style = @hats.shelf.style
+pub live coverage = @hats.shelf.coverage
+
+pub live project = if @held is some(held) {
+  @hats.shelf.find(held.id).with_choice_of(held)
+} else {
+  @hats.shelf.find(@hats.shelf.last_opened)
+}
+
 pub live design = @project.design
 pub live chart = @design.chart
 pub live draft = Draft(@chart, @cursor)
@@ -57,38 +57,53 @@ pub live work_in_hand = (@project.id, @project.size_id(@size_index), @fit?.repea
 pub live can_undo = @history.can_undo()
 pub live can_redo = @history.can_redo()
 
-// Ends when what a crash took has been put back, and what's been saved would outlast another.
-// There's no such file, but Storage does its jobs in order. test/crash.py checks that this is so.
-fn wait_for_disk() { _ = await Storage.get_file("hats") }
-
-// A crash leaves older hats for a moment. They'd show the wrong place, and a change to them would
-// be saved over the newer ones. So the page waits, unless the disk seems not to be answering.
 task get_ready {
-  await race(() => await wait_for_disk(), () => await sleep(5s))
-  @held = @store.value.find(@store.value.last_opened)
+  await saving.wait_at_start()
+  take_up(@project.id)
+}
+
+// A hat that's already open stays in this tab's size, and keeps its Undo.
+fn take_up(id: Int) {
+  if id != @held?.id {
+    @history.clear()
+    @held = @hats.shelf.find(id)
+  }
+
   @cursor = Cursor { round: @chart.body_start }
-  @is_ready = true
 }
 
-fn unreadable_text() -> Text? {
-  if @store.is_unreadable { return Storage.get(:unsent, "hats") }
-  if @store.found is none and @old_store.is_unreadable { Storage.get(:local, "hats") } else { none }
+pub fn open(id: Int) {
+  @hats.change(shelf => shelf.last_opened = id)
+  take_up(id)
 }
 
-task keep_unreadable {
-  restart on @store.is_unreadable, @old_store.is_unreadable
+pub fn add(added: Design) { open(@hats.change(shelf => shelf.add(added))) }
 
-  if unreadable_text() is some(text) { @unreadable = text }
+// Opens a link's hat, and returns whether it's kept.
+pub fn receive(sent: Design) -> Bool {
+  // The page may have given up waiting for a crash's work, which would replace a hat added now.
+  await saving.wait_for_disk()
+  open(@hats.change(shelf => shelf.receive(sent)))
+
+  // She'll be told that it's kept, and lose the link, so it has to outlast a crash from then on.
+  await saving.wait_for_disk()
+  not @hats.has_failed
+}
+
+pub fn remove(id: Int) {
+  was_open = id == @project.id
+  @hats.change(shelf => shelf.remove(id))
+  if was_open { open(@projects[0].id) }
 }
 
 // Undo would erase what another tab has done to this design, so such a change ends the history.
 fn end_stale_history() {
-  if @project.id != @held.id or @design != @held.design { @history.clear() }
+  if @project.id != @held?.id or @design != @held?.design { @history.clear() }
 }
 
 fn save(changed: Project) {
-  seen = copy @store.value.find(@held.id)
-  if @store.change(shelf => shelf.put(changed, seen)) {
+  seen = copy @hats.shelf.find(@project.id)
+  if @hats.change(shelf => shelf.put(changed, seen)) {
     @held = changed
   } else {
     @history.clear()
@@ -98,9 +113,9 @@ fn save(changed: Project) {
 
 pub fn choose_size(index: Size) { save(@project.with_choice(index)) }
 
-pub fn choose_style(chosen: Style) { @store.change(shelf => shelf.style = chosen) }
+pub fn choose_style(chosen: Style) { @hats.change(shelf => shelf.style = chosen) }
 
-pub fn choose_coverage(chosen: Coverage) { @store.change(shelf => shelf.coverage = chosen) }
+pub fn choose_coverage(chosen: Coverage) { @hats.change(shelf => shelf.coverage = chosen) }
 
 pub fn finish_round() { set_rounds_done(@rounds_done + 1) }
 
@@ -155,31 +170,4 @@ pub fn redo() {
 fn restore(snapshot: Snapshot) {
   save(@project.with_design_of(snapshot.project))
   @cursor = snapshot.cursor
-}
-
-pub fn open(id: Int) {
-  @store.change(shelf => shelf.last_opened = id)
-  if id != @held.id {
-    @history.clear()
-    @held = @store.value.find(id)
-  }
-
-  @cursor = Cursor { round: @chart.body_start }
-}
-
-pub fn add(added: Design) { open(@store.change(shelf => shelf.add(added))) }
-
-// Returns whether the hat is kept. One that was added too soon after a crash would be replaced by
-// what comes back.
-pub fn receive(sent: Design) -> Bool {
-  await wait_for_disk()
-  open(@store.change(shelf => shelf.receive(sent)))
-  await wait_for_disk()
-  not @store.has_failed
-}
-
-pub fn remove(id: Int) {
-  was_open = id == @project.id
-  @store.change(shelf => shelf.remove(id))
-  if was_open { open(@projects[0].id) }
 }
