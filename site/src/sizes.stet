@@ -6,7 +6,7 @@ import widgets/toasts
 import ./design { Design, max_size_name, max_sizes }
 import ./figure { Figure }
 import ./hat { Hat }
-import ./sizing { Ease, Fit, Gauge, HeadSize, Inches, Length, PerInch }
+import ./sizing { Ease, Gauge, HeadSize, Inches, Length, PerInch }
 import ./studio
 import ./warnings { Warning }
 
@@ -121,17 +121,27 @@ view Number(label: Str, number: Inches, on.enter: Inches) {
 data SizeRow { index: Size }
 SizeRow is fields.Fields
 
-const columns: List<data_table.Column> = [
-  column("name", "Size", has_data: false),
-  column("head", "Head (in)", has_data: false),
-  column("wanted", "Height (in)", has_data: false),
-  column("repeats", "Repeats", has_data: false),
-  column("circumference", "Hat around", has_data: false),
-  column("body", "Body worked", has_data: false),
-  column("height", "Hat height", has_data: false),
-  column("fit", "Fit", has_data: false),
-  data_table.actions_column("Remove", width: 48),
-]
+// The columns that she types in.
+table Entry     | label: Str {
+  size_name     | "Size"
+  head          | "Head (in)"
+  wanted_height | "Height (in)"
+}
+
+// The columns that show the hat that a size gets.
+table Outcome   | label: Str {
+  repeats       | "Repeats"
+  circumference | "Hat around"
+  body          | "Body worked"
+  hat_height    | "Hat height"
+  fit           | "Fit"
+}
+
+const columns: List<data_table.Column> = Entry.all.map(
+  entry => column(entry.name, entry.label, has_data: false)
+)
+  + Outcome.all.map(outcome => column(outcome.name, outcome.label, has_data: false))
+  + [data_table.actions_column("Remove", width: 48)]
 
 view SizeTable() {
   live rows = List.filled_by(studio.design.sizes.size, index => SizeRow { index })
@@ -145,78 +155,79 @@ view SizeTable() {
   </data_table.Table>
 }
 
+view SizeCell(index: Size, field: Str) {
+  size = studio.design.sizes.get(index) else return
+
+  if Entry.from_name(field) is some(entry) {
+    // What's being typed is dropped if another size takes this row.
+    <EntryField key={studio.project.size_id(index)} index={index} size={size} entry={entry}/>
+  } else if Outcome.from_name(field) is some(outcome) {
+    <OutcomeFigures size={size} outcome={outcome}/>
+  } else if field == "actions" {
+    <button
+      class="ghost icon small"
+      aria-label="Remove {size.name}"
+      disabled={studio.design.sizes.size == 1}
+      on.click={studio.remove_size(index)}
+    >
+      <Icon name={icons.x}/>
+    </button>
+  }
+}
+
 fn change_size(index: Size, make_change: fn(edit HeadSize)) {
   var sizes = studio.design.sizes
   make_change(edit sizes[index])
   studio.change(Design { ..studio.design, sizes })
 }
 
-view SizeCell(index: Size, field: Str) {
+view EntryField(index: Size, size: HeadSize, entry: Entry) {
   fn rename(name: Str) {
-    if not name.is_blank() { change_size(index, size => size.name = name.trim()) }
+    if not name.is_blank() { change_size(index, it => it.name = name.trim()) }
   }
 
   fn measure(head: Inches, height: Inches) {
     if Length.of(head) is some(around) and Length.of(height) is some(up) {
-      change_size(index, size => size = HeadSize { ..size, head: around, height: up })
+      change_size(index, it => it = HeadSize { ..it, head: around, height: up })
     } else {
       toasts.show("A head or a height is from 1 to 30 inches.")
     }
   }
 
-  size = studio.design.sizes.get(index) else return
-
-  // What's being typed is dropped if another size takes this row.
-  id = studio.project.size_id(index)
-
-  match field {
-    "name" => <input
-      key={id}
+  match entry {
+    :size_name => <input
       class="name"
       aria-label="Name of size {index + 1}"
       maxlength={max_size_name}
       value={size.name}
       on.change={rename(value)}
     />
-    "head" => <Number
-      key={id}
+    :head => <Number
       label="Head for {size.name}"
       number={size.head}
       on.enter={measure(value, size.height)}
     />
-    "wanted" => <Number
-      key={id}
+    :wanted_height => <Number
       label="Height for {size.name}"
       number={size.height}
       on.enter={measure(size.head, value)}
     />
-    "actions" => {
-      <button
-        class="ghost icon small"
-        aria-label="Remove {size.name}"
-        disabled={studio.design.sizes.size == 1}
-        on.click={studio.remove_size(index)}
-      >
-        <Icon name={icons.x}/>
-      </button>
-    }
-    else => if studio.design.fit(size) is some(fit) {
-      <Outcome fit={fit} size={size} field={field}/>
-    }
   }
 }
 
-view Outcome(fit: Fit, size: HeadSize, field: Str) {
-  <div class="outcome" data-field={field}>
-    match field {
-      "repeats" => { "{fit.repeats.around} " <small>"{fit.stitches} sts"</small> }
-      "circumference" => <Measurement inches={fit.circumference}/>
-      "body" => {
+view OutcomeFigures(size: HeadSize, outcome: Outcome) {
+  fit = studio.design.fit(size) else return
+
+  <div class="outcome" data-field={outcome.name}>
+    match outcome {
+      :repeats => { "{fit.repeats.around} " <small>"{fit.stitches} sts"</small> }
+      :circumference => <Measurement inches={fit.circumference}/>
+      :body => {
         if studio.chart.has_body() { "{fit.repeats.up}× " } else { "No body " }
         <small>"{fit.rounds} rounds in all"</small>
       }
-      "height" => <Measurement inches={fit.height}/>
-      else => <Badges found={warnings.for_size(studio.design, size, fit)}/>
+      :hat_height => <Measurement inches={fit.height}/>
+      :fit => <Badges found={warnings.for_size(studio.design, size, fit)}/>
     }
   </div>
 }

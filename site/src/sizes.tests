@@ -8,6 +8,10 @@ with test_tabs
 
 test "every size shows its whole repeats and what they measure" {
   tab = open_sizes()
+  expect tab.texts(css("th")) == [
+    "Size", "Head (in)", "Height (in)", "Repeats", "Hat around", "Body worked", "Hat height", "Fit",
+    "Remove",
+  ]
   expect outcomes(tab, "repeats")
     == ["8 64 sts", "9 72 sts", "10 80 sts", "11 88 sts", "13 104 sts"]
   expect outcomes(tab, "circumference") == [
@@ -15,7 +19,7 @@ test "every size shows its whole repeats and what they measure" {
     "13.00 in 33.0 cm",
   ]
   expect outcomes(tab, "body")[..2] == ["4× 39 rounds in all", "5× 45 rounds in all"]
-  expect outcomes(tab, "height")[..2] == ["3.55 in 9.0 cm", "4.09 in 10.4 cm"]
+  expect outcomes(tab, "hat_height")[..2] == ["3.55 in 9.0 cm", "4.09 in 10.4 cm"]
   expect outcomes(tab, "fit") == List<Text>.filled(5, "Good")
     and tab.count(css(".lineup .hat")) == 5
 }

@@ -92,7 +92,7 @@ test "a hat of the wrong height is too tall or too short, and still has its inst
   chart = Chart.of(brim: plain.repeat(5), body: plain.repeat(31))
   tab = open_design(Design { name: "Deep", chart })
   tab.click("Sizes")
-  expect inches(tab, "height") == ["3.27 in", "3.27 in", "3.27 in", "6.09 in", "6.09 in"]
+  expect inches(tab, "hat_height") == ["3.27 in", "3.27 in", "3.27 in", "6.09 in", "6.09 in"]
   expect badges(tab) == ["Good", "Too short", "Too short", "Too tall", "Too tall"]
   expect shown_cautions(tab) == ["Take care: this hat comes out too short for that head."]
   expect tab.has_text(css("aside .warning"), "Too short")
@@ -111,7 +111,7 @@ test "a hat may be 10% taller than was wanted, or 15% shorter, and no more" {
 
 test "a hat that's too loose and too tall has both warnings, in that order" {
   tab = open_one_size(Chart.of(brim: "[{"k".repeat(40)}] ".repeat(50)), 9, 4)
-  expect inches(tab, "circumference") + inches(tab, "height") == ["10.00 in", "5.00 in"]
+  expect inches(tab, "circumference") + inches(tab, "hat_height") == ["10.00 in", "5.00 in"]
   expect badges(tab) == ["Too loose", "Too tall"]
   expect tab.texts(css("aside .warning b")) == ["Too loose", "Too tall"]
   expect shown_cautions(tab) == [
@@ -213,8 +213,9 @@ test "the brim is measured at its narrowest round, and is told of just before th
 test "a hat that's far too wide above its cast-on edge is still good" {
   chart = Chart.of(brim: "[kkkkkkkk] [kkkkkkkk] [vvvvvvvv]", body: "[{"k".repeat(16)}]")
   tab = open_sizes(address: link_to(Design { name: "Flared", chart }))
-  expect ["repeats", "circumference", "body", "height", "fit"].map(name => outcomes(tab, name)[2])
-    == ["10 80 sts", "10.00 in 25.4 cm", "47× 50 rounds in all", "4.55 in 11.6 cm", "Good"]
+  expect ["repeats", "circumference", "body", "hat_height", "fit"].map(
+    name => outcomes(tab, name)[2]
+  ) == ["10 80 sts", "10.00 in 25.4 cm", "47× 50 rounds in all", "4.55 in 11.6 cm", "Good"]
 }
 
 test "each warning has its own badge, tip and note" {
