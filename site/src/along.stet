@@ -48,7 +48,7 @@ pub view KnitAlong(fit: Fit) {
     </div>
     <ChartGrid
       chart={studio.chart}
-      marked={if @prompt is :work(cue) { cue.place.round } else { none }}
+      marked={if @prompt is :work(cue) { cue.position.round } else { none }}
     />
   </div>
 }
@@ -86,16 +86,16 @@ view EarlierPlace(mark: Bookmark) {
 }
 
 view NextRound(cue: Cue, body_times: Size) {
-  section = studio.chart.section_of(cue.place.round)
+  section = studio.chart.section_of(cue.position.round)
 
   if cue.cast_on is some(count) {
     <p class="first">{prose.text(instructions.casting_on([count]))}</p>
   }
   <h2>
-    "Round {cue.place.round + 1} "
+    "Round {cue.position.round + 1} "
     <small>
       {section.label}
-      if section == :body { ", time {cue.place.turn} of {body_times}" }
+      if section == :body { ", time {cue.position.turn} of {body_times}" }
     </small>
   </h2>
   <p class="words">{cue.words}</p>

@@ -95,6 +95,7 @@ view Unreadable(text: Str) {
   </p>
 }
 
+// The steps of making a hat, which the page shows as its tabs.
 table Step | label: Str {
   chart    | "Chart"
   sizes    | "Sizes"

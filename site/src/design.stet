@@ -133,13 +133,12 @@ pub fn Design.covered(self, coverage: Coverage, chosen: Size) -> List<HeadSize> 
 }
 
 // Which figure in each list is this size's.
-pub fn Design.place_among_ticked(self, index: Size) -> Size? {
+pub fn Design.index_among_ticked(self, index: Size) -> Size? {
   require index < @sizes.size
   claim (result is none) == not @sizes[index].is_ticked
-  claim if result is some(place) {
-    @covered(:several_sizes, index)[..place + 1]
-        == @sizes[..index + 1].filter(size => size.is_ticked)
-      and @covered(:several_sizes, index)[place] == @sizes[index]
+  claim if result is some(at) {
+    @covered(:several_sizes, index)[..at + 1] == @sizes[..index + 1].filter(size => size.is_ticked)
+      and @covered(:several_sizes, index)[at] == @sizes[index]
   }
 
   if @sizes[index].is_ticked { @sizes[..index].count(size => size.is_ticked) } else { none }

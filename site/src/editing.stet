@@ -8,8 +8,7 @@ import ./stitch { Stitch }
 // there joins the repeat, unless that has been closed.
 pub data Cursor { round: Size = 0, cell: Size = 0, is_past_repeat: Bool = false }
 
-// Returns the nearest place that the chart has.
-pub fn place_in(chart: Chart, round: Int, cell: Int) -> Cursor {
+pub fn nearest_cursor(chart: Chart, round: Int, cell: Int) -> Cursor {
   at = round.clamp(0, chart.rounds.size - 1)
   Cursor { round: at, cell: cell.clamp(0, chart.rounds[at].size()) }
 }
@@ -19,13 +18,15 @@ pub data Draft { chart: Chart, cursor: Cursor }
 
 // The chart may have changed under the cursor, as when another tab edits it.
 pub fn Draft.new(chart: Chart, cursor: Cursor) -> Draft {
-  place = place_in(chart, cursor.round, cursor.cell)
-  Draft { chart, cursor: Cursor { ..place, is_past_repeat: cursor.is_past_repeat } }
+  nearest = nearest_cursor(chart, cursor.round, cursor.cell)
+  Draft { chart, cursor: Cursor { ..nearest, is_past_repeat: cursor.is_past_repeat } }
 }
 
 pub fn Draft.round(self) -> read Round { @chart.rounds[@cursor.round] }
 
-pub fn Draft.move_to(edit self, round: Int, cell: Int) { @cursor = place_in(@chart, round, cell) }
+pub fn Draft.move_to(edit self, round: Int, cell: Int) {
+  @cursor = nearest_cursor(@chart, round, cell)
+}
 
 fn Draft.set_round(edit self, round: Round, cell: Size, is_past_repeat: Bool = false) {
   require cell <= round.size()
@@ -164,7 +165,7 @@ pub fn Draft.remove_round(edit self) {
   body_start = if at < chart.body_start { chart.body_start - 1 } else { chart.body_start }
   body_end = if at < chart.body_end { chart.body_end - 1 } else { chart.body_end }
   shorter = Chart { rounds, body_start, body_end }
-  self = Draft { chart: shorter, cursor: place_in(shorter, at - 1, Int.max_value()) }
+  self = Draft { chart: shorter, cursor: nearest_cursor(shorter, at - 1, Int.max_value()) }
 }
 
 // Moves the cursor's round to a section, along with any rounds that lie in between.

@@ -2,7 +2,7 @@
 import test_tabs { css, open_tab }
 import ./chart { Chart }
 import ./design { Design }
-import ./helpers { cell, cursor_place, drawn_round, open_design, pattern_lines, type_keys }
+import ./helpers { cell, cursor_label, drawn_round, open_design, pattern_lines, type_keys }
 import ./stitch { Stitch }
 
 with test_tabs
@@ -12,7 +12,7 @@ test "a round is typed a symbol to a cell, with brackets around its repeat" {
   tab.click(cell(21, 1))
   type_keys(tab, " p[kctomv/\\a]pp")
   expect drawn_round(tab, 22) == "p[kctomv/\\a]pp"
-  expect cursor_place(tab) == "End of round 22"
+  expect cursor_label(tab) == "End of round 22"
 }
 
 test "each key types the stitch that README.md gives it, and its button says what that does" {
@@ -43,12 +43,12 @@ test "the arrows move as the chart is drawn, and stop at its edges" {
   tab = open_tab("/")
   tab.click(cell(1, 1))
   for key in ["down", "right", "left", "left", "up"] { tab.press(key) }
-  expect cursor_place(tab) == "Round 2, stitch 3"
+  expect cursor_label(tab) == "Round 2, stitch 3"
   tab.press("end")
-  expect cursor_place(tab) == "End of round 2"
+  expect cursor_label(tab) == "End of round 2"
   for _ in 0..25 { tab.press("up") }
   tab.press("home")
-  expect cursor_place(tab) == "Round 21, stitch 1"
+  expect cursor_label(tab) == "Round 21, stitch 1"
 }
 
 test "buttons do what keys do, and typing goes on after one" {
@@ -77,7 +77,7 @@ test "keys copy a round, make room in it, and take it away again" {
   tab.press("backspace")
   expect drawn_round(tab, 22) == "[k]"
   tab.press("backspace")
-  expect drawn_round(tab, 22) == "[]" and cursor_place(tab) == "End of round 22"
+  expect drawn_round(tab, 22) == "[]" and cursor_label(tab) == "End of round 22"
   tab.press("backspace")
   expect tab.count(css(".round-number")) == 21 and drawn_round(tab, 21) == "[/]"
 }
@@ -100,7 +100,7 @@ test "undo takes back one key at a time, and skips moves of the cursor" {
   type_keys(tab, "pt")
   tab.press("up")
   tab.press("ctrl+z")
-  expect drawn_round(tab, 6) == "[pkkkkkkk]" and cursor_place(tab) == "Round 6, stitch 2"
+  expect drawn_round(tab, 6) == "[pkkkkkkk]" and cursor_label(tab) == "Round 6, stitch 2"
   tab.click("Redo")
   expect drawn_round(tab, 6) == "[ptkkkkkk]" and tab.is_disabled("Redo")
 }
@@ -110,7 +110,7 @@ test "a round can't grow past the limit" {
   tab.click(cell(21, 1))
   type_keys(tab, "k".repeat(101))
   expect tab.is_visible("A chart can have up to 150 rounds of 100 cells.")
-  expect cursor_place(tab) == "End of round 21" and tab.count(cell(21, 101)) == 0
+  expect cursor_label(tab) == "End of round 21" and tab.count(cell(21, 101)) == 0
 }
 
 test "a chart can't grow past 150 rounds, and all of them are drawn" {

@@ -1,7 +1,7 @@
 import test_tabs { BrowserTab, css, open_tab }
 import ./chart { Chart }
 import ./design { Design }
-import ./helpers { cell, cursor_place, drawn_round, open_design, type_keys }
+import ./helpers { cell, cursor_label, drawn_round, open_design, type_keys }
 
 with test_tabs
 
@@ -47,7 +47,7 @@ test "a short round flags the one above it too, and can be filled" {
   expect note(tab, 7) == "18 too many uses 2 too many in each repeat"
   expect tab.is_visible("2 rounds to mend")
   tab.click("Go to round 7")
-  expect cursor_place(tab) == "Round 7, stitch 1"
+  expect cursor_label(tab) == "Round 7, stitch 1"
   tab.click("Fill round 6 with knits")
   expect drawn_round(tab, 6) == "[kkkkkkkk]" and tab.is_visible("Every round adds up")
 }

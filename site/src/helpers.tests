@@ -86,7 +86,7 @@ pub fn drawn_round(tab: BrowserTab, round: Int) -> Text {
   "{symbols[..before]}[{symbols[before..before + repeat]}]{symbols[before + repeat..]}"
 }
 
-pub fn cursor_place(tab: BrowserTab) -> Text { tab.attribute(css("#cursor"), "aria-label") else "" }
+pub fn cursor_label(tab: BrowserTab) -> Text { tab.attribute(css("#cursor"), "aria-label") else "" }
 
 pub fn enter(tab: BrowserTab, field: Str, text: Str) {
   tab.type(field, text)

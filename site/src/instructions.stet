@@ -1,7 +1,7 @@
 // Puts a pattern into sentences. Its rounds have the numbers that they have in the chart.
 import ./chart { Chart, Section }
 import ./design { Design }
-import ./pattern { Pattern, Step, expand }
+import ./pattern { Pattern, Batch, expand }
 import ./prose { Prose, as_read, is_shared, numerals, shared }
 import ./reading { asks_for, names_rounds, stitch_count }
 import ./round { loops_made, loops_used }
@@ -191,47 +191,47 @@ fn line_text(line: Line) -> Text {
   if line.rounds.is_empty() { words } else { "{line.rounds}: {words}" }
 }
 
-fn lines(steps: [Step], first_round: Int, style: Style) -> List<Line> {
-  claim result.size == steps.size
-  claim every at, step in steps {
-    // A step stands for as many rounds in one size as in any other.
-    first = first_round + expand(steps[..at], 0).size
-    last = first_round + expand(steps[..at + 1], 0).size - 1
-    names_rounds(result[at].rounds, first, last) and every size in 0..step.wordings.size {
-      asks_for(as_read(result[at].words, size), step.expanded(), size)
+fn lines(batches: [Batch], first_round: Int, style: Style) -> List<Line> {
+  claim result.size == batches.size
+  claim every at, batch in batches {
+    // A batch stands for as many rounds in one size as in any other.
+    first = first_round + expand(batches[..at], 0).size
+    last = first_round + expand(batches[..at + 1], 0).size - 1
+    names_rounds(result[at].rounds, first, last) and every size in 0..batch.wordings.size {
+      asks_for(as_read(result[at].words, size), batch.expanded(), size)
     }
   }
 
   var found = List<Line>(), round = first_round
-  for at, step in steps {
-    invariant round == first_round + expand(steps[..at], 0).size
+  for at, batch in batches {
+    invariant round == first_round + expand(batches[..at], 0).size
 
-    found.push(Line { rounds: numbered(round, step.rounds), words: step_words(step, style) })
-    round += step.rounds
+    found.push(Line { rounds: numbered(round, batch.rounds), words: batch_words(batch, style) })
+    round += batch.rounds
   }
 
   found
 }
 
-fn step_words(step: Step, style: Style) -> Prose {
-  claim every size in 0..step.wordings.size {
-    asks_for(as_read(result, size), step.expanded(), size)
+fn batch_words(batch: Batch, style: Style) -> Prose {
+  claim every size in 0..batch.wordings.size {
+    asks_for(as_read(result, size), batch.expanded(), size)
   }
 
-  prove step.expanded().map(round => loops_made(round)) == step.makes
-  prove step.expanded().map(round => loops_used(round)) == step.uses
-  ending = if step.makes == step.uses {
+  prove batch.expanded().map(round => loops_made(round)) == batch.makes
+  prove batch.expanded().map(round => loops_used(round)) == batch.uses
+  ending = if batch.makes == batch.uses {
     shared(".")
-  } else if step.makes.size == 1 {
-    shared(". (") + stitches(step.makes) + shared(")")
+  } else if batch.makes.size == 1 {
+    shared(". (") + stitches(batch.makes) + shared(")")
   } else {
-    shared(". You have ") + stitches(step.makes) + shared(".")
+    shared(". You have ") + stitches(batch.makes) + shared(".")
   }
 
-  wording_text(step.wordings, style) + ending
+  wording_text(batch.wordings, style) + ending
 }
 
-fn round_count(steps: [Step]) -> Int { steps.sum(step => Int(step.rounds)) }
+fn round_count(batches: [Batch]) -> Int { batches.sum(batch => Int(batch.rounds)) }
 
 fn numbered(first: Int, count: Int) -> Text {
   claim if count >= 1 { names_rounds(result, first, first + count - 1) }

@@ -100,7 +100,7 @@ view Paragraphs(passage: Passage) {
 
 // A pattern for one size has no lists, and so nothing to mark.
 view Words(words: Prose) {
-  live chosen = studio.design.place_among_ticked(studio.size_index)
+  live chosen = studio.design.index_among_ticked(studio.size_index)
 
   for at, span in prose.spans(words, @chosen) key at {
     if span.is_marked { <mark>{span.text}</mark> } else { {span.text} }

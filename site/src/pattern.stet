@@ -8,7 +8,7 @@ import ./stitch { Stitch }
 import ./wording { Wording, are_alike, shorten_alike }
 
 // `rounds` rounds in a row that are all worked alike. Each `uses` and `makes` so many stitches.
-pub type Step {
+pub type Batch {
   pub readonly wordings: List<Wording>,
   pub readonly rounds: Size,
   pub readonly uses: List<Int>,
@@ -22,18 +22,18 @@ pub type Step {
 
 pub data Pattern {
   cast_on: List<Int>,
-  brim: List<Step>,
-  body: List<Step>,
+  brim: List<Batch>,
+  body: List<Batch>,
   body_times: List<Size>,
-  crown: List<Step>,
+  crown: List<Batch>,
   left_at_top: List<Int>,
 }
 
-// The step's round in each size.
-pub spec fn Step.expanded(self) -> [[Stitch]] { @wordings.map(wording => wording.expanded()) }
+// The batch's round in each size.
+pub spec fn Batch.expanded(self) -> [[Stitch]] { @wordings.map(wording => wording.expanded()) }
 
-pub spec fn expand(steps: [Step], size: Int) -> [[Stitch]] {
-  steps.flat_map(step => [step.wordings[size].expanded()].repeat(step.rounds))
+pub spec fn expand(batches: [Batch], size: Int) -> [[Stitch]] {
+  batches.flat_map(batch => [batch.wordings[size].expanded()].repeat(batch.rounds))
 }
 
 // The rounds that a knitter works by following the pattern in one of its sizes.
@@ -80,23 +80,23 @@ pub fn write(chart: Chart, sizes: [Repeats]) -> Pattern? {
 
   Pattern {
     cast_on: arounds.map(around => rounds[0].uses_in(around)),
-    brim: steps(rounds[..chart.body_start], arounds),
-    body: steps(rounds[chart.body_start..chart.body_end], arounds),
+    brim: batches(rounds[..chart.body_start], arounds),
+    body: batches(rounds[chart.body_start..chart.body_end], arounds),
     body_times: sizes.map(repeats => repeats.up),
-    crown: steps(rounds[chart.body_end..], arounds),
+    crown: batches(rounds[chart.body_end..], arounds),
     left_at_top: arounds.map(around => chart.top().makes_in(around)),
   }
 }
 
-fn steps(rounds: [Round], arounds: [Size]) -> List<Step> {
+fn batches(rounds: [Round], arounds: [Size]) -> List<Batch> {
   require arounds.size >= 1
-  claim every step in result { step.wordings.size == arounds.size }
+  claim every batch in result { batch.wordings.size == arounds.size }
   claim every size, around in arounds {
     expand(result, size) == rounds.map(round => round.worked(around))
   }
 
   runs = find_runs(rounds)
-  var found = List<Step>()
+  var found = List<Batch>()
   for at, run in runs {
     invariant every size, around in arounds {
       expand(found, size) == expand_runs(runs[..at]).map(round => round.worked(around))
@@ -104,7 +104,7 @@ fn steps(rounds: [Round], arounds: [Size]) -> List<Step> {
 
     uses = arounds.map(around => run.item.uses_in(around))
     makes = arounds.map(around => run.item.makes_in(around))
-    found.push(Step { wordings: shorten_alike(run.item, arounds), rounds: run.count, uses, makes })
+    found.push(Batch { wordings: shorten_alike(run.item, arounds), rounds: run.count, uses, makes })
   }
 
   found

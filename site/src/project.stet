@@ -5,10 +5,11 @@ import ./design { Design, max_sizes }
 import ./sizing { HeadSize }
 import ./stitch { Stitch }
 
-// A place belongs to one size, and to the counts that it had, since a size that's given other
-// counts is a different hat. The first release saved no `size_id`. The latest is listed first.
-// `chart` is the one that she was following. It's none until the design's chart is changed, which
-// is also how earlier releases saved every place.
+// A knitter's place is how many rounds she has done, and a bookmark is how that's saved. It belongs
+// to one size, and to the counts that it had, since a size that's given other counts is a different
+// hat. The first release saved no `size_id`. The latest is listed first. `chart` is the one that
+// she was following. It's none until the design's chart is changed, which is also how earlier
+// releases saved every place.
 pub data Bookmark {
   repeats: Repeats,
   rounds_done: Size,

@@ -94,7 +94,7 @@ pub fn spans(words: [Piece], marked: Size?) -> List<Span> {
   found + [Span { text: plain }]
 }
 
-test "a figure is marked by its place in the list, even if another is just like it" {
+test "a figure is marked by its index in the list, even if another is just like it" {
   words = shared("k") + numerals([8, 8, 9]) + shared(", p") + numerals([1, 1, 1])
   expect text(words) == "k8 (8, 9), p1"
   expect spans(words, 1)

@@ -129,19 +129,19 @@ fn set_rounds_done(count: Size) {
 }
 
 pub fn change(changed: Design) {
-  if changed != @design { save_step(@project.with_design(changed)) }
+  if changed != @design { save_with_undo(@project.with_design(changed)) }
 }
 
 pub fn add_size() {
-  save_step(@project.with_size(HeadSize { ..@size, name: "New size" }))
+  save_with_undo(@project.with_size(HeadSize { ..@size, name: "New size" }))
 }
 
-pub fn remove_size(index: Size) { save_step(@project.without_size(index)) }
+pub fn remove_size(index: Size) { save_with_undo(@project.without_size(index)) }
 
-pub fn sort_sizes() { save_step(@project.with_sizes_sorted()) }
+pub fn sort_sizes() { save_with_undo(@project.with_sizes_sorted()) }
 
 // Makes a change as one step for Undo.
-fn save_step(changed: Project) {
+fn save_with_undo(changed: Project) {
   @history.record(Snapshot { project: @project, cursor: @cursor })
   save(changed)
 }
