@@ -1,7 +1,7 @@
 // Puts a pattern into sentences. Its rounds have the numbers that they have in the chart.
 import ./chart { Chart, Section }
 import ./design { Design }
-import ./pattern { Pattern, Batch, expand }
+import ./pattern { Batch, Pattern, expand }
 import ./prose { Prose, as_read, is_shared, numerals, shared }
 import ./reading { asks_for, names_rounds, stitch_count }
 import ./round { loops_made, loops_used }
