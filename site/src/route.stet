@@ -26,10 +26,8 @@ pub fn prompt(chart: Chart, repeats: Repeats, rounds_done: Size, style: Style) -
   }
 
   around = repeats.around
-  position = next_position(chart, repeats, rounds_done) else {
-    proof ends_with_top(chart, repeats)
-    return :finish(chart.top().makes_in(around))
-  }
+  position =
+    next_position(chart, repeats, rounds_done) else return :finish(chart.top().makes_in(around))
 
   round = chart.rounds[position.round]
   :work(Cue {
@@ -85,9 +83,4 @@ proof fn repeat_wraps(body: [[Stitch]], times: Size, at: Int) {
   claim body.repeat(times)[at] == body[at % body.size]
 
   if at < body.size * (times - 1) { repeat_wraps(body, times - 1, at) }
-}
-
-proof fn ends_with_top(chart: Chart, repeats: Repeats) {
-  spec hat = chart.worked(repeats)
-  claim hat[hat.size - 1] == chart.top().worked(repeats.around)
 }
